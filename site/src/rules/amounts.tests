@@ -1,0 +1,29 @@
+test "a small number is avoided wherever it appears" {
+  expect rules_out(4, each(400, 4_000, 14_000, 40_000))
+  expect rules_out(13, 130_000)
+  expect not rules_out(13, each(10_000, 30_000, 31_000, 103_000))
+}
+
+test "a number of 1,000 or more rules out only itself" {
+  expect rules_out(20_000, 20_000) and rules_out(1_000, 1_000)
+  expect not rules_out(20_000, each(2_000, 120_000, 200_000))
+  expect not rules_out(1_000, 10_000)
+}
+
+test "the nearest amount steps round the list" {
+  expect nearest_allowed(41_000, cash_amounts, [], :down) == 40_000
+  expect nearest_allowed(41_000, cash_amounts, [4], :down) == 50_000
+  expect nearest_allowed(41_000, cash_amounts, [4, 5], :up) == 30_000
+}
+
+test "a tie goes the way that is asked for" {
+  expect nearest_allowed(40_000, cash_amounts, [4], :up) == 50_000
+  expect nearest_allowed(40_000, cash_amounts, [4], :down) == 30_000
+}
+
+test "there is no amount when every digit is avoided" {
+  expect nearest_allowed(30_000, cash_amounts, [1, 2, 3, 4, 5, 6, 7, 8, 9], :up) is none
+}
+
+expect cash_amounts.all(amount => amount % smallest_note == 0)
+expect yen(1_234_500) == "¥1,234,500"
