@@ -1,0 +1,107 @@
+// A household's record. Its fields can only be changed here, so the claims below hold everywhere.
+import json { Json }
+import unicode
+import ./amounts { Yen }
+import ./customs { Relation }
+import ./gifts { Family, FamilyId, Gift, GiftId, Name, SiblingGroup }
+
+pub type Ledger {
+  pub readonly families: Map<FamilyId, Family>,
+  pub readonly gifts: Map<GiftId, Gift>,
+  pub readonly avoided: List<Yen>,
+  next_id: Int,
+}
+  claim every _, gift in @gifts { @families.has(gift.family) }
+  // A new entry never takes the place of an old one, or joins a group of siblings by accident.
+  claim every id, _ in @gifts { Int(id) < @next_id }
+  claim every id, family in @families { Int(id) < @next_id and Int(family.siblings) < @next_id }
+
+pub Ledger is Json
+
+pub type Refusal = no_such_gift | no_such_family | name_taken
+
+// Four sounds like death, nine like suffering, and six like nothing.
+pub fn Ledger.new() -> Ledger {
+  Ledger { families: Map(), gifts: Map(), avoided: [4, 6, 9], next_id: 1 }
+}
+
+pub fn Ledger.family(self, id: FamilyId) -> read Family {
+  @families.get(id) else panic("every gift's family is in the ledger")
+}
+
+// A Japanese keyboard can type the same letters at full or half width.
+pub fn name_key(name: Str) -> Text { unicode.name_key(unicode.nfkc(name)) }
+
+pub fn Ledger.family_named(self, name: Str) -> FamilyId? {
+  wanted = name_key(name)
+  for id, family in @families {
+    if name_key(family.name) == wanted { return id }
+  }
+
+  none
+}
+
+// The family itself is among these.
+pub fn Ledger.siblings_of(self, id: FamilyId) -> List<FamilyId> {
+  family = @families.get(id) else return []
+  @families.keys().filter(other => @families.get(other)?.siblings == family.siblings)
+}
+
+pub fn Ledger.add_family(
+  edit self,
+  name: Name,
+  relation: Relation,
+  sibling: FamilyId? = none,
+) -> FamilyId {
+  claim identical(@gifts, old @gifts)
+  claim every id, family in old @families { @families.get(id) == family }
+
+  if @family_named(name) is not none { fail Refusal.name_taken }
+  siblings = @group_beside(sibling)
+  id = FamilyId(@next_id)
+  @next_id += 1
+  @families[id] = Family { name, relation, siblings }
+  id
+}
+
+// With no sibling, this is a group that nobody is in yet.
+fn Ledger.group_beside(self, sibling: FamilyId?) -> SiblingGroup {
+  id = sibling else return SiblingGroup(@next_id)
+  @families.get(id)?.siblings else fail Refusal.no_such_family
+}
+
+pub fn Ledger.record(edit self, gift: Gift) -> ignorable GiftId {
+  claim succeeds == (old @families).has(gift.family)
+  claim if fails { identical(self, old self) } else { @gifts.get(result) == gift }
+  claim every id, other in old @gifts { @gifts.get(id) == other }
+
+  if not @families.has(gift.family) { fail Refusal.no_such_family }
+  id = GiftId(@next_id)
+  @next_id += 1
+  @gifts[id] = gift
+  id
+}
+
+// Mending a slip in a gift leaves its return gift as it was.
+pub fn Ledger.correct(edit self, id: GiftId, gift: Gift) {
+  claim every other, before in old @gifts { @gifts.get(other)?.reply == before.reply }
+
+  if not @families.has(gift.family) { fail Refusal.no_such_family }
+  reply = @gifts.get(id)?.reply else fail Refusal.no_such_gift
+  @gifts[id] = Gift { ..gift, reply }
+}
+
+pub fn Ledger.remove_gift(edit self, id: GiftId) {
+  claim not @gifts.has(id)
+  claim every other, gift in old @gifts { other == id or @gifts.get(other) == gift }
+
+  @gifts.retain((other, _) => other != id)
+}
+
+pub fn Ledger.avoid(edit self, number: Yen) {
+  if @avoided.has(number) { return }
+  @avoided.push(number)
+  @avoided.sort()
+}
+
+pub fn Ledger.allow(edit self, number: Yen) { @avoided.retain(other => other != number) }
