@@ -51,6 +51,15 @@ pub fn meal_cost(occasion: Occasion, party: Party) -> Int {
   party.adults * occasion.adult_seat + party.children * occasion.child_seat
 }
 
+// How long there is to send a return gift, or none if custom only asks for thanks. A funeral's is
+// sent in the month after the 49 days of mourning.
+pub table days_to_return(occasion: Occasion) -> Int? {
+  :wedding or :birth or :memorial => 30
+  :new_home or :illness           => 60
+  :funeral                        => 79
+  :school or :coming_of_age       => none
+}
+
 // The usual gift from someone who doesn't stay for a meal.
 pub fn going_rate(occasion: Occasion, relation: Relation) -> Int {
   claim 3_000 <= result <= 100_000

@@ -1,7 +1,7 @@
 // The things that a ledger holds.
 import time { Date }
 import ./amounts { Yen }
-import ./customs { Occasion, Party, Relation }
+import ./customs { Occasion, Party, Relation, days_to_return }
 
 pub type FamilyId = distinct Int
 pub type GiftId = distinct Int
@@ -37,3 +37,16 @@ pub data Gift {
 pub type Reply = open | waived | returned(ReturnGift)
 
 pub data ReturnGift { date: Date, amount: Yen, item: Text = "" }
+
+// Guests at a meal go home with their return gift, so nothing is sent to them afterward.
+pub fn Gift.was_thanked_at_table(self) -> Bool { @occasion.has_meal() and @party.size() > 0 }
+
+pub fn Gift.calls_for_return(self) -> Bool {
+  days_to_return(@occasion) is not none and not @was_thanked_at_table()
+}
+
+pub fn Gift.is_owed(self) -> Bool {
+  claim if result { @direction == :received and @reply is :open }
+
+  @direction == :received and @reply is :open and @calls_for_return()
+}

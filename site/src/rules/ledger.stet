@@ -3,7 +3,7 @@ import json { Json }
 import unicode
 import ./amounts { Yen }
 import ./customs { Relation }
-import ./gifts { Family, FamilyId, Gift, GiftId, Name, SiblingGroup }
+import ./gifts { Family, FamilyId, Gift, GiftId, Name, Reply, SiblingGroup }
 
 pub type Ledger {
   pub readonly families: Map<FamilyId, Family>,
@@ -18,7 +18,7 @@ pub type Ledger {
 
 pub Ledger is Json
 
-pub type Refusal = no_such_gift | no_such_family | name_taken
+pub type Refusal = no_such_gift | no_such_family | name_taken | already_returned | before_the_gift
 
 // Four sounds like death, nine like suffering, and six like nothing.
 pub fn Ledger.new() -> Ledger {
@@ -90,6 +90,41 @@ pub fn Ledger.correct(edit self, id: GiftId, gift: Gift) {
   reply = @gifts.get(id)?.reply else fail Refusal.no_such_gift
   @gifts[id] = Gift { ..gift, reply }
 }
+
+// Records a gift's return, or waives it. A gift is only ever settled once.
+pub fn Ledger.settle(edit self, id: GiftId, reply: Reply) {
+  proved require reply is not :open
+  claim succeeds
+    == ((old @gifts).get(id) is some(gift)
+      and gift.reply is :open
+      and (if reply is :returned(sent) { sent.date >= gift.date }))
+  claim if fails { identical(self, old self) }
+
+  // It settles that gift, and no other.
+  claim if succeeds { @gifts.get(id)?.reply == reply and not @owes(id) }
+  claim every other, gift in old @gifts { other == id or @gifts.get(other) == gift }
+
+  // It never creates an obligation.
+  claim @gifts.size == (old @gifts).size
+  claim every other: GiftId {
+    if @owes(other) { (old self).owes(other) }
+  }
+
+  gift = @gifts.get(id) else fail Refusal.no_such_gift
+  if gift.reply is not :open { fail Refusal.already_returned }
+  if reply is :returned(sent) and sent.date < gift.date { fail Refusal.before_the_gift }
+  @gifts[id] = Gift { ..gift, reply }
+}
+
+// Takes back a return that was recorded or waived by mistake.
+pub fn Ledger.reopen(edit self, id: GiftId) {
+  claim every other, gift in old @gifts { other == id or @gifts.get(other) == gift }
+
+  edit gift = @gifts.get(id) else fail Refusal.no_such_gift
+  gift.reply = :open
+}
+
+pub fn Ledger.owes(self, id: GiftId) -> Bool { @gifts.get(id)?.is_owed() else false }
 
 pub fn Ledger.remove_gift(edit self, id: GiftId) {
   claim not @gifts.has(id)

@@ -1,0 +1,79 @@
+import ./gifts { FamilyId, Reply, ReturnGift }
+import ./helpers { day, given, received }
+import ./ledger { Refusal }
+
+const mori = FamilyId(1)
+
+fn ledger_of(entries: [Gift]) -> Ledger {
+  var book = Ledger()
+  _ = book.add_family("Mori", :cousin) catch _ { panic("the ledger was empty") }
+  for gift in entries {
+    book.record(gift) catch _ { panic("the family was just added") }
+  }
+
+  book
+}
+
+fn returned(amount: Yen, date: Str = "2020-07-01") -> Reply {
+  :returned(ReturnGift { date: day(date), amount })
+}
+
+fn return_for(amount: Yen) -> Yen? { suggest(Ledger(), received(mori, :birth, amount)).amount }
+
+test "a return is about half, or a third of a large gift" {
+  expect [3_000, 5_000, 10_000, 30_000, 40_000, 50_000, 100_000].map(n => return_for(n) else 0)
+    == [1_500, 2_500, 5_000, 15_000, 15_000, 15_000, 35_000]
+}
+
+test "a return avoids the household's numbers, and a token gift gets none" {
+  expect return_for(8_000) == 3_500
+  expect return_for(100) is none
+}
+
+test "a larger gift never gets a smaller return" (amount: Yen, other: Yen) {
+  expect (return_for(min(amount, other)) else 0) <= (return_for(max(amount, other)) else 0)
+}
+
+test "the latest return for the same gift at the same kind of occasion is the model" {
+  model = Gift { ..received(mori, :birth, 10_000, "2020-05-01"), reply: returned(3_300) }
+  book = ledger_of([
+    model,
+    Gift { ..received(mori, :birth, 10_000, "2015-01-01"), reply: returned(7_000) },
+    Gift { ..received(mori, :funeral, 10_000), reply: returned(2_000) },
+    Gift { ..given(mori, :birth, 10_000), reply: returned(1_000) },
+  ])
+  expect suggest(book, received(mori, :birth, 10_000))
+    == Suggestion { amount: 3_300, target: 3_300, basis: :same_as(model) }
+}
+
+test "only a received gift that nothing has answered is owed, soonest first" {
+  book = ledger_of([
+    received(mori, :funeral, 10_000, "2020-05-01"),
+    received(mori, :wedding, 20_000),
+    received(mori, :wedding, 30_000, adults: 1),
+    received(mori, :school, 5_000),
+    given(mori, :birth, 10_000),
+    Gift { ..received(mori, :birth, 10_000), reply: :waived },
+  ])
+  expect owed(book).map(it => (it.gift.amount, "{it.due}"))
+    == [(20_000, "2020-07-01"), (10_000, "2020-07-19")]
+}
+
+test "a return settles one of two identical gifts, once, and can be taken back" {
+  var book = ledger_of([received(mori, :birth, 10_000), received(mori, :birth, 10_000)])
+  [first, second] = book.gifts.keys() else panic("there are two")
+  expect book.settle(first, returned(5_000, "2020-05-31")) fails Refusal.before_the_gift
+  book.settle(first, returned(5_000, "2020-06-01"))
+  expect owed(book).map(it => it.id) == [second]
+  expect book.settle(first, returned(5_000)) fails Refusal.already_returned
+  book.reopen(first)
+  expect owed(book).size == 2
+}
+
+test "a return that comes to us leaves us owing nothing" {
+  var book = ledger_of([given(mori, :birth, 10_000)])
+  book.settle(book.gifts.keys()[0], returned(5_000))
+  expect owed(book).is_empty()
+}
+
+expect owed(ledger_of([received(mori, :birth, 10_000, "9999-12-31")])).size == 1
