@@ -1,0 +1,88 @@
+// Finds the gifts in a ledger that bear on a new occasion, and what each is worth as a guide.
+import ./customs { Occasion, Party, Relation, going_rate, meal_cost }
+import ./gifts { FamilyId, Gift }
+
+// Older gifts say less about what is expected now.
+pub const max_per_source = 3
+
+pub data Question {
+  // This is none for a family that isn't in the ledger yet.
+  family: FamilyId?,
+  // The family is one of these, since its elder children set the amount for the younger.
+  siblings: List<FamilyId>,
+  relation: Relation,
+  occasion: Occasion,
+  party: Party,
+}
+
+pub type Source = from_them | to_siblings | with_others
+
+// `worth` is what the gift would have been at this occasion, with this party.
+pub data Precedent { gift: Gift, worth: Int }
+
+pub fn source_of(gift: Gift, question: Question) -> Source? {
+  if gift.direction == :received and gift.family == question.family { return :from_them }
+  if gift.relation != question.relation { return none }
+  if gift.direction == :given and question.siblings.has(gift.family) { return :to_siblings }
+  if gift.occasion == question.occasion { :with_others } else { none }
+}
+
+pub fn can_guide(earlier: Occasion, occasion: Occasion) -> Bool {
+  claim if occasion is not (:funeral | :memorial) and earlier is (:funeral | :memorial) {
+    not result
+  }
+
+  claim if occasion is (:funeral | :memorial) { result == (earlier is (:funeral | :memorial)) }
+  claim if earlier == occasion { result }
+
+  earlier.mood == occasion.mood
+}
+
+// The latest gifts at the same kind of occasion or, if there are none, at others in the same mood.
+pub fn find(entries: [Gift], question: Question, source: Source) -> List<Precedent> {
+  claim every it in result {
+    entries.has(it.gift)
+      and source_of(it.gift, question) == source
+      and can_guide(it.gift.occasion, question.occasion)
+  }
+
+  claim result.is_empty() == (every gift in entries {
+    source_of(gift, question) != source or not can_guide(gift.occasion, question.occasion)
+  })
+
+  var found = entries.filter(gift => {
+    source_of(gift, question) == source and can_guide(gift.occasion, question.occasion)
+  })
+
+  if found.any(gift => gift.occasion == question.occasion) {
+    found.retain(gift => gift.occasion == question.occasion)
+  }
+
+  found.sort_by(gift => -Int(gift.date.day_number()))
+  found.truncate(max_per_source)
+  found.map(gift => Precedent { gift, worth: worth(gift, question) })
+}
+
+// Takes the meals out of an earlier gift, scales the rest by the going rates, and puts in the meals
+// that will be eaten this time.
+pub fn worth(gift: Gift, question: Question) -> Int {
+  claim result >= 0
+  claim if gift.occasion == question.occasion and gift.party == question.party {
+    result == gift.amount
+  }
+
+  meals_then = meal_cost(gift.occasion, gift.party)
+  meals_now = meal_cost(question.occasion, question.party)
+
+  // However little was left over from the meals, someone who stays away still sends a third.
+  least = gift.amount / 3
+  if gift.occasion == question.occasion { return max(gift.amount - meals_then + meals_now, least) }
+
+  rate_then = going_rate(gift.occasion, question.relation)
+  rate_now = going_rate(question.occasion, question.relation)
+  max(gift.amount - meals_then, least) * rate_now / rate_then + meals_now
+}
+
+pub fn average_worth(found: [Precedent]) -> Int? {
+  if found.is_empty() { none } else { found.sum(it => it.worth) / found.size }
+}
