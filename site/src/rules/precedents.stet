@@ -50,10 +50,16 @@ pub fn find(entries: [Gift], question: Question, source: Source) -> List<Precede
     source_of(gift, question) != source or not can_guide(gift.occasion, question.occasion)
   })
 
-  var found = entries.filter(gift => {
+  latest(comparable(entries, question, source), question)
+}
+
+pub fn comparable(entries: [Gift], question: Question, source: Source) -> List<Gift> {
+  entries.filter(gift => {
     source_of(gift, question) == source and can_guide(gift.occasion, question.occasion)
   })
+}
 
+fn latest(take found: List<Gift>, question: Question) -> List<Precedent> {
   if found.any(gift => gift.occasion == question.occasion) {
     found.retain(gift => gift.occasion == question.occasion)
   }
@@ -85,4 +91,15 @@ pub fn worth(gift: Gift, question: Question) -> Int {
 
 pub fn average_worth(found: [Precedent]) -> Int? {
   if found.is_empty() { none } else { found.sum(it => it.worth) / found.size }
+}
+
+pub proof fn condolences_are_never_comparable(entries: [Gift], question: Question, source: Source) {
+  require question.occasion is not (:funeral | :memorial)
+
+  spec others = entries.filter(gift => gift.occasion is not (:funeral | :memorial))
+  claim identical(comparable(entries, question, source), comparable(others, question, source))
+
+  if entries.size > 0 {
+    condolences_are_never_comparable(entries[..entries.size - 1], question, source)
+  }
 }

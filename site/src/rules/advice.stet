@@ -1,0 +1,116 @@
+// Turns the precedents into one amount.
+import ./amounts { Tie, Yen, cash_amounts, is_allowed, nearest_allowed, smallest_note }
+import ./customs { going_rate, meal_cost }
+import ./gifts { Gift }
+import ./precedents { Precedent, Question, average_worth }
+
+// What to do when repaying a family and keeping level with their siblings pull in different ways.
+pub table Lean | label: Str {
+  repay        | "Match their gift"
+  halfway      | "Halfway"
+  level        | "Match the siblings"
+}
+
+pub data Evidence {
+  from_them: List<Precedent>,
+  to_siblings: List<Precedent>,
+  // These are only looked for when the other two lists are empty.
+  with_others: List<Precedent>,
+}
+
+pub data Advice {
+  evidence: Evidence,
+  // What the precedents come to, or what custom says if there are none.
+  balance: Int,
+  meals: Int,
+  // This is none if the household's list leaves nothing that would cover the meals.
+  amount: Yen?,
+  // The amount that would have been suggested but for the household's list.
+  passed_over: Yen?,
+}
+
+pub fn Evidence.all(self) -> List<Precedent> { @from_them + @to_siblings + @with_others }
+
+pub fn advise(entries: [Gift], avoided: [Yen], question: Question, lean: Lean) -> Advice {
+  claim if result.amount is some(amount) { is_allowed(amount, avoided) and not avoided.has(amount) }
+
+  // It can be paid in notes, and the hosts are never out of pocket for the meals.
+  claim if result.amount is some(amount) {
+    amount % 1_000 == 0 and amount >= meal_cost(question.occasion, question.party)
+  }
+
+  claim if result.amount is none {
+    every amount in cash_amounts { amount < result.meals or not is_allowed(amount, avoided) }
+  }
+
+  claim result.meals == meal_cost(question.occasion, question.party)
+  claim every it in result.evidence.all() { entries.has(it.gift) }
+
+  evidence = gather(entries, question)
+  meals = meal_cost(question.occasion, question.party)
+  balance = weigh(evidence, lean) else going_rate(question.occasion, question.relation) + meals
+  choices = choices_for(evidence, meals)
+
+  // Too much at a time of sorrow suggests that more sorrow is on its way.
+  tie: Tie = if question.occasion.mood == :celebration { :up } else { :down }
+  amount = nearest_allowed(balance, choices, avoided, tie)
+  nearest = nearest_allowed(balance, choices, [], tie)
+  passed_over = if nearest == amount { none } else { nearest }
+  Advice { evidence, balance, meals, amount, passed_over }
+}
+
+fn gather(entries: [Gift], question: Question) -> Evidence {
+  from_them = precedents.find(entries, question, :from_them)
+  to_siblings = precedents.find(entries, question, :to_siblings)
+  var with_others = List<Precedent>()
+  if from_them.is_empty() and to_siblings.is_empty() {
+    with_others = precedents.find(entries, question, :with_others)
+  }
+
+  Evidence { from_them, to_siblings, with_others }
+}
+
+fn weigh(evidence: Evidence, lean: Lean) -> Int? {
+  match (average_worth(evidence.from_them), average_worth(evidence.to_siblings)) {
+    (some(theirs), some(siblings)) => between(theirs, siblings, lean)
+    (some(only), none) | (none, some(only)) => only
+    (none, none) => average_worth(evidence.with_others)
+  }
+}
+
+fn between(theirs: Int, siblings: Int, lean: Lean) -> Int {
+  claim min(theirs, siblings) <= result <= max(theirs, siblings)
+
+  match lean {
+    :repay => theirs
+    :halfway => (theirs + siblings) / 2
+    :level => siblings
+  }
+}
+
+// An amount that has already passed between these families is as proper as a round one.
+fn choices_for(evidence: Evidence, meals: Int) -> List<Yen> {
+  claim every amount in result { amount % 1_000 == 0 and amount >= meals }
+  claim every amount in cash_amounts { amount < meals or result.has(amount) }
+
+  prove every amount in cash_amounts { amount % smallest_note == 0 }
+  used = evidence.all().map(it => it.gift.amount)
+  (cash_amounts + used).filter(amount => amount % smallest_note == 0 and amount >= meals)
+}
+
+// A celebration gets just the same advice if every condolence gift is struck out of the ledger.
+pub proof fn condolences_never_guide_a_celebration(
+  entries: [Gift],
+  avoided: [Yen],
+  question: Question,
+  lean: Lean,
+) {
+  require question.occasion is not (:funeral | :memorial)
+
+  spec others = entries.filter(gift => gift.occasion is not (:funeral | :memorial))
+  claim advise(entries, avoided, question, lean) == advise(others, avoided, question, lean)
+
+  precedents.condolences_are_never_comparable(entries, question, :from_them)
+  precedents.condolences_are_never_comparable(entries, question, :to_siblings)
+  precedents.condolences_are_never_comparable(entries, question, :with_others)
+}

@@ -1,0 +1,76 @@
+import ./customs { Occasion, Party }
+import ./gifts { FamilyId }
+import ./helpers { given, received }
+
+const mori = FamilyId(1)
+const brother = FamilyId(2)
+const stranger = FamilyId(3)
+
+fn advice_for(
+  entries: [Gift],
+  occasion: Occasion,
+  adults: customs.Guests = 0,
+  lean: Lean = :halfway,
+) -> Advice {
+  party = Party { adults }
+  question = Question {
+    family: mori,
+    siblings: [mori, brother],
+    relation: :cousin,
+    occasion,
+    party,
+  }
+
+  advise(entries, [4, 6, 9], question, lean)
+}
+
+test "an empty ledger gets the going rate" {
+  expect advice_for([], :wedding, adults: 2).amount == 50_000
+  expect advice_for([], :school).amount == 5_000
+}
+
+test "their gift is balanced against their siblings', however many of those there are" {
+  entries = [
+    received(mori, :birth, 30_000),
+    given(brother, :birth, 5_000),
+    given(brother, :birth, 15_000),
+    given(stranger, :birth, 100_000),
+  ]
+  expect Lean.all.map(lean => advice_for(entries, :birth, lean: lean).amount else 0)
+    == [30_000, 20_000, 10_000]
+}
+
+test "other families count only when there's nothing closer" {
+  others = [given(stranger, :birth, 20_000), received(stranger, :birth, 10_000)]
+  expect advice_for(others, :birth).amount == 15_000
+  expect advice_for(others + [given(brother, :birth, 7_000)], :birth).amount == 7_000
+}
+
+test "an avoided amount gives way upward for joy, and downward for sorrow" {
+  birth = advice_for([received(mori, :birth, 40_000)], :birth)
+  expect (birth.passed_over, birth.amount) == (some(40_000), some(50_000))
+  expect advice_for([received(mori, :funeral, 40_000)], :funeral).amount == 30_000
+}
+
+test "an unusual amount is matched if it can be paid in notes" {
+  expect advice_for([given(brother, :birth, 120_000)], :birth).amount == 120_000
+  expect advice_for([given(brother, :birth, 11_111)], :birth).amount == 10_000
+}
+
+test "a small gift long ago doesn't leave the hosts paying for the meals" {
+  advice = advice_for([received(mori, :wedding, 10_000, adults: 2)], :wedding, adults: 2)
+  expect (advice.balance, advice.meals, advice.amount) == (10_000, 40_000, some(50_000))
+}
+
+test "a large condolence gift does nothing to a wedding" {
+  advice = advice_for([received(mori, :funeral, 500_000)], :wedding, adults: 1)
+  expect advice.amount == 30_000 and advice.evidence.all().is_empty()
+}
+
+test "there's always an amount while the list is the usual one" (
+  entries: List<Gift>,
+  question: Question,
+  lean: Lean,
+) {
+  expect advise(entries, [4, 6, 9], question, lean).amount is not none
+}
