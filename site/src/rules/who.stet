@@ -1,0 +1,17 @@
+// A family as someone has named it in a form. It may not be in the ledger yet.
+import unicode
+import ./customs { Occasion, Party, Relation }
+import ./gifts { FamilyId }
+import ./ledger { Ledger }
+import ./precedents { Question }
+
+// `sibling` is only for a new family, since the ledger knows the siblings of its own.
+pub data Who { name: Text = "", relation: Relation = :friend, sibling: FamilyId? = none }
+
+pub fn Who.is_blank(self) -> Bool { unicode.trim(@name).is_empty() }
+
+pub fn Who.question(self, book: Ledger, occasion: Occasion, party: Party) -> Question {
+  family = book.family_named(@name)
+  siblings = if (family else @sibling) is some(id) { book.siblings_of(id) } else { [] }
+  Question { family, siblings, relation: @relation, occasion, party }
+}

@@ -1,0 +1,73 @@
+// The first screen: a question on one side, and its answer on the other.
+import ../household
+import ../rules/advice { Advice, Lean, advise }
+import ../rules/amounts { yen }
+import ../rules/customs { Occasion, Party }
+import ../rules/sample
+import ../rules/who { Who }
+import ./fields { OccasionIcon, PartyFields, WhoFields }
+
+// The question is kept here, so that it's still there after a look at another screen.
+var asked = if household.is_sample {
+  Who { name: sample.bridegroom, relation: :cousin }
+} else {
+  Who {}
+}
+
+var occasion = Occasion.wedding
+var guests = Party { adults: 2 }
+var lean = Lean.halfway
+
+live party = if @occasion.has_meal() { @guests } else { Party {} }
+live question = @asked.question(household.book, @occasion, @party)
+live answer = advise(household.book.gifts.values(), household.book.avoided, @question, @lean)
+
+pub view Adviser() {
+  <div class="adviser">
+    <QuestionForm/>
+    <div class="answer">
+      <section class="verdict" aria-label="Suggested amount" data-mood={@occasion.mood}>
+        <div class="verdict-words"><Amount/></div>
+      </section>
+    </div>
+  </div>
+}
+
+view QuestionForm() {
+  <section class="question card stack" aria-label="The occasion">
+    <h1>"An envelope to prepare"</h1>
+    <WhoFields label="Whose occasion is it?" who={edit @asked}/>
+    <fieldset class="occasions">
+      <legend>"What is the occasion?"</legend>
+      for choice in Occasion.all {
+        <button
+          type="button"
+          data-mood={choice.mood}
+          aria-pressed={choice == @occasion}
+          on.click={@occasion = choice}
+        >
+          <OccasionIcon occasion={choice}/>
+          {choice.label}
+        </button>
+      }
+    </fieldset>
+    if @occasion.has_meal() {
+      <PartyFields legend="Who will attend from your household?" party={edit @guests}/>
+    } else {
+      <p class="hint">"There are no seats to pay for, so it's the same whoever attends."</p>
+    }
+  </section>
+}
+
+view Amount() {
+  <p class="eyebrow">
+    {@occasion.label} if not @asked.is_blank() { " · {@asked.name}" }
+  </p>
+  if @answer.amount is some(amount) {
+    <p class="amount" aria-live="polite">{yen(amount)}</p>
+  } else {
+    <p class="alert warning" role="alert">
+      "Your list of numbers to avoid rules out every suitable amount."
+    </p>
+  }
+}

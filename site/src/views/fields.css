@@ -1,0 +1,6 @@
+.siblings { margin-top: -.4rem }
+
+.party { display: grid; gap: .4rem; margin: 0; padding: 0; border: 0 }
+.stepper { display: flex; align-items: center; gap: .25rem }
+.stepper span { flex: 1 }
+.stepper output { width: 2rem; text-align: center; font-weight: 600; font-variant-numeric: tabular-nums }

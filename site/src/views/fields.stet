@@ -1,0 +1,130 @@
+// The parts of a form that several screens share.
+import icons { Icon }
+import locale
+import text_search
+import widgets/combobox
+import ../household
+import ../rules/customs { Guests, Occasion, Party, Relation, max_guests }
+import ../rules/gifts { FamilyId }
+import ../rules/who { Who }
+
+pub view WhoFields(label: Str, edit who: Who) {
+  live known = household.book.family_named(@who.name)
+  live names = {
+    // A name that's whole isn't offered, so that the list closes and uncovers the next field.
+    var found = List<Text>()
+    for id, family in household.book.families {
+      if id != @known and text_search.contains(family.name, @who.name.trim()) {
+        found.push(family.name)
+      }
+    }
+
+    locale.sort_by(edit found, name => name)
+    found
+  }
+
+  fn rename(name: Str) {
+    @who.name = name
+    id = household.book.family_named(name) else return
+    @who.relation = household.book.family(id).relation
+    @who.sibling = none
+  }
+
+  <label>
+    {label}
+    <combobox.Combobox
+      aria-label={label}
+      placeholder="A name"
+      text={@who.name}
+      options={@names}
+      on.input={rename(value)}
+      on.pick={rename(value)}
+    >
+      view row(name) { {name} }
+    </combobox.Combobox>
+  </label>
+  <RelationField relation={edit @who.relation}/>
+  if @known is some(id) {
+    <SiblingNames id={id}/>
+  } else if not household.book.families.is_empty() {
+    <SiblingField sibling={edit @who.sibling}/>
+  }
+}
+
+pub view RelationField(edit relation: Relation) {
+  <label>
+    "How are they related to you?"
+    <select value={edit @relation}>
+      for choice in Relation.all { <option value={choice.name}>{choice.label}</option> }
+    </select>
+  </label>
+}
+
+pub view SiblingField(edit sibling: FamilyId?, except: FamilyId? = none) {
+  <label>
+    "Their brother or sister"
+    <select value={edit @sibling}>
+      <option value="">"Nobody in the ledger"</option>
+      for id, family in household.book.families if id != except key id {
+        <option value="{Int(id)}">{family.name}</option>
+      }
+    </select>
+  </label>
+}
+
+view SiblingNames(id: FamilyId) {
+  live others = household.book.siblings_of(id).filter(other => other != id)
+  live names = @others.map(other => Text(household.book.family(other).name))
+
+  if not @names.is_empty() {
+    <p class="hint siblings">"Their siblings: {locale.list(@names)}"</p>
+  }
+}
+
+pub view PartyFields(legend: Str, edit party: Party) {
+  <fieldset class="party">
+    <legend>{legend}</legend>
+    <Stepper label="Adults" noun="adult" count={edit @party.adults}/>
+    <Stepper label="Children" noun="child" count={edit @party.children}/>
+  </fieldset>
+}
+
+view Stepper(label: Str, noun: Str, edit count: Guests) {
+  <div class="stepper">
+    <span>{label}</span>
+    <button
+      type="button"
+      class="icon small"
+      aria-label="One {noun} fewer"
+      disabled={@count == 0}
+      on.click={@count -= 1}
+    >
+      <Icon name={icons.minus}/>
+    </button>
+    <output aria-label={label}>"{@count}"</output>
+    <button
+      type="button"
+      class="icon small"
+      aria-label="One {noun} more"
+      disabled={@count == max_guests}
+      on.click={@count += 1}
+    >
+      <Icon name={icons.plus}/>
+    </button>
+  </div>
+}
+
+pub view OccasionIcon(occasion: Occasion) {
+  <Icon
+    name={match occasion {
+      :wedding => icons.gem
+      :birth => icons.baby
+      :school => icons.backpack
+      :coming_of_age => icons.sparkles
+      :new_home => icons.house
+      :illness => icons.heart_pulse
+      :funeral => icons.flower
+      :memorial => icons.flame
+    }}
+  />
+}
