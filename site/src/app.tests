@@ -33,3 +33,32 @@ test "a new family is advised by its relation, and then by its siblings" {
   tab.type("Their brother or sister", "Emi Kondo")
   expect amount(tab) == "¥70,000"
 }
+
+test "the precedents are listed, and the condolence gift is left out" {
+  tab = open_tab("/")
+  expect tab.texts(css(".reasons")) == [
+    "What they gave you points to ¥50,000, and what you gave their siblings to ¥70,000. "
+      + "Halfway is ¥60,000. You avoid 6, so ¥60,000 goes up to ¥70,000.",
+  ]
+  expect tab.texts(css(".from-them :is(.who, .worth, strong)"))
+    == ["From Sota Mori", "Counts as ¥50,000 for 2 adults", "¥30,000"]
+  expect tab.texts(css(".to-siblings :is(.who, .worth, strong)"))
+    == ["To Emi Kondo", "Counts as ¥70,000 for 2 adults", "¥50,000", "To Daiki Mori", "¥70,000"]
+  tab.click(css("summary", text: "1 gift left out, since only celebrations guide a celebration"))
+  expect tab.texts(css(".left-out strong")) == ["¥10,000"]
+
+  tab.click("Funeral")
+  expect tab.texts(css(".from-them strong")) == ["¥10,000"]
+  expect tab.count(css(".to-siblings li")) == 0
+  expect tab.is_visible("4 gifts left out, since only condolences guide a condolence")
+}
+
+test "she can lean to either side, when there are two" {
+  tab = open_tab("/")
+  tab.click("Match their gift")
+  expect amount(tab) == "¥50,000"
+  tab.click("Match the siblings")
+  expect amount(tab) == "¥70,000"
+  tab.click("Funeral")
+  expect amount(tab) == "¥10,000" and not tab.is_visible("Match the siblings")
+}

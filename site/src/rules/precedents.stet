@@ -69,6 +69,14 @@ fn latest(take found: List<Gift>, question: Question) -> List<Precedent> {
   found.map(gift => Precedent { gift, worth: worth(gift, question) })
 }
 
+// The gifts that would have been looked at, had they been made in the same mood.
+pub fn left_out(entries: [Gift], question: Question) -> List<Gift> {
+  entries.filter(gift => {
+    source_of(gift, question) is some(:from_them | :to_siblings)
+      and not can_guide(gift.occasion, question.occasion)
+  })
+}
+
 // Takes the meals out of an earlier gift, scales the rest by the going rates, and puts in the meals
 // that will be eaten this time.
 pub fn worth(gift: Gift, question: Question) -> Int {

@@ -5,6 +5,8 @@ import ../rules/amounts { yen }
 import ../rules/customs { Occasion, Party }
 import ../rules/sample
 import ../rules/who { Who }
+import ../rules/wording
+import ./evidence { Precedents }
 import ./fields { OccasionIcon, PartyFields, WhoFields }
 
 // The question is kept here, so that it's still there after a look at another screen.
@@ -29,6 +31,7 @@ pub view Adviser() {
       <section class="verdict" aria-label="Suggested amount" data-mood={@occasion.mood}>
         <div class="verdict-words"><Amount/></div>
       </section>
+      <Precedents answer={@answer} question={@question} lean={edit @lean}/>
     </div>
   </div>
 }
@@ -65,6 +68,7 @@ view Amount() {
   </p>
   if @answer.amount is some(amount) {
     <p class="amount" aria-live="polite">{yen(amount)}</p>
+    <p class="reasons">{wording.reasons(@answer, @question, @lean, household.book.avoided)}</p>
   } else {
     <p class="alert warning" role="alert">
       "Your list of numbers to avoid rules out every suitable amount."

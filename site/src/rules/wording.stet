@@ -1,0 +1,69 @@
+// The sentences that explain a suggestion.
+import ./advice { Advice, Lean }
+import ./amounts { Yen, rules_out, yen }
+import ./customs { Party, going_rate }
+import ./precedents { Precedent, Question, average_worth }
+
+pub fn describe(party: Party) -> Text {
+  adults = party.adults.with_noun("adult", "adults")
+  children = party.children.with_noun("child", "children")
+  if party.size() == 0 { return "no seats" }
+  if party.children == 0 { return adults }
+  if party.adults == 0 { children } else { "{adults} and {children}" }
+}
+
+// What was given on the siblings' side may have gone to this very family, at an earlier occasion.
+pub fn recipients(found: [Precedent], question: Question) -> Text {
+  own = found.count(it => it.gift.family == question.family)
+  if own == 0 { return "their siblings" }
+  if own == found.size { "them before" } else { "them and their siblings" }
+}
+
+pub fn reasons(answer: Advice, question: Question, lean: Lean, avoided: [Yen]) -> Text {
+  (weighing(answer, question, lean) + rounding(answer, avoided)).join(" ")
+}
+
+fn weighing(answer: Advice, question: Question, lean: Lean) -> List<Text> {
+  evidence = answer.evidence
+  gave = "you gave {recipients(evidence.to_siblings, question)}"
+  balance = yen(answer.balance)
+  match (average_worth(evidence.from_them), average_worth(evidence.to_siblings)) {
+    (some(theirs), some(siblings)) if theirs == siblings => [
+      "What they gave you and what {gave} both point to {balance}.",
+    ]
+    (some(theirs), some(siblings)) => [
+      "What they gave you points to {yen(theirs)}, and what {gave} to {yen(siblings)}.",
+      if lean == :halfway { "Halfway is {balance}." } else { "You chose to match {balance}." },
+    ]
+    (some(_), none) => ["What they gave you points to {balance}."]
+    (none, some(_)) => ["What {gave} points to {balance}."]
+    (none, none) if not evidence.with_others.is_empty() => [
+      "Gifts with others who are related in the same way point to {balance}.",
+    ]
+    (none, none) => ["Nothing in your ledger compares.", custom(answer, question)]
+  }
+}
+
+fn custom(answer: Advice, question: Question) -> Text {
+  rate = yen(going_rate(question.occasion, question.relation))
+  if answer.meals == 0 { return "The going rate is {rate}." }
+  "The going rate is {rate}, plus {yen(answer.meals)} to seat {describe(question.party)}."
+}
+
+fn rounding(answer: Advice, avoided: [Yen]) -> List<Text> {
+  amount = answer.amount else return []
+  var said = List<Text>()
+  if answer.balance < answer.meals {
+    said.push("That wouldn't cover your seats, which cost about {yen(answer.meals)}.")
+  }
+
+  if answer.passed_over is some(passed)
+      and avoided.first_where(it => rules_out(it, passed)) is some(number) {
+    way = if amount > passed { "up" } else { "down" }
+    said.push("You avoid {number.with_commas()}, so {yen(passed)} goes {way} to {yen(amount)}.")
+  } else if amount != answer.balance {
+    said.push("The nearest fitting amount is {yen(amount)}.")
+  }
+
+  said
+}

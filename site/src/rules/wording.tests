@@ -1,0 +1,39 @@
+import ./gifts { FamilyId, Gift }
+import ./helpers { given, received }
+
+const mori = FamilyId(1)
+const brother = FamilyId(2)
+
+fn said(entries: [Gift], adults: customs.Guests = 1) -> Text {
+  question = Question {
+    family: mori,
+    siblings: [mori, brother],
+    relation: :cousin,
+    occasion: :wedding,
+    party: Party { adults },
+  }
+
+  reasons(advice.advise(entries, [4], question, :halfway), question, :halfway, [4])
+}
+
+test "each kind of evidence has its sentence" {
+  theirs = received(mori, :wedding, 30_000, adults: 1)
+  expect said([])
+    == "Nothing in your ledger compares. The going rate is ¥10,000, plus ¥20,000 to seat 1 adult."
+  expect said([theirs]) == "What they gave you points to ¥30,000."
+  expect said([given(mori, :wedding, 10_000)]) == "What you gave them before points to ¥30,000."
+  expect said([theirs, given(brother, :wedding, 10_000)])
+    == "What they gave you and what you gave their siblings both point to ¥30,000."
+  expect said([given(FamilyId(3), :wedding, 10_000)])
+    == "Gifts with others who are related in the same way point to ¥30,000."
+}
+
+test "each step away from the balance is explained" {
+  expect said([received(mori, :wedding, 50_000, adults: 2)], adults: 0)
+    == "What they gave you points to ¥16,666. The nearest fitting amount is ¥15,000."
+  expect said([received(mori, :wedding, 10_000, adults: 2)], adults: 2)
+    == "What they gave you points to ¥10,000. That wouldn't cover your seats, which cost about ¥40,000. "
+      + "You avoid 4, so ¥40,000 goes up to ¥50,000."
+}
+
+expect describe(Party { adults: 2, children: 1 }) == "2 adults and 1 child"
