@@ -62,3 +62,13 @@ test "she can lean to either side, when there are two" {
   tab.click("Funeral")
   expect amount(tab) == "¥10,000" and not tab.is_visible("Match the siblings")
 }
+
+test "the number line pins each side over its amount" {
+  tab = open_tab("/")
+  expect tab.texts(css(".number-line li")) == ["40,000", "50,000", "60,000", "70,000", "80,000"]
+  expect tab.texts(css(".number-line .avoided")) == ["40,000", "60,000"]
+  expect tab.texts(css(".number-line .chosen")) == ["70,000"]
+  expect tab.texts(css(".pin")) == ["Their gift ¥50,000", "Your gifts ¥70,000"]
+  expect tab.attribute(css(".theirs .pin"), "style") == "left: 30%;"
+  expect tab.attribute(css(".ours .pin"), "style") == "left: 70%;"
+}

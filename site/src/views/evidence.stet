@@ -7,6 +7,7 @@ import ../rules/gifts { Gift }
 import ../rules/precedents { Precedent, Question, average_worth }
 import ../rules/wording
 import ./fields { OccasionIcon }
+import ./number_line { NumberLine }
 
 pub view Precedents(answer: Advice, question: Question, edit lean: Lean) {
   live evidence = answer.evidence
@@ -24,6 +25,7 @@ pub view Precedents(answer: Advice, question: Question, edit lean: Lean) {
         </div>
       }
     </header>
+    <NumberLine answer={answer}/>
     <div class="sides">
       <Side
         class="from-them"
