@@ -23,13 +23,15 @@ body, .shell { background: var(--paper) }
 main { width: 100%; max-width: 76rem; margin-inline: auto; padding: 1.5rem }
 .card { background: var(--sheet) }
 h1, h2 { font-family: var(--font-heading); letter-spacing: 0 }
+h2 { font-size: 1.25rem }
+p { margin: 0 }
 
 .brand { font-family: var(--font-heading); font-size: 1.15rem }
 .knot { width: 1.75rem; height: 1.75rem; flex: none }
 .knot rect { fill: #b5302a }
 .knot path { fill: none; stroke: #fff; stroke-width: 1.7; stroke-linecap: round }
 
-.hint { margin: 0; color: var(--muted-foreground); font-size: .875rem }
+.hint { color: var(--muted-foreground); font-size: .875rem }
 
 @media (width < 40rem) {
   main { padding: 1rem }

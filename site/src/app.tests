@@ -72,3 +72,17 @@ test "the number line pins each side over its amount" {
   expect tab.attribute(css(".theirs .pin"), "style") == "left: 30%;"
   expect tab.attribute(css(".ours .pin"), "style") == "left: 70%;"
 }
+
+test "the envelope is dressed for the occasion, and holds the amount" {
+  tab = open_tab("/")
+  expect tab.attribute(css(".envelope"), "aria-label")
+    == "An envelope marked 寿, and inside it 金七萬円"
+  expect tab.count(css(".note")) == 7 and tab.count(css(".noshi")) == 1
+  expect tab.texts(css(".etiquette dd"))[0] == "7 × ¥10,000, crisp and new"
+  tab.click("Funeral")
+  expect tab.attribute(css(".envelope"), "aria-label")
+    == "An envelope marked 御香典, and inside it 金壱萬円"
+  expect tab.count(css(".note")) == 1 and tab.count(css(".noshi")) == 0
+  expect tab.texts(css(".etiquette dd"))[1]
+    == "Black and white, knotted for good, so it happens once"
+}

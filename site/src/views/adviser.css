@@ -23,7 +23,16 @@
 .verdict-words { flex: 1; display: grid; gap: .75rem; justify-items: start; min-width: 0 }
 .eyebrow { color: var(--mood); font-weight: 600; overflow-wrap: anywhere }
 .amount { font: 600 clamp(2.4rem, 5vw, 4rem) / 1 var(--font-heading); font-variant-numeric: lining-nums }
+.reasons { font-size: 1rem }
+
+.etiquette { display: grid; grid-template-columns: auto 1fr; gap: .15rem .9rem; margin: 0 }
+.etiquette dt { font-size: inherit; color: var(--mood); font-weight: 600 }
+.etiquette dd { margin: 0 }
 
 @media (width < 60rem) {
   .adviser { grid-template-columns: minmax(0, 1fr) }
+}
+
+@media (width < 44rem) {
+  .verdict { flex-direction: column; gap: 1rem; padding: 1.25rem }
 }

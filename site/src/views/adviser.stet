@@ -1,11 +1,13 @@
 // The first screen: a question on one side, and its answer on the other.
 import ../household
 import ../rules/advice { Advice, Lean, advise }
-import ../rules/amounts { yen }
+import ../rules/amounts { Yen, yen }
 import ../rules/customs { Occasion, Party }
+import ../rules/etiquette
 import ../rules/sample
 import ../rules/who { Who }
 import ../rules/wording
+import ./envelope { Envelope }
 import ./evidence { Precedents }
 import ./fields { OccasionIcon, PartyFields, WhoFields }
 
@@ -29,6 +31,7 @@ pub view Adviser() {
     <QuestionForm/>
     <div class="answer">
       <section class="verdict" aria-label="Suggested amount" data-mood={@occasion.mood}>
+        <Envelope occasion={@occasion} amount={@answer.amount}/>
         <div class="verdict-words"><Amount/></div>
       </section>
       <Precedents answer={@answer} question={@question} lean={edit @lean}/>
@@ -69,9 +72,30 @@ view Amount() {
   if @answer.amount is some(amount) {
     <p class="amount" aria-live="polite">{yen(amount)}</p>
     <p class="reasons">{wording.reasons(@answer, @question, @lean, household.book.avoided)}</p>
+    <Etiquette amount={amount}/>
   } else {
     <p class="alert warning" role="alert">
       "Your list of numbers to avoid rules out every suitable amount."
     </p>
   }
+}
+
+view Etiquette(amount: Yen) {
+  live wrapping = etiquette.wrapping(@occasion)
+
+  <dl class="etiquette">
+    <dt>"Notes"</dt>
+    <dd>{etiquette.describe_notes(amount, @occasion)}</dd>
+    <dt>"Cord"</dt>
+    <dd>
+      "{@wrapping.cord.label}, "
+      if @wrapping.knot == :bow {
+        "in a bow, for joy that may come again"
+      } else {
+        "knotted for good, so it happens once"
+      }
+    </dd>
+    <dt>"Write"</dt>
+    <dd><i>{@wrapping.reading}</i> " above the cord, and your name below it"</dd>
+  </dl>
 }
