@@ -31,6 +31,8 @@ p { margin: 0 }
 .knot rect { fill: #b5302a }
 .knot path { fill: none; stroke: #fff; stroke-width: 1.7; stroke-linecap: round }
 
+.screen-title { display: flex; flex-wrap: wrap; align-items: center; justify-content: space-between; gap: .75rem }
+.screen-title h1 { font-size: 1.8rem }
 .hint { color: var(--muted-foreground); font-size: .875rem }
 
 @media (width < 40rem) {

@@ -1,13 +1,46 @@
-// The page's frame.
+// The page's frame. The screen is named in the query string, so that any static host can serve it.
+import icons { Icon }
+import site
 import ./views/adviser { Adviser }
+import ./views/ledger_screen { LedgerScreen }
 
-view Page() {
+const config = site.Config { base: "./" }
+
+table Screen | label: Str {
+  advice     | "Advice"
+  ledger     | "Ledger"
+}
+
+view Page(screen: Screen = :advice) at "/" {
+  <title>"{screen.label} · What Goes in the Envelope"</title>
   <div class="shell">
     <header>
-      <a class="brand" href="?"><Knot/>"What Goes in the Envelope"</a>
+      <a class="brand" href="?screen=advice"><Knot/>"What Goes in the Envelope"</a>
+      <nav>
+        for it in Screen.all {
+          <a href="?screen={it.name}" aria-current={if it == screen { "page" }}>
+            <ScreenIcon screen={it}/>
+            {it.label}
+          </a>
+        }
+      </nav>
     </header>
-    <main><Adviser/></main>
+    <main>
+      match screen {
+        :advice => <Adviser/>
+        :ledger => <LedgerScreen/>
+      }
+    </main>
   </div>
+}
+
+view ScreenIcon(screen: Screen) {
+  <Icon
+    name={match screen {
+      :advice => icons.mail
+      :ledger => icons.book_open
+    }}
+  />
 }
 
 view Knot() {

@@ -1,7 +1,8 @@
-// The sentences that explain a suggestion.
+// The words that describe a gift, or explain a suggestion.
 import ./advice { Advice, Lean }
 import ./amounts { Yen, rules_out, yen }
 import ./customs { Party, going_rate }
+import ./gifts { Gift }
 import ./precedents { Precedent, Question, average_worth }
 
 pub fn describe(party: Party) -> Text {
@@ -10,6 +11,18 @@ pub fn describe(party: Party) -> Text {
   if party.size() == 0 { return "no seats" }
   if party.children == 0 { return adults }
   if party.adults == 0 { children } else { "{adults} and {children}" }
+}
+
+// Where a gift's return stands.
+pub fn reply(gift: Gift) -> Text {
+  match gift.reply {
+    :returned(it) => "{if gift.direction == :received { "Sent" } else { "Got" }} {yen(it.amount)}"
+    :waived => "Not needed"
+    :open if gift.is_owed() => "Owed"
+    :open if gift.was_thanked_at_table() => "At the meal"
+    :open if gift.calls_for_return() => "None noted"
+    :open => "Thanks only"
+  }
 }
 
 // What was given on the siblings' side may have gone to this very family, at an earlier occasion.

@@ -9,7 +9,7 @@ import ../rules/who { Who }
 import ../rules/wording
 import ./envelope { Envelope }
 import ./evidence { Precedents }
-import ./fields { OccasionIcon, PartyFields, WhoFields }
+import ./form_parts { OccasionIcon, PartyFields, WhoFields }
 
 // The question is kept here, so that it's still there after a look at another screen.
 var asked = if household.is_sample {

@@ -1,10 +1,10 @@
 /* Paper and ink keep their colors in dark mode. */
 .envelope { flex: none; width: 17rem; max-width: 100%; height: auto; overflow: visible }
 
-[data-cord=red] { --dark: #c42d2a; --pale: #fff; --trim: #c42d2a; --ink: #1d1a18 }
+[data-cord=red] { --dark: #c42d2a; --pale: #eeedf0; --trim: #c42d2a; --ink: #1d1a18 }
 [data-cord=gold] { --dark: #c42d2a; --pale: #e3bd5c; --trim: #d2a53c; --ink: #1d1a18 }
 /* A condolence is written in pale ink, as if thinned by tears. */
-[data-cord=black] { --dark: #2b2a2e; --pale: #fff; --trim: #b9b7c0; --ink: #6b6970 }
+[data-cord=black] { --dark: #2b2a2e; --pale: #eeedf0; --trim: #b9b7c0; --ink: #6b6970 }
 
 .paper { fill: #fffefb; filter: drop-shadow(0 3px 5px rgb(40 20 10 / .25)) }
 .fold { fill: #f5f0e6 }

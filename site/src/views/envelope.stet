@@ -91,7 +91,7 @@ view Cord(knot: Knot) {
 
 table cord_path(knot: Knot) -> Literal {
   :bow   => "M75 0H0C14 -36 58 -34 46 -14C38 -3 14 -4 0 0C6 12 16 30 28 48"
-  :fixed => "M75 0H36C18 0 14 24 -6 24C-30 24 -34 -4 -17 -6C-4 -7 6 6 -2 13C-12 20 -14 4 0 -6C12 -15 28 -22 46 -40"
+  :fixed => "M75 0H38C20 0 14 24 -8 24C-34 24 -38 -5 -18 -4C2 -2 28 -10 46 -38"
 }
 
 // The folded ornament in the corner, which only a celebration has.

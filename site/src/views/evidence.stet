@@ -6,7 +6,7 @@ import ../rules/amounts { yen }
 import ../rules/gifts { Gift }
 import ../rules/precedents { Precedent, Question, average_worth }
 import ../rules/wording
-import ./fields { OccasionIcon }
+import ./form_parts { OccasionIcon }
 import ./number_line { NumberLine }
 
 pub view Precedents(answer: Advice, question: Question, edit lean: Lean) {

@@ -1,0 +1,7 @@
+[data-direction=received] { color: var(--received) }
+[data-direction=given] { color: var(--given) }
+.direction { font-weight: 600 }
+
+.occasion { display: inline-flex; align-items: center; gap: .6rem }
+.occasion :global(svg) { flex: none; color: var(--mood) }
+.occasion small { display: block }

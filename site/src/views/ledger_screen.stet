@@ -1,0 +1,88 @@
+// Every gift in the ledger, to search, sort and add up.
+import fields
+import time { Date }
+import extra/data_table { DataTable, column }
+import ../household
+import ../rules/amounts { yen }
+import ../rules/gifts { Direction, Gift, GiftId }
+import ../rules/wording
+import ./form_parts { OccasionIcon }
+
+data Row {
+  id: Int,
+  date: Date,
+  family: Text,
+  occasion: Text,
+  note: Text,
+  direction: Text,
+  amount: Int,
+  reply: Text,
+}
+
+Row is fields.Fields
+
+live rows = household.book.gifts.map((id, gift) => Row {
+  id: Int(id),
+  date: gift.date,
+  family: household.book.family(gift.family).name,
+  occasion: gift.occasion.label,
+  note: gift.note,
+  direction: gift.direction.label,
+  amount: gift.amount,
+  reply: wording.reply(gift),
+})
+
+pub view LedgerScreen() {
+  live columns = [
+    column("date", "Date"),
+    column("family", "Family", filter: true, cell_class: "wrap"),
+    column("occasion", "Occasion", filter: true, cell_class: "wrap", also_shows: ["note"]),
+    column("direction", "Direction", filter: true),
+    column("amount", "Amount"),
+    column("reply", "Return gift"),
+  ]
+  live table = data_table.table(@rows, row => "{row.id}", @columns, default_sort: "-date")
+  live shown = @table.matching_rows()
+
+  <div class="stack">
+    <header class="screen-title"><h1>"Ledger"</h1></header>
+    <dl class="stats">
+      <div><dt>"Envelopes shown"</dt><dd>"{@shown.size}"</dd></div>
+      for direction in Direction.all {
+        total = @shown.filter(row => row.direction == direction.label).sum(row => row.amount)
+        <div><dt>{direction.label}</dt><dd data-direction={direction}>{yen(total)}</dd></div>
+      }
+    </dl>
+    <div class="card">
+      <DataTable
+        table={@table}
+        label="Gifts"
+        empty="No gifts yet. Start with the ones you remember best."
+      >
+        view cell(row, field) {
+          gift = household.book.gifts.get(GiftId(row.id)) else return
+          match field {
+            "occasion" => <OccasionCell gift={gift}/>
+            "direction" => <span class="direction" data-direction={gift.direction}>
+              {row.direction}
+            </span>
+            "amount" => <strong>{yen(row.amount)}</strong>
+            "reply" => <span class="reply" class.muted={not gift.is_owed()}>{row.reply}</span>
+            else => "{@table.cell_text(row, field)}"
+          }
+        }
+      </DataTable>
+    </div>
+  </div>
+}
+
+view OccasionCell(gift: Gift) {
+  <span class="occasion" data-mood={gift.occasion.mood}>
+    <OccasionIcon occasion={gift.occasion}/>
+    <span>
+      {gift.occasion.label}
+      if gift.was_thanked_at_table() { ", {wording.describe(gift.party)}" }
+      if not gift.note.is_empty() { <small class="muted">{gift.note}</small> }
+    </span>
+  </span>
+}
