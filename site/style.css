@@ -33,6 +33,7 @@ p { margin: 0 }
 
 .screen-title { display: flex; flex-wrap: wrap; align-items: center; justify-content: space-between; gap: .75rem }
 .screen-title h1 { font-size: 1.8rem }
+.pairs { display: grid; grid-template-columns: repeat(auto-fit, minmax(12rem, 1fr)); gap: 1rem; align-items: start }
 .hint { color: var(--muted-foreground); font-size: .875rem }
 
 @media (width < 40rem) {

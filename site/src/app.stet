@@ -1,6 +1,7 @@
 // The page's frame. The screen is named in the query string, so that any static host can serve it.
 import icons { Icon }
 import site
+import widgets/toasts
 import ./views/adviser { Adviser }
 import ./views/ledger_screen { LedgerScreen }
 
@@ -31,6 +32,7 @@ view Page(screen: Screen = :advice) at "/" {
         :ledger => <LedgerScreen/>
       }
     </main>
+    <toasts.ToastList/>
   </div>
 }
 

@@ -3,7 +3,8 @@ import json { Json }
 import locale
 import storage
 import time { Date }
-import ./rules/ledger { Ledger }
+import widgets/toasts
+import ./rules/ledger { Ledger, Refusal }
 import ./rules/sample
 
 data Saved { book: Ledger, is_sample: Bool }
@@ -22,6 +23,12 @@ live store = storage.slot(
 
 pub live book = @store.value.book
 pub live is_sample = @store.value.is_sample
+
+// `done` says what the change is, in the past tense.
+pub fn change(done: Str, make_change: pure fn(edit Ledger) fails Refusal) {
+  @store.change(saved => make_change(edit saved.book))
+  toasts.show("{done}.", kind: :success)
+}
 
 fn current_date() -> Date { locale.local_date(Clock.now()) else time.date(Clock.now()) }
 

@@ -1,4 +1,5 @@
 // Sums of money: which ones look right in an envelope, and which ones a household avoids.
+import unicode
 
 // This is the most that can be written on an envelope without the character for a hundred million.
 pub const max_yen = 99_999_999
@@ -52,3 +53,12 @@ pub fn nearest_allowed(target: Int, choices: [Yen], avoided: [Yen], tie: Tie) ->
 }
 
 pub fn yen(amount: Int) -> Text { "¥{amount.with_commas()}" }
+
+// Reads 30000, ¥30,000 or the same at full width. A misplaced comma may mean a missing zero, so
+// that is refused.
+pub fn read_yen(typed: Str) -> Yen? {
+  plain = unicode.nfkc(typed).replace("¥", "").replace("円", "")
+  figure = plain.trim()
+  amount = try Yen.of(try figure.replace(",", "").to_int())
+  if figure.has(',') and figure != amount.with_commas() { none } else { amount }
+}

@@ -27,3 +27,8 @@ test "there is no amount when every digit is avoided" {
 
 expect cash_amounts.all(amount => amount % smallest_note == 0)
 expect yen(1_234_500) == "¥1,234,500"
+
+test "an amount is read as people type it, and only in whole yen" {
+  expect read_yen(each("30000", " ¥30,000 ", "￥３０，０００", "30000円")) == 30_000
+  expect read_yen(each("", "0", "-5", "30,00", "100.5", "100000000", "lots")) is none
+}

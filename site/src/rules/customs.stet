@@ -45,6 +45,10 @@ pub fn Party.size(self) -> Int { @adults + @children }
 
 pub fn Occasion.has_meal(self) -> Bool { @adult_seat > 0 }
 
+pub fn Party.seated_at(self, occasion: Occasion) -> Party {
+  if occasion.has_meal() { self } else { Party {} }
+}
+
 pub fn meal_cost(occasion: Occasion, party: Party) -> Int {
   claim (result == 0) == (party.size() == 0 or occasion is not (:wedding | :memorial))
 

@@ -39,14 +39,14 @@ pub type Reply = open | waived | returned(ReturnGift)
 pub data ReturnGift { date: Date, amount: Yen, item: Text = "" }
 
 // Guests at a meal go home with their return gift, so nothing is sent to them afterward.
-pub fn Gift.was_thanked_at_table(self) -> Bool { @occasion.has_meal() and @party.size() > 0 }
+pub fn Gift.was_thanked_at_table(self) -> Bool { @party.seated_at(@occasion).size() > 0 }
 
-pub fn Gift.calls_for_return(self) -> Bool {
-  days_to_return(@occasion) is not none and not @was_thanked_at_table()
+pub fn calls_for_return(occasion: Occasion, party: Party) -> Bool {
+  days_to_return(occasion) is not none and party.seated_at(occasion).size() == 0
 }
 
 pub fn Gift.is_owed(self) -> Bool {
   claim if result { @direction == :received and @reply is :open }
 
-  @direction == :received and @reply is :open and @calls_for_return()
+  @direction == :received and @reply is :open and calls_for_return(@occasion, @party)
 }

@@ -18,7 +18,16 @@ pub type Ledger {
 
 pub Ledger is Json
 
-pub type Refusal = no_such_gift | no_such_family | name_taken | already_returned | before_the_gift
+pub table Refusal  | message: Str {
+  no_name          | "Enter the family's name."
+  name_taken       | "Another family has that name. Add a first name or a town to tell them apart."
+  bad_amount       | "Enter a whole number of yen, such as 10,000."
+  no_date          | "Enter the date."
+  no_such_gift     | "That gift is no longer in the ledger."
+  no_such_family   | "That family is no longer in the ledger."
+  already_returned | "That gift has already been settled."
+  before_the_gift  | "A return can't be dated before its gift."
+}
 
 // Four sounds like death, nine like suffering, and six like nothing.
 pub fn Ledger.new() -> Ledger {
@@ -88,6 +97,7 @@ pub fn Ledger.correct(edit self, id: GiftId, gift: Gift) {
 
   if not @families.has(gift.family) { fail Refusal.no_such_family }
   reply = @gifts.get(id)?.reply else fail Refusal.no_such_gift
+  if reply is :returned(sent) and sent.date < gift.date { fail Refusal.before_the_gift }
   @gifts[id] = Gift { ..gift, reply }
 }
 

@@ -1,8 +1,8 @@
 // A family as someone has named it in a form. It may not be in the ledger yet.
 import unicode
 import ./customs { Occasion, Party, Relation }
-import ./gifts { FamilyId }
-import ./ledger { Ledger }
+import ./gifts { FamilyId, Name }
+import ./ledger { Ledger, Refusal }
 import ./precedents { Question }
 
 // `sibling` is only for a new family, since the ledger knows the siblings of its own.
@@ -14,4 +14,11 @@ pub fn Who.question(self, book: Ledger, occasion: Occasion, party: Party) -> Que
   family = book.family_named(@name)
   siblings = if (family else @sibling) is some(id) { book.siblings_of(id) } else { [] }
   Question { family, siblings, relation: @relation, occasion, party }
+}
+
+pub fn Who.checked_name(self) -> Name { Name.of(unicode.trim(@name)) else fail Refusal.no_name }
+
+pub fn Who.find_or_add(self, edit book: Ledger) -> FamilyId {
+  name = @checked_name()
+  book.family_named(name) else book.add_family(name, @relation, sibling: @sibling)
 }

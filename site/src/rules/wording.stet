@@ -2,7 +2,7 @@
 import ./advice { Advice, Lean }
 import ./amounts { Yen, rules_out, yen }
 import ./customs { Party, going_rate }
-import ./gifts { Gift }
+import ./gifts { Gift, calls_for_return }
 import ./precedents { Precedent, Question, average_worth }
 
 pub fn describe(party: Party) -> Text {
@@ -20,7 +20,7 @@ pub fn reply(gift: Gift) -> Text {
     :waived => "Not needed"
     :open if gift.is_owed() => "Owed"
     :open if gift.was_thanked_at_table() => "At the meal"
-    :open if gift.calls_for_return() => "None noted"
+    :open if calls_for_return(gift.occasion, gift.party) => "None noted"
     :open => "Thanks only"
   }
 }

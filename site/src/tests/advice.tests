@@ -1,9 +1,7 @@
-import test_tabs { BrowserTab, css, open_tab }
-import ../app
+import test_tabs { css, open_tab }
+import ./helpers { amount }
 
 with test_tabs
-
-fn amount(tab: BrowserTab) -> Text { tab.texts(css(".amount")).join(" ") }
 
 test "the first visit advises on a cousin's wedding, and follows who attends" {
   tab = open_tab("/")

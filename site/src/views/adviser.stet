@@ -1,8 +1,10 @@
 // The first screen: a question on one side, and its answer on the other.
+import router
 import ../household
 import ../rules/advice { Advice, Lean, advise }
 import ../rules/amounts { Yen, yen }
 import ../rules/customs { Occasion, Party }
+import ../rules/entry { Entry }
 import ../rules/etiquette
 import ../rules/sample
 import ../rules/who { Who }
@@ -10,6 +12,7 @@ import ../rules/wording
 import ./envelope { Envelope }
 import ./evidence { Precedents }
 import ./form_parts { OccasionIcon, PartyFields, WhoFields }
+import ./gift_form { GiftForm }
 
 // The question is kept here, so that it's still there after a look at another screen.
 var asked = if household.is_sample {
@@ -22,7 +25,7 @@ var occasion = Occasion.wedding
 var guests = Party { adults: 2 }
 var lean = Lean.halfway
 
-live party = if @occasion.has_meal() { @guests } else { Party {} }
+live party = @guests.seated_at(@occasion)
 live question = @asked.question(household.book, @occasion, @party)
 live answer = advise(household.book.gifts.values(), household.book.avoided, @question, @lean)
 
@@ -73,6 +76,7 @@ view Amount() {
     <p class="amount" aria-live="polite">{yen(amount)}</p>
     <p class="reasons">{wording.reasons(@answer, @question, @lean, household.book.avoided)}</p>
     <Etiquette amount={amount}/>
+    <RecordButton amount={amount}/>
   } else {
     <p class="alert warning" role="alert">
       "Your list of numbers to avoid rules out every suitable amount."
@@ -98,4 +102,30 @@ view Etiquette(amount: Yen) {
     <dt>"Write"</dt>
     <dd><i>{@wrapping.reading}</i> " above the cord, and your name below it"</dd>
   </dl>
+}
+
+// Once the gift is recorded it would be its own precedent, so the page moves on to the ledger.
+view RecordButton(amount: Yen) {
+  var recording: Entry? = none
+
+  fn begin() {
+    @recording = Entry {
+      who: @asked,
+      direction: :given,
+      occasion: @occasion,
+      date: household.today,
+      amount: amount.with_commas(),
+      party: @party,
+    }
+  }
+
+  fn finish() {
+    (@recording, @asked) = (none, Who {})
+    router.push("?screen=ledger")
+  }
+
+  <button class="primary" on.click={begin()}>"Record this gift"</button>
+  if @recording is some(start) {
+    <GiftForm start={start} on.close={@recording = none} on.saved={finish()}/>
+  }
 }

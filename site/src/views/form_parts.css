@@ -4,3 +4,5 @@
 .stepper { display: flex; align-items: center; gap: .25rem }
 .stepper span { flex: 1 }
 .stepper output { width: 2rem; text-align: center; font-weight: 600; font-variant-numeric: tabular-nums }
+
+.other-buttons { margin-inline-end: auto }

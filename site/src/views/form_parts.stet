@@ -3,6 +3,7 @@ import icons { Icon }
 import locale
 import text_search
 import widgets/combobox
+import widgets/dialog
 import ../household
 import ../rules/customs { Guests, Occasion, Party, Relation, max_guests }
 import ../rules/gifts { FamilyId }
@@ -127,4 +128,36 @@ pub view OccasionIcon(occasion: Occasion) {
       :memorial => icons.flame
     }}
   />
+}
+
+pub view AmountField(label: Str, edit text: Text) {
+  <label>
+    {label}
+    <span class="input">
+      "¥" <input aria-label={label} inputmode="numeric" autocomplete="off" value={edit @text}/>
+    </span>
+  </label>
+}
+
+// A stray click outside doesn't close it, since that would lose what has been typed.
+pub view FormDialog(
+  title: Str,
+  problem: Text?,
+  fields: view(),
+  buttons: view(),
+  on.submit,
+  on.close,
+) {
+  <dialog.AlertDialog aria-label={title} on.close={on.close()}>
+    <form on.submit={on.submit()}>
+      <h2>{title}</h2>
+      fields()
+      if problem is some(message) { <p class="alert danger" role="alert">{message}</p> }
+      <footer>
+        <span class="other-buttons">buttons()</span>
+        <button type="button" on.click={on.close()}>"Cancel"</button>
+        <button class="primary">"Save"</button>
+      </footer>
+    </form>
+  </dialog.AlertDialog>
 }

@@ -1,12 +1,15 @@
 // Every gift in the ledger, to search, sort and add up.
 import fields
+import icons { Icon }
 import time { Date }
 import extra/data_table { DataTable, column }
 import ../household
 import ../rules/amounts { yen }
+import ../rules/entry { Entry }
 import ../rules/gifts { Direction, Gift, GiftId }
 import ../rules/wording
 import ./form_parts { OccasionIcon }
+import ./gift_form { GiftForm }
 
 data Row {
   id: Int,
@@ -33,6 +36,8 @@ live rows = household.book.gifts.map((id, gift) => Row {
 })
 
 pub view LedgerScreen() {
+  var editing: Entry? = none
+
   live columns = [
     column("date", "Date"),
     column("family", "Family", filter: true, cell_class: "wrap"),
@@ -40,12 +45,18 @@ pub view LedgerScreen() {
     column("direction", "Direction", filter: true),
     column("amount", "Amount"),
     column("reply", "Return gift"),
+    data_table.actions_column("Correct"),
   ]
   live table = data_table.table(@rows, row => "{row.id}", @columns, default_sort: "-date")
   live shown = @table.matching_rows()
 
   <div class="stack">
-    <header class="screen-title"><h1>"Ledger"</h1></header>
+    <header class="screen-title">
+      <h1>"Ledger"</h1>
+      <button class="primary" on.click={@editing = Entry { date: household.today }}>
+        <Icon name={icons.plus}/>"Record a gift"
+      </button>
+    </header>
     <dl class="stats">
       <div><dt>"Envelopes shown"</dt><dd>"{@shown.size}"</dd></div>
       for direction in Direction.all {
@@ -68,11 +79,21 @@ pub view LedgerScreen() {
             </span>
             "amount" => <strong>{yen(row.amount)}</strong>
             "reply" => <span class="reply" class.muted={not gift.is_owed()}>{row.reply}</span>
+            "actions" => <button
+              class="icon ghost small"
+              aria-label="Correct {row.family}, {row.occasion}, {row.date}"
+              on.click={@editing = Entry.of(household.book, GiftId(row.id), gift)}
+            >
+              <Icon name={icons.pencil}/>
+            </button>
             else => "{@table.cell_text(row, field)}"
           }
         }
       </DataTable>
     </div>
+    if @editing is some(start) {
+      <GiftForm start={start} on.close={@editing = none} on.saved={@editing = none}/>
+    }
   </div>
 }
 

@@ -1,0 +1,82 @@
+// The dialog for recording a gift, or for correcting one.
+import ../household
+import ../rules/customs { Occasion }
+import ../rules/entry { Entry }
+import ../rules/gifts { Direction }
+import ./form_parts { AmountField, FormDialog, PartyFields, WhoFields }
+
+pub view GiftForm(start: Entry, on.close, on.saved) {
+  var draft = start
+  var problem: Text? = none
+
+  live is_received = @draft.direction == :received
+
+  fn save() {
+    filled = copy @draft
+    done = if filled.id is none { "Recorded a gift" } else { "Corrected a gift" }
+    household.change(done, book => filled.save(edit book)) catch refusal {
+      @problem = refusal.message
+      return
+    }
+
+    on.saved()
+  }
+
+  fn remove() {
+    id = start.id else return
+    household.change("Removed a gift", book => book.remove_gift(id)) catch _ {}
+    on.close()
+  }
+
+  <FormDialog
+    title={if start.id is none { "Record a gift" } else { "Correct a gift" }}
+    problem={@problem}
+    on.submit={save()}
+    on.close={on.close()}
+  >
+    view fields() {
+      <div class="segmented" role="group" aria-label="Direction">
+        for choice in Direction.all {
+          <button
+            type="button"
+            aria-pressed={choice == @draft.direction}
+            on.click={@draft.direction = choice}
+          >
+            if choice == :received { "We received" } else { "We gave" }
+          </button>
+        }
+      </div>
+      <div class="pairs">
+        <WhoFields label={if @is_received { "From" } else { "To" }} who={edit @draft.who}/>
+      </div>
+      <div class="pairs">
+        <label>
+          "Occasion"
+          <select value={edit @draft.occasion}>
+            for choice in Occasion.all { <option value={choice.name}>{choice.label}</option> }
+          </select>
+        </label>
+        <label>"Date" <input type="date" value={edit @draft.date}/></label>
+        <AmountField label="Amount" text={edit @draft.amount}/>
+        <label>"Note" <input value={edit @draft.note}/></label>
+      </div>
+      if @draft.occasion.has_meal() {
+        <PartyFields
+          legend={if @is_received { "Who came to the meal?" } else { "Who goes to the meal?" }}
+          party={edit @draft.party}
+        />
+      }
+      if @draft.would_be_owed() {
+        <label>
+          <input type="checkbox" checked={edit @draft.is_settled}/>
+          "Its return gift is already dealt with"
+        </label>
+      }
+    }
+    view buttons() {
+      if start.id is not none {
+        <button type="button" class="ghost danger" on.click={remove()}>"Remove this gift"</button>
+      }
+    }
+  </FormDialog>
+}
