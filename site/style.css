@@ -27,6 +27,7 @@ h2 { font-size: 1.25rem }
 p { margin: 0 }
 
 .brand { font-family: var(--font-heading); font-size: 1.15rem }
+.undo { flex-wrap: nowrap; gap: 0 }
 .knot { width: 1.75rem; height: 1.75rem; flex: none }
 .knot rect { fill: #b5302a }
 .knot path { fill: none; stroke: #fff; stroke-width: 1.7; stroke-linecap: round }

@@ -2,6 +2,7 @@
 import icons { Icon }
 import site
 import widgets/toasts
+import ./household
 import ./views/adviser { Adviser }
 import ./views/ledger_screen { LedgerScreen }
 
@@ -25,6 +26,7 @@ view Page(screen: Screen = :advice) at "/" {
           </a>
         }
       </nav>
+      <UndoButtons/>
     </header>
     <main>
       match screen {
@@ -33,6 +35,28 @@ view Page(screen: Screen = :advice) at "/" {
       }
     </main>
     <toasts.ToastList/>
+  </div>
+}
+
+view UndoButtons() {
+  <div class="row undo">
+    <button
+      class="ghost"
+      aria-label="Undo"
+      disabled={not household.can_undo}
+      on.click={household.undo_last()}
+    >
+      <Icon name={icons.undo_2}/><span class="wide-only">"Undo"</span>
+    </button>
+    <button
+      class="ghost icon"
+      aria-label="Redo"
+      title="Redo"
+      disabled={not household.can_redo}
+      on.click={household.redo_last()}
+    >
+      <Icon name={icons.redo_2}/>
+    </button>
   </div>
 }
 

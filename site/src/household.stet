@@ -3,12 +3,22 @@ import json { Json }
 import locale
 import storage
 import time { Date }
+import extra/undo
 import widgets/toasts
 import ./rules/ledger { Ledger, Refusal }
 import ./rules/sample
 
 data Saved { book: Ledger, is_sample: Bool }
 Saved is Json
+
+// A step of the history, with the change that led to it.
+data Version { saved: Saved, done: Text }
+
+const max_undo_steps = 50
+
+// Another tab's change empties this, or Undo would erase that tab's work.
+var history = undo.History<Version>.new(max_steps: max_undo_steps)
+var last_done = ""
 
 pub var today = current_date()
 
@@ -19,15 +29,48 @@ live store = storage.slot(
   storage_key,
   Saved { book: sample.household(@today), is_sample: true },
   area: :unsent,
+  on.outside_change: @history.clear(),
 )
 
 pub live book = @store.value.book
 pub live is_sample = @store.value.is_sample
+pub live can_undo = @history.can_undo()
+pub live can_redo = @history.can_redo()
 
 // `done` says what the change is, in the past tense.
 pub fn change(done: Str, make_change: pure fn(edit Ledger) fails Refusal) {
-  @store.change(saved => make_change(edit saved.book))
+  before = @store.change(saved => {
+    unchanged = copy saved
+    make_change(edit saved.book)
+    unchanged
+  })
+
+  remember(before, done)
+}
+
+fn remember(before: Saved, done: Str) {
+  @history.record(Version { saved: before, done: @last_done })
+  @last_done = done
   toasts.show("{done}.", kind: :success)
+}
+
+pub fn undo_last() {
+  var version = Version { saved: @store.value, done: @last_done }
+  if not @history.undo(edit version) { return }
+  toasts.show("Undone: {@last_done}.")
+  go_to(version)
+}
+
+pub fn redo_last() {
+  var version = Version { saved: @store.value, done: @last_done }
+  if not @history.redo(edit version) { return }
+  toasts.show("Redone: {version.done}.")
+  go_to(version)
+}
+
+fn go_to(version: Version) {
+  @store.set(version.saved)
+  @last_done = version.done
 }
 
 fn current_date() -> Date { locale.local_date(Clock.now()) else time.date(Clock.now()) }

@@ -77,3 +77,19 @@ test "two tabs with forms open at once both keep their gifts" {
   second.click("Save")
   expect totals(first) == ["20", "¥418,000", "¥185,000"] and totals(second) == totals(first)
 }
+
+test "a change can be undone and redone, until another tab saves" {
+  tab = open_screen("ledger")
+  expect tab.is_disabled("Undo")
+  begin_gift(tab, "Kenji Abe", "Birth", "3000")
+  tab.click("Save")
+  tab.click("Undo")
+  expect totals(tab)[0] == "18" and tab.is_visible("Undone: Recorded a gift.")
+  tab.click("Redo")
+  expect totals(tab)[0] == "19" and not tab.is_disabled("Undo")
+
+  other = open_screen("ledger")
+  begin_gift(other, "Kenji Abe", "Funeral", "5000")
+  other.click("Save")
+  expect totals(tab)[0] == "20" and tab.is_disabled("Undo")
+}
