@@ -28,12 +28,13 @@ p { margin: 0 }
 
 .brand { font-family: var(--font-heading); font-size: 1.15rem }
 .undo { flex-wrap: nowrap; gap: 0 }
+.count { min-width: 1.25rem; padding-inline: .3rem; border-radius: 1rem; background: var(--primary); color: var(--primary-foreground); font-size: .75rem; line-height: 1.25rem; text-align: center }
 .knot { width: 1.75rem; height: 1.75rem; flex: none }
 .knot rect { fill: #b5302a }
 .knot path { fill: none; stroke: #fff; stroke-width: 1.7; stroke-linecap: round }
 
 .screen-title { display: flex; flex-wrap: wrap; align-items: center; justify-content: space-between; gap: .75rem }
-.screen-title h1 { font-size: 1.8rem }
+.screen-title h1 { margin: 0; font-size: 1.8rem }
 .pairs { display: grid; grid-template-columns: repeat(auto-fit, minmax(12rem, 1fr)); gap: 1rem; align-items: start }
 .hint { color: var(--muted-foreground); font-size: .875rem }
 

@@ -5,11 +5,13 @@ import widgets/toasts
 import ./household
 import ./views/adviser { Adviser }
 import ./views/ledger_screen { LedgerScreen }
+import ./views/returns_screen { ReturnsScreen }
 
 const config = site.Config { base: "./" }
 
 table Screen | label: Str {
   advice     | "Advice"
+  returns    | "Returns"
   ledger     | "Ledger"
 }
 
@@ -20,9 +22,16 @@ view Page(screen: Screen = :advice) at "/" {
       <a class="brand" href="?screen=advice"><Knot/>"What Goes in the Envelope"</a>
       <nav>
         for it in Screen.all {
-          <a href="?screen={it.name}" aria-current={if it == screen { "page" }}>
+          <a
+            href="?screen={it.name}"
+            aria-label={it.label}
+            aria-current={if it == screen { "page" }}
+          >
             <ScreenIcon screen={it}/>
             {it.label}
+            if it == :returns and not household.owed.is_empty() {
+              <span class="count">"{household.owed.size}"</span>
+            }
           </a>
         }
       </nav>
@@ -31,6 +40,7 @@ view Page(screen: Screen = :advice) at "/" {
     <main>
       match screen {
         :advice => <Adviser/>
+        :returns => <ReturnsScreen/>
         :ledger => <LedgerScreen/>
       }
     </main>
@@ -64,6 +74,7 @@ view ScreenIcon(screen: Screen) {
   <Icon
     name={match screen {
       :advice => icons.mail
+      :returns => icons.gift
       :ledger => icons.book_open
     }}
   />

@@ -5,7 +5,10 @@ import storage
 import time { Date }
 import extra/undo
 import widgets/toasts
-import ./rules/ledger { Ledger, Refusal }
+import ./rules/entry { Entry }
+import ./rules/gifts { GiftId, ReturnGift }
+import ./rules/ledger { Ledger }
+import ./rules/returns
 import ./rules/sample
 
 data Saved { book: Ledger, is_sample: Bool }
@@ -34,11 +37,29 @@ live store = storage.slot(
 
 pub live book = @store.value.book
 pub live is_sample = @store.value.is_sample
+pub live owed = returns.owed(@book)
 pub live can_undo = @history.can_undo()
 pub live can_redo = @history.can_redo()
 
+pub fn save_gift(filled: Entry) {
+  change(
+    if filled.id is none { "Recorded a gift" } else { "Corrected a gift" },
+    it => filled.save(edit it),
+  )
+}
+
+pub fn remove_gift(id: GiftId) { change("Removed a gift", it => it.remove_gift(id)) }
+
+pub fn record_return(id: GiftId, sent: ReturnGift) {
+  change("Recorded a return gift", it => it.settle(id, :returned(sent)))
+}
+
+pub fn waive_return(id: GiftId) { change("Waived a return gift", it => it.settle(id, :waived)) }
+
+pub fn reopen(id: GiftId) { change("Took back a return", it => it.reopen(id)) }
+
 // `done` says what the change is, in the past tense.
-pub fn change(done: Str, make_change: pure fn(edit Ledger) fails Refusal) {
+fn change<E>(done: Str, make_change: pure fn(edit Ledger) fails E) fails E {
   before = @store.change(saved => {
     unchanged = copy saved
     make_change(edit saved.book)

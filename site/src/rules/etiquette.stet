@@ -97,3 +97,13 @@ pub fn describe_notes(amount: Yen, occasion: Occasion) -> Text {
   counted = notes_for(amount).map(notes => "{notes.count} × {yen(notes.value)}").join(" + ")
   "{counted}, {if occasion.mood == :celebration { "crisp and new" } else { "clean but not new" }}"
 }
+
+// After an illness or a death, one sends something that gets used up, so that nothing lingers.
+pub fn return_idea(occasion: Occasion, budget: Int) -> Str {
+  if budget >= 10_000 { return "A gift catalog lets them choose." }
+  match occasion.mood {
+    :celebration => "Good towels or a box of sweets would suit."
+    :sympathy => "Soap or sweets would suit, since they get used up."
+    :condolence => "Tea or nori would suit, since they get used up."
+  }
+}

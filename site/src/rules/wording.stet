@@ -3,7 +3,9 @@ import ./advice { Advice, Lean }
 import ./amounts { Yen, rules_out, yen }
 import ./customs { Party, going_rate }
 import ./gifts { Gift, calls_for_return }
+import ./ledger { Ledger }
 import ./precedents { Precedent, Question, average_worth }
+import ./returns { Suggestion }
 
 pub fn describe(party: Party) -> Text {
   adults = party.adults.with_noun("adult", "adults")
@@ -23,6 +25,27 @@ pub fn reply(gift: Gift) -> Text {
     :open if calls_for_return(gift.occasion, gift.party) => "None noted"
     :open => "Thanks only"
   }
+}
+
+pub fn deadline(days_left: Int) -> Text {
+  days = days_left.abs().with_noun("day", "days")
+  if days_left == 0 { return "Due today" }
+  if days_left < 0 { "{days} late" } else { "{days} left" }
+}
+
+pub fn basis(suggestion: Suggestion, book: Ledger) -> Text {
+  rule = match suggestion.basis {
+    :half => "Half of their gift"
+    :third => "A third, since their gift was large"
+    :between => "Between a third and a half of their gift"
+    :same_as(other) => "What you sent {book.family(other.family).name} for the same gift"
+  }
+
+  if suggestion.amount is some(amount) and amount != suggestion.target {
+    return "{rule}, moved from {yen(suggestion.target)} to a fitting amount"
+  }
+
+  rule
 }
 
 // What was given on the siblings' side may have gone to this very family, at an earlier occasion.

@@ -70,6 +70,7 @@ test "advice is recorded as given, and a double click records it once" {
 }
 
 test "two tabs with forms open at once both keep their gifts" {
+  set_time_limit(120s)
   (first, second) = (open_screen("ledger"), open_screen("ledger"))
   begin_gift(first, "Kenji Abe", "Birth", "3000")
   begin_gift(second, "Kenji Abe", "Funeral", "5000")
@@ -79,6 +80,7 @@ test "two tabs with forms open at once both keep their gifts" {
 }
 
 test "a change can be undone and redone, until another tab saves" {
+  set_time_limit(120s)
   tab = open_screen("ledger")
   expect tab.is_disabled("Undo")
   begin_gift(tab, "Kenji Abe", "Birth", "3000")

@@ -13,6 +13,7 @@ import ./envelope { Envelope }
 import ./evidence { Precedents }
 import ./form_parts { OccasionIcon, PartyFields, WhoFields }
 import ./gift_form { GiftForm }
+import ./returns_screen { OwedCard }
 
 // The question is kept here, so that it's still there after a look at another screen.
 var asked = if household.is_sample {
@@ -32,11 +33,12 @@ live answer = advise(household.book.gifts.values(), household.book.avoided, @que
 pub view Adviser() {
   <div class="adviser">
     <QuestionForm/>
-    <div class="answer">
+    <div class="answer" tabindex="-1">
       <section class="verdict" aria-label="Suggested amount" data-mood={@occasion.mood}>
         <Envelope occasion={@occasion} amount={@answer.amount}/>
         <div class="verdict-words"><Amount/></div>
       </section>
+      for owed in household.owed if owed.gift.family == @question.family { <OwedCard owed={owed}/> }
       <Precedents answer={@answer} question={@question} lean={edit @lean}/>
     </div>
   </div>

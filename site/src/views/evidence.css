@@ -1,4 +1,5 @@
 header { display: flex; flex-wrap: wrap; align-items: center; justify-content: space-between; gap: .75rem }
+h2 { margin: 0 }
 
 .sides { display: grid; grid-template-columns: repeat(auto-fit, minmax(min(16rem, 100%), 1fr)); gap: 1rem 2rem }
 .from-them { --side: var(--received) }

@@ -6,3 +6,4 @@
 .stepper output { width: 2rem; text-align: center; font-weight: 600; font-variant-numeric: tabular-nums }
 
 .other-buttons { margin-inline-end: auto }
+.form-dialog { width: 36rem }

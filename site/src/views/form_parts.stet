@@ -134,7 +134,12 @@ pub view AmountField(label: Str, edit text: Text) {
   <label>
     {label}
     <span class="input">
-      "¥" <input aria-label={label} inputmode="numeric" autocomplete="off" value={edit @text}/>
+      <span>"¥"</span> <input
+        aria-label={label}
+        inputmode="numeric"
+        autocomplete="off"
+        value={edit @text}
+      />
     </span>
   </label>
 }
@@ -148,7 +153,7 @@ pub view FormDialog(
   on.submit,
   on.close,
 ) {
-  <dialog.AlertDialog aria-label={title} on.close={on.close()}>
+  <dialog.AlertDialog class="form-dialog" aria-label={title} on.close={on.close()}>
     <form on.submit={on.submit()}>
       <h2>{title}</h2>
       fields()

@@ -12,9 +12,7 @@ pub view GiftForm(start: Entry, on.close, on.saved) {
   live is_received = @draft.direction == :received
 
   fn save() {
-    filled = copy @draft
-    done = if filled.id is none { "Recorded a gift" } else { "Corrected a gift" }
-    household.change(done, book => filled.save(edit book)) catch refusal {
+    household.save_gift(@draft) catch refusal {
       @problem = refusal.message
       return
     }
@@ -23,8 +21,7 @@ pub view GiftForm(start: Entry, on.close, on.saved) {
   }
 
   fn remove() {
-    id = start.id else return
-    household.change("Removed a gift", book => book.remove_gift(id)) catch _ {}
+    household.remove_gift(start.id else return)
     on.close()
   }
 

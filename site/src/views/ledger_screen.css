@@ -5,3 +5,6 @@
 .occasion { display: inline-flex; align-items: center; gap: .6rem }
 .occasion :global(svg) { flex: none; color: var(--mood) }
 .occasion small { display: block }
+
+.reply { font-weight: 600 }
+.reply.muted { color: var(--muted-foreground); font-weight: 400; text-decoration-color: var(--border) }

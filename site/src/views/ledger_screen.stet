@@ -10,6 +10,7 @@ import ../rules/gifts { Direction, Gift, GiftId }
 import ../rules/wording
 import ./form_parts { OccasionIcon }
 import ./gift_form { GiftForm }
+import ./return_form { ReturnDialog }
 
 data Row {
   id: Int,
@@ -37,6 +38,7 @@ live rows = household.book.gifts.map((id, gift) => Row {
 
 pub view LedgerScreen() {
   var editing: Entry? = none
+  var settling: GiftId? = none
 
   live columns = [
     column("date", "Date"),
@@ -78,7 +80,13 @@ pub view LedgerScreen() {
               {row.direction}
             </span>
             "amount" => <strong>{yen(row.amount)}</strong>
-            "reply" => <span class="reply" class.muted={not gift.is_owed()}>{row.reply}</span>
+            "reply" => <button
+              class="link reply"
+              class.muted={not gift.is_owed()}
+              on.click={@settling = GiftId(row.id)}
+            >
+              {row.reply}
+            </button>
             "actions" => <button
               class="icon ghost small"
               aria-label="Correct {row.family}, {row.occasion}, {row.date}"
@@ -91,6 +99,7 @@ pub view LedgerScreen() {
         }
       </DataTable>
     </div>
+    if @settling is some(id) { <ReturnDialog id={id} on.close={@settling = none}/> }
     if @editing is some(start) {
       <GiftForm start={start} on.close={@editing = none} on.saved={@editing = none}/>
     }

@@ -1,0 +1,71 @@
+import test_tabs { BrowserTab, css, open_tab }
+import ./helpers { begin_gift, open_screen, totals }
+
+with test_tabs
+
+fn creditors(tab: BrowserTab) -> List<Text> { tab.texts(css(".owed > div > h2")) }
+
+test "what is owed is listed with its cost, soonest first" {
+  tab = open_screen("returns")
+  expect creditors(tab) == ["Owed to Takumi Hayashi", "Owed to Daiki Mori", "Owed to Sota Mori"]
+  expect tab.texts(css(".owed .badge")) == ["3 days late", "6 days left", "21 days left"]
+  expect tab.texts(css(".cost")) == ["¥10,000", "¥5,000", "¥5,000"]
+  expect tab.texts(css(".basis"))[1] == "What you sent Emi Kondo for the same gift"
+  expect tab.texts(css(".budget")) == ["3 still to send, for about ¥20,000 in all"]
+}
+
+test "the advice shows only what is owed to that family, and a return settles just that" {
+  tab = open_tab("/")
+  expect creditors(tab) == ["Owed to Sota Mori"]
+  tab.click("Settle with Sota Mori")
+  expect tab.value("Its value") == "5,000"
+  tab.click("Save")
+  expect creditors(tab) == [] and tab.texts(css(".count")) == ["2"]
+  tab.click("Ledger")
+  expect totals(tab) == ["18", "¥410,000", "¥185,000"]
+}
+
+test "a return can't come before its gift, and can be waived" {
+  tab = open_screen("returns")
+  tab.click("Settle with Daiki Mori")
+  tab.type("Date", "1999-01-01")
+  tab.click("Save")
+  expect tab.is_visible("A return can't be dated before its gift.")
+  tab.click("No return is needed")
+  expect creditors(tab) == ["Owed to Takumi Hayashi", "Owed to Sota Mori"]
+}
+
+test "their return to us creates no obligation" {
+  tab = open_screen("ledger")
+  tab.type(css("input[type=search]"), "New home")
+  tab.click("None noted")
+  tab.type("Its value", "15000")
+  tab.click("Save")
+  expect tab.texts(css("tbody .reply")) == ["Got ¥15,000"] and tab.texts(css(".count")) == ["3"]
+}
+
+test "a return that is taken back is owed again" {
+  tab = open_screen("ledger")
+  tab.click("Sent ¥2,000")
+  expect tab.texts(css(".settled"))[0].starts_with("Green tea, worth ¥2,000, on ")
+  tab.click("Take it back")
+  expect tab.texts(css(".count")) == ["4"]
+}
+
+test "an old gift can be entered as already dealt with" {
+  tab = open_screen("ledger")
+  begin_gift(tab, "Kenji Abe", "Birth", "3000")
+  tab.click("Its return gift is already dealt with")
+  tab.click("Save")
+  expect totals(tab)[0] == "19" and tab.texts(css(".count")) == ["3"]
+}
+
+test "a gift that another tab settles can't be settled again" {
+  set_time_limit(120s)
+  (first, second) = (open_screen("ledger"), open_screen("returns"))
+  first.type(css("input[type=search]"), "Takumi")
+  first.click(css("tbody .reply"))
+  second.click("Settle with Takumi Hayashi")
+  second.click("Save")
+  expect first.is_visible("Take it back") and not first.is_visible("Save")
+}
