@@ -4,6 +4,7 @@ import site
 import widgets/toasts
 import ./household
 import ./views/adviser { Adviser }
+import ./views/families_screen { FamiliesScreen }
 import ./views/ledger_screen { LedgerScreen }
 import ./views/returns_screen { ReturnsScreen }
 
@@ -13,6 +14,7 @@ table Screen | label: Str {
   advice     | "Advice"
   returns    | "Returns"
   ledger     | "Ledger"
+  families   | "Families"
 }
 
 view Page(screen: Screen = :advice) at "/" {
@@ -42,6 +44,7 @@ view Page(screen: Screen = :advice) at "/" {
         :advice => <Adviser/>
         :returns => <ReturnsScreen/>
         :ledger => <LedgerScreen/>
+        :families => <FamiliesScreen/>
       }
     </main>
     <toasts.ToastList/>
@@ -76,6 +79,7 @@ view ScreenIcon(screen: Screen) {
       :advice => icons.mail
       :returns => icons.gift
       :ledger => icons.book_open
+      :families => icons.users
     }}
   />
 }

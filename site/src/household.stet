@@ -6,10 +6,11 @@ import time { Date }
 import extra/undo
 import widgets/toasts
 import ./rules/entry { Entry }
-import ./rules/gifts { GiftId, ReturnGift }
+import ./rules/gifts { FamilyId, GiftId, ReturnGift }
 import ./rules/ledger { Ledger }
 import ./rules/returns
 import ./rules/sample
+import ./rules/who { Who }
 
 data Saved { book: Ledger, is_sample: Bool }
 Saved is Json
@@ -57,6 +58,17 @@ pub fn record_return(id: GiftId, sent: ReturnGift) {
 pub fn waive_return(id: GiftId) { change("Waived a return gift", it => it.settle(id, :waived)) }
 
 pub fn reopen(id: GiftId) { change("Took back a return", it => it.reopen(id)) }
+
+pub fn save_family(id: FamilyId?, who: Who) {
+  name = who.checked_name()
+  if id is some(known) {
+    change("Changed a family", it => it.edit_family(known, name, who.relation, who.sibling))
+  } else {
+    change("Added a family", it => { _ = it.add_family(name, who.relation, sibling: who.sibling) })
+  }
+}
+
+pub fn remove_family(id: FamilyId) { change("Removed a family", it => it.remove_family(id)) }
 
 // `done` says what the change is, in the past tense.
 fn change<E>(done: Str, make_change: pure fn(edit Ledger) fails E) fails E {

@@ -21,6 +21,7 @@ pub Ledger is Json
 pub table Refusal  | message: Str {
   no_name          | "Enter the family's name."
   name_taken       | "Another family has that name. Add a first name or a town to tell them apart."
+  has_gifts        | "This family still has gifts in the ledger. Remove those first."
   bad_amount       | "Enter a whole number of yen, such as 10,000."
   no_date          | "Enter the date."
   no_such_gift     | "That gift is no longer in the ledger."
@@ -71,6 +72,35 @@ pub fn Ledger.add_family(
   @next_id += 1
   @families[id] = Family { name, relation, siblings }
   id
+}
+
+// Gifts that were entered under the family's old relation take the new one.
+pub fn Ledger.edit_family(
+  edit self,
+  id: FamilyId,
+  name: Name,
+  relation: Relation,
+  sibling: FamilyId?,
+) {
+  claim every gift_id, gift in old @gifts {
+    @gifts.get(gift_id) is some(now) and now == Gift { ..gift, relation: now.relation }
+  }
+
+  old_relation = @families.get(id)?.relation else fail Refusal.no_such_family
+  if @family_named(name) is some(other) and other != id { fail Refusal.name_taken }
+  siblings = @group_beside(sibling)
+  @next_id += 1
+  @families[id] = Family { name, relation, siblings }
+  for _, edit gift in @gifts {
+    if gift.family == id and gift.relation == old_relation { gift.relation = relation }
+  }
+}
+
+pub fn Ledger.remove_family(edit self, id: FamilyId) {
+  claim identical(@gifts, old @gifts)
+
+  if @gifts.any((_, gift) => gift.family == id) { fail Refusal.has_gifts }
+  @families.retain((other, _) => other != id)
 }
 
 // With no sibling, this is a group that nobody is in yet.

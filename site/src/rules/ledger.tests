@@ -43,3 +43,13 @@ test "a ledger reads back from JSON, unless a gift's family is missing" {
   expect json.try_decode<Ledger>(text) == book
   expect json.try_decode<Ledger>(text.replace(`"family":1`, `"family":7`)) is none
 }
+
+test "a family's new relation reaches only the gifts that had its old one" {
+  var book = Ledger()
+  mori = book.add_family("Mori", :cousin)
+  book.record(given(mori, :birth, 10_000))
+  book.record(given(mori, :wedding, 50_000, relation: :niece))
+  book.record(given(book.add_family("Sato", :cousin), :birth, 10_000))
+  book.edit_family(mori, "Mori", :sibling, none)
+  expect book.gifts.values().map(gift => gift.relation) == [:sibling, :niece, :cousin]
+}

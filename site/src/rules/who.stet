@@ -5,8 +5,14 @@ import ./gifts { FamilyId, Name }
 import ./ledger { Ledger, Refusal }
 import ./precedents { Question }
 
-// `sibling` is only for a new family, since the ledger knows the siblings of its own.
+// `sibling` is any one of the family's brothers and sisters, and stands for them all.
 pub data Who { name: Text = "", relation: Relation = :friend, sibling: FamilyId? = none }
+
+pub fn Who.of(book: Ledger, id: FamilyId) -> Who? {
+  family = try book.families.get(id)
+  sibling = book.siblings_of(id).first_where(other => other != id)
+  Who { name: family.name, relation: family.relation, sibling }
+}
 
 pub fn Who.is_blank(self) -> Bool { unicode.trim(@name).is_empty() }
 

@@ -30,6 +30,8 @@ live party = @guests.seated_at(@occasion)
 live question = @asked.question(household.book, @occasion, @party)
 live answer = advise(household.book.gifts.values(), household.book.avoided, @question, @lean)
 
+pub fn ask_about(who: Who) { (@asked, @lean) = (who, :halfway) }
+
 pub view Adviser() {
   <div class="adviser">
     <QuestionForm/>
@@ -122,7 +124,8 @@ view RecordButton(amount: Yen) {
   }
 
   fn finish() {
-    (@recording, @asked) = (none, Who {})
+    @recording = none
+    ask_about(Who {})
     router.push("?screen=ledger")
   }
 

@@ -1,0 +1,140 @@
+// Who is in the ledger, who is whose sibling, and what has passed each way.
+import icons { Icon }
+import router
+import ../household
+import ../rules/amounts { yen }
+import ../rules/circles { Account, circles }
+import ../rules/gifts { Direction, FamilyId }
+import ../rules/who { Who }
+import ./adviser
+import ./form_parts { FormDialog, RelationField, SiblingField }
+
+live groups = circles(household.book)
+
+live largest =
+  @groups.flat_map(it => it.accounts).map(it => max(it.received, it.given)).max() else 0
+
+pub view FamiliesScreen() {
+  var editing: FamilyId? = none
+  var is_adding = false
+
+  <div class="stack" tabindex="-1">
+    <header class="screen-title">
+      <hgroup>
+        <h1>"Families"</h1>
+        <p>"Brothers and sisters are kept together, since they will compare envelopes."</p>
+      </hgroup>
+      <button class="primary" on.click={@is_adding = true}>
+        <Icon name={icons.plus}/>"Add a family"
+      </button>
+    </header>
+    if @groups.is_empty() {
+      <div class="empty">
+        <p>"Nobody yet. A family is added when you record its first gift."</p>
+      </div>
+    }
+    <div class="circles">
+      for circle in @groups {
+        <section class="circle card">
+          if circle.accounts.size > 1 { <p class="kin">"{circle.accounts.size} siblings"</p> }
+          for account in circle.accounts {
+            <FamilyRow account={account} on.edit={@editing = account.id}/>
+          }
+        </section>
+      }
+    </div>
+    if @is_adding {
+      <FamilyForm id={none} start={Who {}} on.close={@is_adding = false}/>
+    }
+    if @editing is some(id) and Who.of(household.book, id) is some(start) {
+      <FamilyForm id={id} start={start} on.close={@editing = none}/>
+    }
+  </div>
+}
+
+view FamilyRow(account: Account, on.edit) {
+  live family = account.family
+
+  fn prepare() {
+    adviser.ask_about(Who { name: @family.name, relation: @family.relation })
+    router.push("?screen=advice")
+  }
+
+  <article>
+    <header>
+      <h2>{@family.name} <small>{@family.relation.label}</small></h2>
+      <button
+        class="icon ghost small"
+        title="Prepare an envelope"
+        aria-label="Prepare an envelope for {@family.name}"
+        on.click={prepare()}
+      >
+        <Icon name={icons.mail}/>
+      </button>
+      <button
+        class="icon ghost small"
+        title="Edit"
+        aria-label="Edit {@family.name}"
+        on.click={on.edit()}
+      >
+        <Icon name={icons.pencil}/>
+      </button>
+    </header>
+    <Bar direction={:received} amount={account.received}/>
+    <Bar direction={:given} amount={account.given}/>
+  </article>
+}
+
+view Bar(direction: Direction, amount: Int) {
+  <p class="bar" data-direction={direction}>
+    <span>{direction.label}</span>
+    <span class="track"><span style.width="{100 * amount / max(@largest, 1)}%"></span></span>
+    <b>{yen(amount)}</b>
+  </p>
+}
+
+view FamilyForm(id: FamilyId?, start: Who, on.close) {
+  var draft = start
+  var problem: Text? = none
+
+  fn save() {
+    household.save_family(id, @draft)
+    on.close()
+  }
+
+  fn remove() {
+    household.remove_family(id else return)
+    on.close()
+  }
+
+  <FormDialog
+    title={if id is none { "Add a family" } else { "Edit a family" }}
+    problem={@problem}
+    on.submit={save() catch refusal { @problem = refusal.message }}
+    on.close={on.close()}
+  >
+    view fields() {
+      <label>"Name" <input value={edit @draft.name}/></label>
+      <div class="pairs">
+        <RelationField relation={edit @draft.relation}/>
+        <SiblingField sibling={edit @draft.sibling} except={id}/>
+      </div>
+      if id is not none and @draft.relation != start.relation {
+        <p class="hint">
+          "Their gifts that were entered under “{start.relation.label}” will change too."
+        </p>
+      }
+    }
+    view buttons() {
+      if id is not none {
+        <button
+          type="button"
+          class="ghost danger"
+          on.click={remove() catch refusal { @problem = refusal.message }}
+        >
+          "Remove this family"
+        </button>
+      }
+    }
+  </FormDialog>
+}
