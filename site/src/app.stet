@@ -7,6 +7,7 @@ import ./views/adviser { Adviser }
 import ./views/families_screen { FamiliesScreen }
 import ./views/ledger_screen { LedgerScreen }
 import ./views/returns_screen { ReturnsScreen }
+import ./views/settings_screen { SettingsScreen }
 
 const config = site.Config { base: "./" }
 
@@ -15,6 +16,7 @@ table Screen | label: Str {
   returns    | "Returns"
   ledger     | "Ledger"
   families   | "Families"
+  settings   | "Settings"
 }
 
 view Page(screen: Screen = :advice) at "/" {
@@ -45,6 +47,7 @@ view Page(screen: Screen = :advice) at "/" {
         :returns => <ReturnsScreen/>
         :ledger => <LedgerScreen/>
         :families => <FamiliesScreen/>
+        :settings => <SettingsScreen/>
       }
     </main>
     <toasts.ToastList/>
@@ -80,6 +83,7 @@ view ScreenIcon(screen: Screen) {
       :returns => icons.gift
       :ledger => icons.book_open
       :families => icons.users
+      :settings => icons.settings
     }}
   />
 }

@@ -5,6 +5,7 @@ import storage
 import time { Date }
 import extra/undo
 import widgets/toasts
+import ./rules/amounts { Yen }
 import ./rules/entry { Entry }
 import ./rules/gifts { FamilyId, GiftId, ReturnGift }
 import ./rules/ledger { Ledger }
@@ -69,6 +70,14 @@ pub fn save_family(id: FamilyId?, who: Who) {
 }
 
 pub fn remove_family(id: FamilyId) { change("Removed a family", it => it.remove_family(id)) }
+
+pub fn avoid(number: Yen) {
+  change("Put {number.with_commas()} on the list", it => it.avoid(number))
+}
+
+pub fn allow(number: Yen) {
+  change("Took {number.with_commas()} off the list", it => it.allow(number))
+}
 
 // `done` says what the change is, in the past tense.
 fn change<E>(done: Str, make_change: pure fn(edit Ledger) fails E) fails E {

@@ -1,6 +1,6 @@
 // The words that describe a gift, or explain a suggestion.
 import ./advice { Advice, Lean }
-import ./amounts { Yen, rules_out, yen }
+import ./amounts { Yen, rules_out, shop_amounts, smallest_note, yen }
 import ./customs { Party, going_rate }
 import ./gifts { Gift, calls_for_return }
 import ./ledger { Ledger }
@@ -46,6 +46,21 @@ pub fn basis(suggestion: Suggestion, book: Ledger) -> Text {
   }
 
   rule
+}
+
+// Examples of what a number on the household's list rules out.
+pub fn effect_of(number: Yen) -> Text {
+  if number >= smallest_note { return "Rules out exactly {yen(number)}" }
+  hit = shop_amounts
+    .filter(amount => amount >= smallest_note and rules_out(number, amount))
+    .sorted()
+  examples = if hit.is_empty() {
+    [number * smallest_note]
+  } else {
+    hit[..min(hit.size, 3)].map(it => Int(it))
+  }
+
+  "Rules out {examples.map(it => yen(it)).join(", ")} and the like"
 }
 
 // What was given on the siblings' side may have gone to this very family, at an earlier occasion.

@@ -83,7 +83,8 @@ view Amount() {
     <RecordButton amount={amount}/>
   } else {
     <p class="alert warning" role="alert">
-      "Your list of numbers to avoid rules out every suitable amount."
+      "Your list of numbers to avoid rules out every suitable amount. "
+      <a href="?screen=settings">"Change the list"</a>
     </p>
   }
 }
