@@ -1,10 +1,12 @@
 // The page's frame. The screen is named in the query string, so that any static host can serve it.
 import icons { Icon }
 import site
+import widgets/dialog
 import widgets/toasts
 import ./household
 import ./views/adviser { Adviser }
 import ./views/families_screen { FamiliesScreen }
+import ./views/keeping { Notices }
 import ./views/ledger_screen { LedgerScreen }
 import ./views/returns_screen { ReturnsScreen }
 import ./views/settings_screen { SettingsScreen }
@@ -42,6 +44,7 @@ view Page(screen: Screen = :advice) at "/" {
       <UndoButtons/>
     </header>
     <main>
+      <Notices/>
       match screen {
         :advice => <Adviser/>
         :returns => <ReturnsScreen/>
@@ -50,6 +53,7 @@ view Page(screen: Screen = :advice) at "/" {
         :settings => <SettingsScreen/>
       }
     </main>
+    <dialog.ConfirmDialog/>
     <toasts.ToastList/>
   </div>
 }

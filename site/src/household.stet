@@ -39,6 +39,7 @@ live store = storage.slot(
 
 pub live book = @store.value.book
 pub live is_sample = @store.value.is_sample
+pub live is_unreadable = @store.is_unreadable
 pub live owed = returns.owed(@book)
 pub live can_undo = @history.can_undo()
 pub live can_redo = @history.can_redo()
@@ -77,6 +78,11 @@ pub fn avoid(number: Yen) {
 
 pub fn allow(number: Yen) {
   change("Took {number.with_commas()} off the list", it => it.allow(number))
+}
+
+pub fn replace_with(done: Str, other: Ledger) {
+  before = @store.change(saved => replace(edit saved, Saved { book: other, is_sample: false }))
+  remember(before, done)
 }
 
 // `done` says what the change is, in the past tense.

@@ -35,6 +35,9 @@ pub fn Ledger.new() -> Ledger {
   Ledger { families: Map(), gifts: Map(), avoided: [4, 6, 9], next_id: 1 }
 }
 
+// A fresh start keeps the household's numbers to avoid.
+pub fn Ledger.emptied(self) -> Ledger { Ledger { ..self, families: Map(), gifts: Map() } }
+
 pub fn Ledger.family(self, id: FamilyId) -> read Family {
   @families.get(id) else panic("every gift's family is in the ledger")
 }

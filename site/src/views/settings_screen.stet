@@ -4,6 +4,7 @@ import extra/data_table { column }
 import ../rules/amounts { yen }
 import ../rules/customs { Occasion, Relation, going_rate }
 import ./avoided_numbers { AvoidedNumbers }
+import ./keeping { Backups }
 
 data RateRow { relation: Relation }
 RateRow is fields.Fields
@@ -11,7 +12,7 @@ RateRow is fields.Fields
 pub view SettingsScreen() {
   <div class="stack">
     <header class="screen-title"><h1>"Settings"</h1></header>
-    <div class="columns"><AvoidedNumbers/></div>
+    <div class="columns"><AvoidedNumbers/><Backups/></div>
     <GoingRates/>
   </div>
 }

@@ -1,0 +1,95 @@
+// Starting a ledger, and keeping a copy of it somewhere safer than a browser.
+import browser
+import icons { Icon }
+import json
+import router
+import uploads
+import widgets/dialog
+import ../household
+import ../rules/ledger { Ledger }
+import ../rules/who { Who }
+import ./adviser
+
+pub view Notices() {
+  if household.is_unreadable {
+    <p class="alert danger notice" role="alert">
+      "Your saved ledger couldn't be read, so this is the sample. You can restore a backup in Settings."
+    </p>
+  } else if household.is_sample {
+    <p class="notice sample">
+      <span>"This is a sample household, with ten years of gifts to try things on."</span>
+      <button class="link" on.click={start_over()}>"Start my own ledger"</button>
+    </p>
+  }
+}
+
+pub view Backups() {
+  var problem: Text? = none
+
+  action restore(file: File) {
+    skip if running
+
+    @problem = none
+    text = (await Files.read_text(file)) else ""
+    book = json.try_decode<Ledger>(text) else {
+      @problem = "That file isn't a backup from this page, so nothing was changed."
+      return
+    }
+
+    detail = "The backup has {gift_count(book)}, and takes the place of the {gift_count(household.book)} here."
+    if not await dialog.confirm("Restore this backup?", detail: detail, accept: "Restore") {
+      return
+    }
+
+    household.replace_with("Restored a backup", book)
+    adviser.ask_about(Who {})
+  }
+
+  <section class="card stack">
+    <h2>"Keeping your ledger"</h2>
+    <p class="hint">
+      "Your ledger stays in this browser, and is sent nowhere. Clearing the browser's data would "
+      "erase it, so download a backup now and then. That is also how to move it to another device."
+    </p>
+    <div class="row">
+      <button class="primary" on.click={download()}>
+        <Icon name={icons.download}/>"Download a backup"
+      </button>
+      <uploads.FileButton
+        accept=".json,application/json"
+        multiple={false}
+        on.files={for file in value { restore(file) }}
+      >
+        <Icon name={icons.upload}/>"Restore a backup"
+      </uploads.FileButton>
+    </div>
+    if @problem is some(message) { <p class="alert danger" role="alert">{message}</p> }
+    <div class="row">
+      <button class="danger" on.click={start_over()}>"Erase the ledger"</button>
+    </div>
+  </section>
+}
+
+fn gift_count(book: Ledger) -> Text { book.gifts.size.with_noun("gift", "gifts") }
+
+fn download() {
+  Files.download(File([json.encode(household.book)], "envelope-ledger-{household.today}.json"))
+}
+
+action start_over() {
+  skip if running
+
+  detail = "This removes every family and the {gift_count(household.book)} here, including any that you entered. Your numbers to avoid stay."
+  if not await dialog.confirm(
+    "Start with an empty ledger?",
+    detail: detail,
+    accept: "Empty it",
+    is_destructive: true,
+  ) {
+    return
+  }
+
+  household.replace_with("Started an empty ledger", household.book.emptied())
+  adviser.ask_about(Who {})
+  router.push("?screen=ledger")
+}
