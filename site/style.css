@@ -24,14 +24,13 @@ main { width: 100%; max-width: 76rem; margin-inline: auto; padding: 1.5rem }
 .card { background: var(--sheet) }
 h1, h2 { font-family: var(--font-heading); letter-spacing: 0 }
 h2 { font-size: 1.25rem }
+.card > h2 { margin-bottom: 0 }
 p { margin: 0 }
 
 .brand { font-family: var(--font-heading); font-size: 1.15rem }
 .undo { flex-wrap: nowrap; gap: 0 }
 .count { min-width: 1.25rem; padding-inline: .3rem; border-radius: 1rem; background: var(--primary); color: var(--primary-foreground); font-size: .75rem; line-height: 1.25rem; text-align: center }
 .knot { width: 1.75rem; height: 1.75rem; flex: none }
-.knot rect { fill: #b5302a }
-.knot path { fill: none; stroke: #fff; stroke-width: 1.7; stroke-linecap: round }
 
 .screen-title { display: flex; flex-wrap: wrap; align-items: center; justify-content: space-between; gap: .75rem }
 .screen-title h1 { margin: 0; font-size: 1.8rem }
@@ -40,4 +39,6 @@ p { margin: 0 }
 
 @media (width < 40rem) {
   main { padding: 1rem }
+  nav a { position: relative }
+  .count { position: absolute; top: .1rem; left: 55% }
 }

@@ -25,7 +25,9 @@ view Page(screen: Screen = :advice) at "/" {
   <title>"{screen.label} · What Goes in the Envelope"</title>
   <div class="shell">
     <header>
-      <a class="brand" href="?screen=advice"><Knot/>"What Goes in the Envelope"</a>
+      <a class="brand" href="?screen=advice">
+        <img class="knot" src="./icon.svg" alt=""/>"What Goes in the Envelope"
+      </a>
       <nav>
         for it in Screen.all {
           <a
@@ -90,11 +92,4 @@ view ScreenIcon(screen: Screen) {
       :settings => icons.settings
     }}
   />
-}
-
-view Knot() {
-  <svg class="knot" viewBox="0 0 32 32" aria-hidden="true">
-    <rect width="32" height="32" rx="7"/>
-    <path d="M3 17H16C10 5 3 12 16 17C29 12 22 5 16 17H29M16 17L11 26M16 17L21 26"/>
-  </svg>
 }

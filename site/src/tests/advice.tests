@@ -67,7 +67,7 @@ test "the number line pins each side over its amount" {
   expect tab.texts(css(".number-line li")) == ["40,000", "50,000", "60,000", "70,000", "80,000"]
   expect tab.texts(css(".number-line .avoided")) == ["40,000", "60,000"]
   expect tab.texts(css(".number-line .chosen")) == ["70,000"]
-  expect tab.texts(css(".pin")) == ["Their gift ¥50,000", "Your gifts ¥70,000"]
+  expect tab.texts(css(".pin")) == ["To repay ¥50,000", "To keep level ¥70,000"]
   expect tab.attribute(css(".theirs .pin"), "style") == "left: 30%;"
   expect tab.attribute(css(".ours .pin"), "style") == "left: 70%;"
 }

@@ -7,7 +7,8 @@ fn creditors(tab: BrowserTab) -> List<Text> { tab.texts(css(".owed > div > h2"))
 
 test "what is owed is listed with its cost, soonest first" {
   tab = open_screen("returns")
-  expect creditors(tab) == ["Owed to Takumi Hayashi", "Owed to Daiki Mori", "Owed to Sota Mori"]
+  expect creditors(tab)
+    == ["Return owed to Takumi Hayashi", "Return owed to Daiki Mori", "Return owed to Sota Mori"]
   expect tab.texts(css(".owed .badge")) == ["3 days late", "6 days left", "21 days left"]
   expect tab.texts(css(".cost")) == ["¥10,000", "¥5,000", "¥5,000"]
   expect tab.texts(css(".basis"))[1] == "What you sent Emi Kondo for the same gift"
@@ -16,7 +17,7 @@ test "what is owed is listed with its cost, soonest first" {
 
 test "the advice shows only what is owed to that family, and a return settles just that" {
   tab = open_tab("/")
-  expect creditors(tab) == ["Owed to Sota Mori"]
+  expect creditors(tab) == ["Return owed to Sota Mori"]
   tab.click("Settle with Sota Mori")
   expect tab.value("Its value") == "5,000"
   tab.click("Save")
@@ -32,7 +33,7 @@ test "a return can't come before its gift, and can be waived" {
   tab.click("Save")
   expect tab.is_visible("A return can't be dated before its gift.")
   tab.click("No return is needed")
-  expect creditors(tab) == ["Owed to Takumi Hayashi", "Owed to Sota Mori"]
+  expect creditors(tab) == ["Return owed to Takumi Hayashi", "Return owed to Sota Mori"]
 }
 
 test "their return to us creates no obligation" {

@@ -1,13 +1,15 @@
 .adviser { display: grid; grid-template-columns: 22rem minmax(0, 1fr); gap: 1.5rem; align-items: start }
 .answer { display: grid; grid-template-columns: minmax(0, 1fr); gap: 1.5rem }
 
-.question h1 { font-size: 1.4rem }
+.question header { display: flex; align-items: baseline; justify-content: space-between; gap: .5rem }
+.question h1 { margin: 0; font-size: 1.4rem }
+.glance { color: var(--primary-text); font: 600 1.4rem var(--font-heading); font-variant-numeric: lining-nums }
 
 .occasions { display: grid; grid-template-columns: 1fr 1fr; gap: .4rem; margin: 0; padding: 0; border: 0 }
 .occasions button { justify-content: start; padding-inline: .6rem; font-weight: 400 }
 .occasions button :global(svg) { color: var(--mood) }
 .occasions button[aria-pressed=true] {
-  border-color: var(--mood);
+  box-shadow: inset 0 0 0 1.5px var(--mood);
   background: color-mix(in srgb, var(--mood) 12%, var(--sheet));
   color: var(--foreground);
 }

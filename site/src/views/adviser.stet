@@ -48,7 +48,13 @@ pub view Adviser() {
 
 view QuestionForm() {
   <section class="question card stack" aria-label="The occasion">
-    <h1>"An envelope to prepare"</h1>
+    <header>
+      <h1>"An envelope to prepare"</h1>
+      // On a phone the answer is out of sight, below the form.
+      if @answer.amount is some(amount) {
+        <span class="glance narrow-only" aria-hidden="true">{yen(amount)}</span>
+      }
+    </header>
     <WhoFields label="Whose occasion is it?" who={edit @asked}/>
     <fieldset class="occasions">
       <legend>"What is the occasion?"</legend>

@@ -14,3 +14,4 @@ li b {
 
 .add { display: flex; flex-direction: row; align-items: end; gap: .5rem }
 .add label { flex: 1; min-width: 0 }
+.add button { align-self: end }

@@ -2,7 +2,7 @@
 .circle { display: grid; gap: 1rem; margin-bottom: 1rem; break-inside: avoid }
 .kin { margin-bottom: -.5rem; color: var(--primary-text); font-size: .8rem; font-weight: 600 }
 
-article header { display: flex; align-items: center; margin-bottom: .3rem }
+article header { display: flex; align-items: center; gap: .5rem; margin-bottom: .3rem }
 h2 { flex: 1; min-width: 0; margin: 0; font-size: 1.1rem; overflow-wrap: anywhere }
 h2 small { margin-inline-start: .5rem; color: var(--muted-foreground); font: 400 .8rem var(--font-sans) }
 

@@ -65,7 +65,7 @@ pub view Backups() {
     </div>
     if @problem is some(message) { <p class="alert danger" role="alert">{message}</p> }
     <div class="row">
-      <button class="danger" on.click={start_over()}>"Erase the ledger"</button>
+      <button class="ghost danger" on.click={start_over()}>"Erase the ledger"</button>
     </div>
   </section>
 }

@@ -16,7 +16,7 @@ pub view NumberLine(answer: Advice) {
   // The sentences beside the amount say all that this does, so screen readers can skip it.
   <div class="number-line" aria-hidden="true">
     if @theirs is some(amount) {
-      <Pin class="above theirs" label="Their gift" amount={amount} line={@line}/>
+      <Pin class="above theirs" label="To repay" amount={amount} line={@line}/>
     }
     if @theirs is none and @siblings is none {
       label = if answer.evidence.with_others.is_empty() { "Custom" } else { "Others" }
@@ -33,7 +33,7 @@ pub view NumberLine(answer: Advice) {
       }
     </ol>
     if @siblings is some(amount) {
-      <Pin class="below ours" label="Your gifts" amount={amount} line={@line}/>
+      <Pin class="below ours" label="To keep level" amount={amount} line={@line}/>
     }
   </div>
 }

@@ -51,7 +51,7 @@ pub view OwedCard(owed: Owed) {
 
   <article class="owed card" data-mood={@gift.occasion.mood}>
     <div>
-      <h2><OccasionIcon occasion={@gift.occasion}/>"Owed to {@name}"</h2>
+      <h2><OccasionIcon occasion={@gift.occasion}/>"Return owed to {@name}"</h2>
       <p class="hint">
         "{yen(@gift.amount)} on {locale.date(@gift.date)} · "
         if @gift.note.is_empty() { {@gift.occasion.label} } else { {@gift.note} }
