@@ -34,6 +34,17 @@ test "a backup brings back an erased ledger" {
   expect totals(tab) == ["18", "¥410,000", "¥185,000"] and tab.texts(css(".count")) == ["3"]
 }
 
+test "a backup can be the first thing opened on another device" {
+  home = open_screen("settings")
+  home.click("Stop avoiding 6")
+  home.click("Download a backup")
+  phone = open_tab("/?screen=settings", browser: "phone")
+  phone.add_file("backup.json", "application/json", home.downloads()[0].body)
+  phone.type(css("input[type=file]"), "backup.json")
+  phone.click("Restore")
+  expect phone.count(css(".effect")) == 2 and not phone.is_visible("Start my own ledger")
+}
+
 test "a file that isn't a backup changes nothing" {
   tab = open_screen("settings")
   tab.add_file("other.json", "application/json", each("\{}", "not json").bytes)

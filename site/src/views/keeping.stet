@@ -24,25 +24,18 @@ pub view Notices() {
 }
 
 pub view Backups() {
+  var offered: Ledger? = none
   var problem: Text? = none
 
-  action restore(file: File) {
-    skip if running
+  action open_backup(file: File) {
+    restart if running
 
     @problem = none
     text = (await Files.read_text(file)) else ""
-    book = json.try_decode<Ledger>(text) else {
+    @offered = json.try_decode<Ledger>(text)
+    if @offered is none {
       @problem = "That file isn't a backup from this page, so nothing was changed."
-      return
     }
-
-    detail = "The backup has {gift_count(book)}, and takes the place of the {gift_count(household.book)} here."
-    if not await dialog.confirm("Restore this backup?", detail: detail, accept: "Restore") {
-      return
-    }
-
-    household.replace_with("Restored a backup", book)
-    adviser.ask_about(Who {})
   }
 
   <section class="card stack">
@@ -58,7 +51,7 @@ pub view Backups() {
       <uploads.FileButton
         accept=".json,application/json"
         multiple={false}
-        on.files={for file in value { restore(file) }}
+        on.files={for file in value { open_backup(file) }}
       >
         <Icon name={icons.upload}/>"Restore a backup"
       </uploads.FileButton>
@@ -67,7 +60,31 @@ pub view Backups() {
     <div class="row">
       <button class="ghost danger" on.click={start_over()}>"Erase the ledger"</button>
     </div>
+    if @offered is some(backup) {
+      <RestoreQuestion backup={backup} on.close={@offered = none}/>
+    }
   </section>
+}
+
+// `dialog.confirm` can decline by itself, saying that the page has changed, when it's asked just
+// after a file has been chosen. So this question has a dialog of its own.
+view RestoreQuestion(backup: Ledger, on.close) {
+  fn restore() {
+    household.replace_with("Restored a backup", backup)
+    adviser.ask_about(Who {})
+    on.close()
+  }
+
+  <dialog.AlertDialog class="confirm" aria-label="Restore this backup?" on.close={on.close()}>
+    <h2>"Restore this backup?"</h2>
+    <p>
+      "The backup has {gift_count(backup)}, and takes the place of the {gift_count(household.book)} here."
+    </p>
+    <div class="confirm-buttons">
+      <button on.click={on.close()}>"Cancel"</button>
+      <button class="primary" on.click={restore()}>"Restore"</button>
+    </div>
+  </dialog.AlertDialog>
 }
 
 fn gift_count(book: Ledger) -> Text { book.gifts.size.with_noun("gift", "gifts") }
