@@ -39,6 +39,20 @@ pub fn advise(entries: [Gift], avoided: [Yen], question: Question, lean: Lean) -
     amount % 1_000 == 0 and amount >= meal_cost(question.occasion, question.party)
   }
 
+  // No round amount that the household allows is nearer to the balance.
+  claim if result.amount is some(amount) {
+    every other in cash_amounts {
+      other < result.meals
+        or not is_allowed(other, avoided)
+        or (amount - result.balance).abs() <= (other - result.balance).abs()
+    }
+  }
+
+  claim if average_worth(result.evidence.from_them) is some(theirs)
+      and average_worth(result.evidence.to_siblings) is some(siblings) {
+    min(theirs, siblings) <= result.balance <= max(theirs, siblings)
+  }
+
   claim if result.amount is none {
     every amount in cash_amounts { amount < result.meals or not is_allowed(amount, avoided) }
   }

@@ -34,6 +34,10 @@ pub fn rules_out(number: Int, amount: Int) -> Bool {
 }
 
 pub fn is_allowed(amount: Int, avoided: [Yen]) -> Bool {
+  claim result == (every number in avoided {
+    amount != number and (number >= 1_000 or not "{amount}".contains("{number}"))
+  })
+
   not avoided.any(number => rules_out(number, amount))
 }
 
