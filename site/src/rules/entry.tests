@@ -1,4 +1,5 @@
 import ./helpers { day }
+import ./sample
 
 fn filled() -> Entry {
   Entry { who: Who { name: " Mori\u{3000}" }, date: day("2020-06-01"), amount: "30,000" }
@@ -26,4 +27,18 @@ test "what the form was hiding isn't saved" {
     edit book
   )
   expect book.gifts.values().map(gift => (gift.party, gift.reply)) == [(Party {}, Reply.open)]
+}
+
+test "a gift that is opened and saved again is as it was" {
+  var book = sample.household(day("2027-01-08"))
+  before = copy book
+  for id, gift in before.gifts { Entry.of(before, id, gift).save(edit book) }
+  expect book == before
+}
+
+test "a new family joins the sibling that was named" {
+  var book = Ledger()
+  elder = book.add_family("Ichiro", :cousin)
+  Entry { ..filled(), who: Who { name: "Jiro", sibling: elder } }.save(edit book)
+  expect book.siblings_of(elder).size == 2
 }

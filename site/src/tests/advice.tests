@@ -1,5 +1,5 @@
 import test_tabs { css, open_tab }
-import ./helpers { amount }
+import ./helpers { amount, begin_gift, open_screen }
 
 with test_tabs
 
@@ -84,4 +84,27 @@ test "the envelope is dressed for the occasion, and holds the amount" {
   expect tab.count(css(".note")) == 1 and tab.count(css(".noshi")) == 0
   expect tab.texts(css(".etiquette dd"))[1]
     == "Black and white, knotted for good, so it happens once"
+}
+
+test "a child's seat is counted apart from an adult's" {
+  tab = open_tab("/")
+  tab.type("Whose occasion is it?", "Yuka Sato")
+  tab.click("One adult fewer")
+  tab.click("One child more")
+  expect tab.texts(css(".worth")) == ["Counts as ¥35,000 for 1 adult and 1 child"]
+}
+
+test "with nothing closer, a gift from another colleague is shown as the precedent" {
+  tab = open_screen("ledger")
+  begin_gift(tab, "Kenji Abe", "Birth", "7000")
+  tab.type("How are they related to you?", "Colleague")
+  tab.type("Date", "2019-04-23")
+  tab.click("Save")
+  tab.click("Advice")
+  tab.type("Whose occasion is it?", "Mika Ueda")
+  tab.type("How are they related to you?", "Colleague")
+  tab.click("Birth")
+  expect tab.texts(css(".with-others :is(.who, small, strong)"))
+    == ["From Kenji Abe", "Birth, Apr 2019", "¥7,000"]
+  expect amount(tab) == "¥7,000"
 }

@@ -70,3 +70,19 @@ test "a gift that another tab settles can't be settled again" {
   second.click("Save")
   expect first.is_visible("Take it back") and not first.is_visible("Save")
 }
+
+test "a funeral's return is due a month after the 49 days, and is kept as it was entered" {
+  tab = open_screen("ledger")
+  begin_gift(tab, "Kenji Abe", "Funeral", "3000")
+  tab.type("Date", "2021-01-10")
+  tab.click("Save")
+  tab.click("Returns")
+  expect tab.texts(css(".due small"))[0] == "by Mar 30, 2021"
+  tab.click("Settle with Kenji Abe")
+  tab.type("Date", "2021-03-05")
+  tab.type("What was it?", "Nori")
+  tab.click("Save")
+  tab.click("Ledger")
+  tab.click("Sent ¥1,500")
+  expect tab.texts(css(".settled")) == ["Nori, worth ¥1,500, on Mar 5, 2021."]
+}
