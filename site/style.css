@@ -37,7 +37,13 @@ p { margin: 0 }
 .pairs { display: grid; grid-template-columns: repeat(auto-fit, minmax(12rem, 1fr)); gap: 1rem; align-items: start }
 .hint { color: var(--muted-foreground); font-size: .875rem }
 
-@media (width < 40rem) {
+/* On a tablet, the bar has room for the screens but not for the page's name too. */
+@media (48rem < width < 64rem) {
+  .brand span { display: none }
+  main { padding-inline: 1rem }
+}
+
+@media (width <= 48rem) {
   main { padding: 1rem }
   nav a { position: relative }
   .count { position: absolute; top: .1rem; left: 55% }

@@ -1,5 +1,6 @@
 // The page's frame. The screen is named in the query string, so that any static host can serve it.
 import icons { Icon }
+import router
 import site
 import widgets/dialog
 import widgets/toasts
@@ -21,12 +22,17 @@ table Screen | label: Str {
   settings   | "Settings"
 }
 
-view Page(screen: Screen = :advice) at "/" {
+// The page answers at any path, so that it can be put in any folder of a site.
+view Page() at else {
+  <Frame screen={Screen.from_name(router.query("screen") else "") else :advice}/>
+}
+
+view Frame(screen: Screen) {
   <title>"{screen.label} · What Goes in the Envelope"</title>
   <div class="shell">
     <header>
-      <a class="brand" href="?screen=advice">
-        <img class="knot" src="./icon.svg" alt=""/>"What Goes in the Envelope"
+      <a class="brand" href="?screen=advice" aria-label="What Goes in the Envelope">
+        <img class="knot" src="./icon.svg" alt=""/><span>"What Goes in the Envelope"</span>
       </a>
       <nav>
         for it in Screen.all {

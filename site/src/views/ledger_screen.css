@@ -9,6 +9,10 @@
 .reply { font-weight: 600 }
 .reply.muted { color: var(--muted-foreground); font-weight: 400; text-decoration-color: var(--border) }
 
+@media (width < 64rem) {
+  .card { padding-inline: .5rem }
+}
+
 @media (width < 40rem) {
   .stats { display: flex; flex-wrap: wrap; justify-content: space-between; gap: .75rem }
   .stats dd { font-size: 1.3rem }
