@@ -40,9 +40,11 @@ Undo takes back your last 50 changes, until you reload or another tab saves.
 A number under 1,000 on your list is avoided wherever its digits appear, so 4 rules out ¥14,000 and
 ¥40,000. A larger number rules out just that amount. The list starts as 4, 6 and 9.
 
-A return matches the last one that you sent for the same amount and occasion. Otherwise it's about
-half of the gift, easing to a third between ¥30,000 and ¥45,000. None is owed to guests who came to
-the meal, or for starting school or coming of age.
+A return matches the last one that you sent for the same amount and occasion. That goes by the
+return's date, and on the same day by the gift's. One that went to a guest at the meal, or cost as
+much as its gift, doesn't count. With none to match, a return is about half of the gift, easing to a
+third between ¥30,000 and ¥45,000. None is owed to guests who came to the meal, or for starting
+school or coming of age.
 
 The going rates, seat costs and due dates are this page's own rough figures. Custom varies by region
 and religion, the condolence inscriptions are the Buddhist ones, and old gifts aren't adjusted for

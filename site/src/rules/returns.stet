@@ -61,7 +61,7 @@ pub fn suggest(book: Ledger, gift: Gift) -> Suggestion {
 
 // People compare notes, so two who gave the same should get the same back.
 fn aim(book: Ledger, gift: Gift) -> (Int, Basis) {
-  latest = book.gifts.values().filter(other => is_model(other, gift)).max_by(other => other.date)
+  latest = book.gifts.values().filter(other => is_model(other, gift)).max_by(recency)
   if latest is some(other) and other.reply is :returned(sent) {
     return (sent.amount, :same_as(other))
   }
@@ -69,6 +69,12 @@ fn aim(book: Ledger, gift: Gift) -> (Int, Basis) {
   if gift.amount / 2 <= generous_return { return (gift.amount / 2, :half) }
   if gift.amount / 3 >= generous_return { return (gift.amount / 3, :third) }
   (generous_return, :between)
+}
+
+// Returns often go out together, and then the later gift counts as the last.
+fn recency(model: Gift) -> (Int, Int) {
+  :returned(sent) = model.reply else panic("a model has been returned")
+  (sent.date.day_number(), model.date.day_number())
 }
 
 fn is_model(other: Gift, gift: Gift) -> Bool {

@@ -46,6 +46,39 @@ test "the latest return for the same gift at the same kind of occasion is the mo
     == Suggestion { amount: 3_300, target: 3_300, basis: :same_as(model) }
 }
 
+fn answered(date: Str, reply: Reply) -> Gift {
+  Gift { ..received(mori, :birth, 10_000, date), reply }
+}
+
+fn next_return_after(entries: [Gift]) -> Yen? {
+  suggest(ledger_of(entries), received(mori, :birth, 10_000, "2026-04-01")).amount
+}
+
+test "the last return that was sent is the model, even if its gift came first" {
+  slow = answered("2026-01-01", returned(3_000, "2026-03-01"))
+  prompt = answered("2026-01-10", returned(5_000, "2026-01-20"))
+  expect next_return_after(each([slow, prompt], [prompt, slow])) == 3_000
+}
+
+test "of returns sent on one day, the later gift's is the model, and then the first entered" {
+  earlier = answered("2026-01-01", returned(2_000, "2026-03-01"))
+  later = answered("2026-01-10", returned(3_000, "2026-03-01"))
+  twin = answered("2026-01-10", returned(3_500, "2026-03-01"))
+  expect next_return_after(each([earlier, later], [later, earlier], [later, twin])) == 3_000
+}
+
+test "a return to a guest at the meal, or one that cost as much as its gift, is no model" {
+  usual = Gift { ..received(mori, :wedding, 30_000), reply: returned(10_000) }
+  guest = Gift {
+    ..received(mori, :wedding, 30_000, adults: 1),
+    reply: returned(3_000, "2021-01-01"),
+  }
+
+  lavish = Gift { ..usual, reply: returned(30_000, "2021-01-01") }
+  book = ledger_of([usual, each(guest, lavish)])
+  expect suggest(book, received(mori, :wedding, 30_000)).amount == 10_000
+}
+
 test "only a received gift that nothing has answered is owed, soonest first" {
   book = ledger_of([
     received(mori, :funeral, 10_000, "2020-05-01"),
