@@ -48,5 +48,14 @@ pub fn calls_for_return(occasion: Occasion, party: Party) -> Bool {
 pub fn Gift.is_owed(self) -> Bool {
   claim if result { @direction == :received and @reply is :open }
 
+  // Nothing but the customs that README.md lists lets the household off.
+  claim if @direction == :received and @reply is :open {
+    result == match @occasion {
+      :school | :coming_of_age => false
+      :wedding | :memorial => @party.adults == 0 and @party.children == 0
+      else => true
+    }
+  }
+
   @direction == :received and @reply is :open and calls_for_return(@occasion, @party)
 }

@@ -79,6 +79,24 @@ test "a return to a guest at the meal, or one that cost as much as its gift, is 
   expect suggest(book, received(mori, :wedding, 30_000)).amount == 10_000
 }
 
+test "a return names its rule on each side of 30,000 and 45,000" {
+  bases =
+    [30_000, 30_002, 44_999, 45_000].map(n => suggest(Ledger(), received(mori, :birth, n)).basis)
+  expect bases == [:half, :between, :between, :third]
+}
+
+test "what is owed follows the list, even where an earlier return didn't" {
+  var book = ledger_of([
+    answered("2020-06-01", returned(4_000)),
+    received(mori, :birth, 10_000),
+    received(mori, :funeral, 10_000),
+  ])
+  expect owed(book).map(it => it.suggestion.amount else 0) == [3_500, 5_000]
+  book.allow(4)
+  book.avoid(5_000)
+  expect owed(book).map(it => it.suggestion.amount else 0) == [4_000, 4_000]
+}
+
 test "only a received gift that nothing has answered is owed, soonest first" {
   book = ledger_of([
     received(mori, :funeral, 10_000, "2020-05-01"),
