@@ -41,6 +41,8 @@ pub fn Entry.would_be_owed(self) -> Bool {
 // Adds the family too, if it's new. A refusal leaves the ledger as it was.
 pub fn Entry.save(self, edit book: Ledger) {
   claim if fails { identical(book, old book) }
+  claim identical(book.avoided, (old book).avoided)
+  claim every id, gift in (old book).gifts { @id == id or book.gifts.get(id) == gift }
 
   var changed = copy book
   gift = @gift_with(@who.find_or_add(edit changed))

@@ -15,6 +15,11 @@ pub type Ledger {
   // A new entry never takes the place of an old one, or joins a group of siblings by accident.
   claim every id, _ in @gifts { Int(id) < @next_id }
   claim every id, family in @families { Int(id) < @next_id and Int(family.siblings) < @next_id }
+  // These two cover any method that's added later.
+  claim every method {
+    if fails { identical(self, old self) }
+  }
+  claim every method except [avoid, allow] { identical(@avoided, old @avoided) }
 
 pub Ledger is Json
 
@@ -36,7 +41,12 @@ pub fn Ledger.new() -> Ledger {
 }
 
 // A fresh start keeps the household's numbers to avoid.
-pub fn Ledger.emptied(self) -> Ledger { Ledger { ..self, families: Map(), gifts: Map() } }
+pub fn Ledger.emptied(self) -> Ledger {
+  claim result.families.is_empty() and result.gifts.is_empty()
+  claim identical(result.avoided, @avoided)
+
+  Ledger { ..self, families: Map(), gifts: Map() }
+}
 
 pub fn Ledger.family(self, id: FamilyId) -> read Family {
   @families.get(id) else panic("every gift's family is in the ledger")
@@ -116,6 +126,7 @@ pub fn Ledger.record(edit self, gift: Gift) -> ignorable GiftId {
   claim succeeds == (old @families).has(gift.family)
   claim if fails { identical(self, old self) } else { @gifts.get(result) == gift }
   claim every id, other in old @gifts { @gifts.get(id) == other }
+  claim if succeeds { @gifts.size == (old @gifts).size + 1 }
 
   if not @families.has(gift.family) { fail Refusal.no_such_family }
   id = GiftId(@next_id)
@@ -127,6 +138,11 @@ pub fn Ledger.record(edit self, gift: Gift) -> ignorable GiftId {
 // Mending a slip in a gift leaves its return gift as it was.
 pub fn Ledger.correct(edit self, id: GiftId, gift: Gift) {
   claim every other, before in old @gifts { @gifts.get(other)?.reply == before.reply }
+  claim if succeeds {
+    @gifts.get(id) is some(now) and now == Gift { ..gift, reply: now.reply }
+  }
+
+  claim every other: GiftId { other == id or @gifts.get(other) == (old @gifts).get(other) }
 
   if not @families.has(gift.family) { fail Refusal.no_such_family }
   reply = @gifts.get(id)?.reply else fail Refusal.no_such_gift
@@ -145,6 +161,10 @@ pub fn Ledger.settle(edit self, id: GiftId, reply: Reply) {
 
   // It settles that gift, and no other.
   claim if succeeds { @gifts.get(id)?.reply == reply and not @owes(id) }
+  claim if succeeds and (old @gifts).get(id) is some(gift) {
+    @gifts.get(id) == Gift { ..gift, reply }
+  }
+
   claim every other, gift in old @gifts { other == id or @gifts.get(other) == gift }
 
   // It never creates an obligation.
@@ -161,6 +181,7 @@ pub fn Ledger.settle(edit self, id: GiftId, reply: Reply) {
 
 // Takes back a return that was recorded or waived by mistake.
 pub fn Ledger.reopen(edit self, id: GiftId) {
+  claim if (old @gifts).get(id) is some(gift) { @gifts.get(id) == Gift { ..gift, reply: :open } }
   claim every other, gift in old @gifts { other == id or @gifts.get(other) == gift }
 
   edit gift = @gifts.get(id) else fail Refusal.no_such_gift
@@ -177,9 +198,23 @@ pub fn Ledger.remove_gift(edit self, id: GiftId) {
 }
 
 pub fn Ledger.avoid(edit self, number: Yen) {
+  claim every other: Yen {
+    @avoided.has(other) == (other == number or (old @avoided).has(other))
+  }
+
+  claim identical(@families, old @families) and identical(@gifts, old @gifts)
+
   if @avoided.has(number) { return }
   @avoided.push(number)
   @avoided.sort()
 }
 
-pub fn Ledger.allow(edit self, number: Yen) { @avoided.retain(other => other != number) }
+pub fn Ledger.allow(edit self, number: Yen) {
+  claim every other: Yen {
+    @avoided.has(other) == (other != number and (old @avoided).has(other))
+  }
+
+  claim identical(@families, old @families) and identical(@gifts, old @gifts)
+
+  @avoided.retain(other => other != number)
+}

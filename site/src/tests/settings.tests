@@ -1,5 +1,5 @@
 import test_tabs { BrowserTab, css }
-import ./helpers { amount, open_screen }
+import ./helpers { amount, begin_gift, open_screen }
 
 with test_tabs
 
@@ -20,6 +20,21 @@ test "the list changes both the advice and the returns" {
   tab.click("Advice")
   expect amount(tab) == "¥60,000" and tab.texts(css(".cost")) == ["¥6,000"]
   expect tab.texts(css(".basis")) == ["Half of their gift, moved from ¥5,000 to a fitting amount"]
+}
+
+test "her list outlasts a new gift, a fresh start and a reload" {
+  set_time_limit(120s)
+  tab = open_screen("settings")
+  tab.click("Stop avoiding 6")
+  avoid(tab, "13")
+  tab.click("Ledger")
+  begin_gift(tab, "Kenji Abe", "Birth", "3000")
+  tab.click("Save")
+  tab.click("Start my own ledger")
+  tab.click("Empty it")
+  tab.reload()
+  tab.click("Settings")
+  expect tab.texts(css("li b")) == ["4", "9", "13"]
 }
 
 test "a number has to be new, and a number" {
