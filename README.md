@@ -24,6 +24,10 @@ The first visit has a sample household to try. "Start my own ledger" empties it.
 
 Undo takes back your last 50 changes, until you reload or another tab saves.
 
+A backup is refused, with the reason, if it has been edited to hold what the forms would refuse: a
+return dated before its gift, two families of one name, or a number listed twice. A ledger that was
+restored from such a file before this was checked still opens, and Settings says what to mend.
+
 ## How an amount is found
 
 1. One side is what that family gave you. The other is what you gave their siblings, or that family

@@ -15,13 +15,33 @@ pub type Ledger {
   // A new entry never takes the place of an old one, or joins a group of siblings by accident.
   claim every id, _ in @gifts { Int(id) < @next_id }
   claim every id, family in @families { Int(id) < @next_id and Int(family.siblings) < @next_id }
-  // These two cover any method that's added later.
+  // These cover any method that's added later.
   claim every method {
     if fails { identical(self, old self) }
+  }
+  claim every method {
+    if is_sound(old self) { is_sound(self) }
   }
   claim every method except [avoid, allow] { identical(@avoided, old @avoided) }
 
 pub Ledger is Json
+
+// What the forms would have refused. This isn't a claim on the type, since earlier versions
+// restored backups without asking it, and a ledger that came in that way has to stay readable.
+pub spec fn is_sound(book: Ledger) -> Bool {
+  returns_follow_their_gifts = every _, gift in book.gifts {
+    if gift.reply is :returned(sent) { sent.date >= gift.date }
+  }
+
+  names_differ = every id, family in book.families {
+    every other_id, other in book.families {
+      id == other_id or name_key(family.name) != name_key(other.name)
+    }
+  }
+
+  numbers_differ = every number in book.avoided { book.avoided.count(it => it == number) == 1 }
+  returns_follow_their_gifts and names_differ and numbers_differ
+}
 
 pub table Refusal  | message: Str {
   no_name          | "Enter the family's name."
@@ -37,6 +57,8 @@ pub table Refusal  | message: Str {
 
 // Four sounds like death, nine like suffering, and six like nothing.
 pub fn Ledger.new() -> Ledger {
+  claim is_sound(result)
+
   Ledger { families: Map(), gifts: Map(), avoided: [4, 6, 9], next_id: 1 }
 }
 
@@ -44,6 +66,7 @@ pub fn Ledger.new() -> Ledger {
 pub fn Ledger.emptied(self) -> Ledger {
   claim result.families.is_empty() and result.gifts.is_empty()
   claim identical(result.avoided, @avoided)
+  claim if is_sound(self) { is_sound(result) }
 
   Ledger { ..self, families: Map(), gifts: Map() }
 }
@@ -56,6 +79,14 @@ pub fn Ledger.family(self, id: FamilyId) -> read Family {
 pub fn name_key(name: Str) -> Text { unicode.name_key(unicode.nfkc(name)) }
 
 pub fn Ledger.family_named(self, name: Str) -> FamilyId? {
+  claim if result is some(id) {
+    @families.get(id) is some(family) and name_key(family.name) == name_key(name)
+  }
+
+  claim if result is none {
+    every _, family in @families { name_key(family.name) != name_key(name) }
+  }
+
   wanted = name_key(name)
   for id, family in @families {
     if name_key(family.name) == wanted { return id }
@@ -123,12 +154,15 @@ fn Ledger.group_beside(self, sibling: FamilyId?) -> SiblingGroup {
 }
 
 pub fn Ledger.record(edit self, gift: Gift) -> ignorable GiftId {
-  claim succeeds == (old @families).has(gift.family)
+  claim succeeds
+    == ((old @families).has(gift.family)
+      and (if gift.reply is :returned(sent) { sent.date >= gift.date }))
   claim if fails { identical(self, old self) } else { @gifts.get(result) == gift }
   claim every id, other in old @gifts { @gifts.get(id) == other }
   claim if succeeds { @gifts.size == (old @gifts).size + 1 }
 
   if not @families.has(gift.family) { fail Refusal.no_such_family }
+  if gift.reply is :returned(sent) and sent.date < gift.date { fail Refusal.before_the_gift }
   id = GiftId(@next_id)
   @next_id += 1
   @gifts[id] = gift

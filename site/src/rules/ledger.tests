@@ -1,4 +1,5 @@
-import ./helpers { given, received }
+import ./gifts { ReturnGift }
+import ./helpers { day, given, received }
 
 test "a family is found however its name is typed, and can't be added twice" {
   var book = Ledger()
@@ -26,6 +27,16 @@ test "a gift can be corrected until it's removed" {
   expect book.gifts.values() == [Gift { ..received(mori, :birth, 10_000), reply: :waived }]
   book.remove_gift(id)
   expect book.correct(id, given(mori, :birth, 5_000)) fails Refusal.no_such_gift
+}
+
+test "a gift can't be recorded or corrected to a date after its return" {
+  var book = Ledger()
+  mori = book.add_family("Mori", :cousin)
+  reply = Reply.returned(ReturnGift { date: day("2020-07-01"), amount: 5_000 })
+  late = Gift { ..received(mori, :birth, 10_000, "2020-07-02"), reply }
+  expect book.record(late) fails Refusal.before_the_gift
+  id = book.record(Gift { ..late, date: day("2020-07-01") })
+  expect book.correct(id, late) fails Refusal.before_the_gift
 }
 
 test "the numbers to avoid stay in order, once each" {

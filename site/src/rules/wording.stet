@@ -1,6 +1,7 @@
 // The words that describe a gift, or explain a suggestion.
 import ./advice { Advice, Lean }
 import ./amounts { Yen, rules_out, shop_amounts, smallest_note, yen }
+import ./backup { Flaw }
 import ./customs { Party, going_rate }
 import ./gifts { Gift, calls_for_return }
 import ./ledger { Ledger }
@@ -24,6 +25,14 @@ pub fn reply(gift: Gift) -> Text {
     :open if gift.was_thanked_at_table() => "At the meal"
     :open if calls_for_return(gift.occasion, gift.party) => "None noted"
     :open => "Thanks only"
+  }
+}
+
+pub fn flaw(found: Flaw) -> Text {
+  match found {
+    :early_return(gift) => "a return that's dated before its gift, the {yen(gift.amount)} of {gift.date}"
+    :same_name(name) => "two families named {name}"
+    :listed_twice(number) => "{number.with_commas()} twice among the numbers to avoid"
   }
 }
 

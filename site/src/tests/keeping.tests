@@ -1,4 +1,4 @@
-import test_tabs { css, open_tab }
+import test_tabs { BrowserTab, css, open_tab }
 import ./helpers { amount, open_screen, totals }
 
 with test_tabs
@@ -51,6 +51,45 @@ test "a file that isn't a backup changes nothing" {
   tab.type(css("input[type=file]"), "other.json")
   expect tab.is_visible("That file isn't a backup from this page, so nothing was changed.")
   expect tab.is_disabled("Undo")
+}
+
+// The sample's backup, with one thing changed.
+fn edited_backup(tab: BrowserTab, from: Str, to: Str) -> Text {
+  tab.click("Download a backup")
+  tab.downloads()[0].body.utf8_lossy().replace(from, to)
+}
+
+test "a backup that the forms would have refused changes nothing, and the page says why" {
+  (from, to, flaw) = each(
+    ("Emi Kondo", "daiki mori", "two families named daiki mori"),
+    ("[4,6,9]", "[4,6,4]", "4 twice among the numbers to avoid"),
+    (
+      `{"date":"2027-02-`,
+      `{"date":"2026-02-`,
+      "a return that's dated before its gift, the ¥5,000 of 2027-01-02",
+    ),
+  )
+  tab = open_screen("settings")
+  tab.add_file("backup.json", "application/json", edited_backup(tab, from, to).bytes)
+  tab.type(css("input[type=file]"), "backup.json")
+  expect tab.texts(css("main .alert")) == ["That backup has {flaw}, so nothing was changed."]
+  expect tab.count(css("dialog")) == 0 and tab.is_disabled("Undo")
+}
+
+test "a ledger that came from such a backup still opens, and can be mended" {
+  tab = open_screen("settings")
+  book = edited_backup(tab, "Emi Kondo", "daiki mori")
+  tab.store(:unsent, "envelope-ledger", `{"is_sample":false,"book":` + book + `}`)
+  tab.reload()
+  expect tab.texts(css("main .alert")) == [
+    "Your ledger has two families named daiki mori. Mend that first, or its backup can't be restored.",
+  ]
+  tab.click("Families")
+  tab.click("Edit daiki mori")
+  tab.type("Name", "Emi Kondo")
+  tab.click("Save")
+  tab.click("Settings")
+  expect tab.texts(css("main .alert")) == []
 }
 
 test "a damaged ledger is reported" {

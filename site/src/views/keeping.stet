@@ -1,13 +1,14 @@
 // Starting a ledger, and keeping a copy of it somewhere safer than a browser.
 import browser
 import icons { Icon }
-import json
 import router
 import uploads
 import widgets/dialog
 import ../household
+import ../rules/backup
 import ../rules/ledger { Ledger }
 import ../rules/who { Who }
+import ../rules/wording
 import ./adviser
 
 pub view Notices() {
@@ -27,14 +28,19 @@ pub view Backups() {
   var offered: Ledger? = none
   var problem: Text? = none
 
+  live own_flaw = backup.first_flaw(household.book)
+
   action open_backup(file: File) {
     restart if running
 
-    @problem = none
+    (@offered, @problem) = (none, none)
     text = (await Files.read_text(file)) else ""
-    @offered = json.try_decode<Ledger>(text)
-    if @offered is none {
-      @problem = "That file isn't a backup from this page, so nothing was changed."
+    @offered = backup.read(text) catch unusable {
+      @problem = match unusable {
+        :not_a_backup => "That file isn't a backup from this page, so nothing was changed."
+        :flawed(flaw) => "That backup has {wording.flaw(flaw)}, so nothing was changed."
+      }
+      return
     }
   }
 
@@ -44,6 +50,11 @@ pub view Backups() {
       "Your ledger stays in this browser, and is sent nowhere. Clearing the browser's data would "
       "erase it, so download a backup now and then. That is also how to move it to another device."
     </p>
+    if @own_flaw is some(flaw) {
+      <p class="alert warning">
+        "Your ledger has {wording.flaw(flaw)}. Mend that first, or its backup can't be restored."
+      </p>
+    }
     <div class="row">
       <button class="primary" on.click={download()}>
         <Icon name={icons.download}/>"Download a backup"
@@ -60,17 +71,17 @@ pub view Backups() {
     <div class="row">
       <button class="ghost danger" on.click={start_over()}>"Erase the ledger"</button>
     </div>
-    if @offered is some(backup) {
-      <RestoreQuestion backup={backup} on.close={@offered = none}/>
+    if @offered is some(book) {
+      <RestoreQuestion book={book} on.close={@offered = none}/>
     }
   </section>
 }
 
 // `dialog.confirm` can decline by itself, saying that the page has changed, when it's asked just
 // after a file has been chosen. So this question has a dialog of its own.
-view RestoreQuestion(backup: Ledger, on.close) {
+view RestoreQuestion(book: Ledger, on.close) {
   fn restore() {
-    household.replace_with("Restored a backup", backup)
+    household.replace_with("Restored a backup", book)
     adviser.ask_about(Who {})
     on.close()
   }
@@ -78,7 +89,7 @@ view RestoreQuestion(backup: Ledger, on.close) {
   <dialog.AlertDialog class="confirm" aria-label="Restore this backup?" on.close={on.close()}>
     <h2>"Restore this backup?"</h2>
     <p>
-      "The backup has {gift_count(backup)}, and takes the place of the {gift_count(household.book)} here."
+      "The backup has {gift_count(book)}, and takes the place of the {gift_count(household.book)} here."
     </p>
     <div class="confirm-buttons">
       <button on.click={on.close()}>"Cancel"</button>
@@ -90,7 +101,7 @@ view RestoreQuestion(backup: Ledger, on.close) {
 fn gift_count(book: Ledger) -> Text { book.gifts.size.with_noun("gift", "gifts") }
 
 fn download() {
-  Files.download(File([json.encode(household.book)], "envelope-ledger-{household.today}.json"))
+  Files.download(File([backup.write(household.book)], "envelope-ledger-{household.today}.json"))
 }
 
 action start_over() {

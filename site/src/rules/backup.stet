@@ -1,0 +1,56 @@
+// A ledger as a file. A file may have been edited, so it's held to the same rules as the forms.
+import json
+import ./amounts { Yen }
+import ./gifts { Gift, Name }
+import ./ledger { Ledger, is_sound, name_key }
+
+pub type Flaw = early_return(Gift) | same_name(Name) | listed_twice(Yen)
+pub type Unusable = not_a_backup | flawed(Flaw)
+
+pub fn write(book: Ledger) -> Text {
+  claim json.try_decode<Ledger>(result) == book
+
+  json.encode(book)
+}
+
+pub fn read(text: Str) -> Ledger {
+  claim succeeds == (json.try_decode<Ledger>(text) is some(book) and is_sound(book))
+  claim if succeeds { is_sound(result) and json.try_decode<Ledger>(text) == result }
+
+  book = json.try_decode<Ledger>(text) else fail Unusable.not_a_backup
+  if first_flaw(book) is some(flaw) { fail Unusable.flawed(flaw) }
+  book
+}
+
+pub fn first_flaw(book: Ledger) -> Flaw? {
+  claim (result is none) == is_sound(book)
+
+  for _, gift in book.gifts {
+    if gift.reply is :returned(sent) and sent.date < gift.date { return :early_return(gift) }
+  }
+
+  var names = Set<Text>()
+  for _, family in book.families {
+    invariant every id, seen in book.families { _rest.has(id) or names.has(name_key(seen.name)) }
+    invariant every name in names {
+      any id, seen in book.families { not _rest.has(id) and name_key(seen.name) == name }
+    }
+
+    invariant every id, seen in book.families {
+      every other_id, other in book.families {
+        _rest.has(id)
+          or _rest.has(other_id)
+          or id == other_id
+          or name_key(seen.name) != name_key(other.name)
+      }
+    }
+
+    if not names.add(name_key(family.name)) { return :same_name(family.name) }
+  }
+
+  for number in book.avoided {
+    if book.avoided.count(it => it == number) > 1 { return :listed_twice(number) }
+  }
+
+  none
+}
