@@ -28,6 +28,10 @@ A backup is refused, with the reason, if it has been edited to hold what the for
 return dated before its gift, two families of one name, or a number listed twice. A ledger that was
 restored from such a file before this was checked still opens, and Settings says what to mend.
 
+If the saved ledger can't be read, the page shows the sample and refuses every change. In Settings
+you can download what was saved, for mending by hand, and then restore a backup or erase the ledger.
+Undo can't take that back.
+
 ## How an amount is found
 
 1. One side is what that family gave you. The other is what you gave their siblings, or that family

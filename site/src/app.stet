@@ -12,6 +12,11 @@ import ./views/ledger_screen { LedgerScreen }
 import ./views/returns_screen { ReturnsScreen }
 import ./views/settings_screen { SettingsScreen }
 
+// Apart from restoring and erasing, no handler saves until it has found the saved ledger readable.
+claim never uses Storage.set except [household.save_change, household.go_to, household.replace_with]
+claim before household.save_change(_) { household.is_safe_to_save returned true }
+claim before household.go_to(_) { household.is_safe_to_save returned true }
+
 const config = site.Config { base: "./" }
 
 table Screen | label: Str {

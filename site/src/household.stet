@@ -1,6 +1,7 @@
 // The household's ledger, which is saved in the browser.
 import json { Json }
 import locale
+import page
 import storage
 import time { Date }
 import extra/undo
@@ -8,7 +9,7 @@ import widgets/toasts
 import ./rules/amounts { Yen }
 import ./rules/entry { Entry }
 import ./rules/gifts { FamilyId, GiftId, ReturnGift }
-import ./rules/ledger { Ledger }
+import ./rules/ledger { Ledger, Refusal }
 import ./rules/returns
 import ./rules/sample
 import ./rules/who { Who }
@@ -30,10 +31,12 @@ pub var today = current_date()
 const storage_key = "envelope-ledger"
 
 // The area is the one that outlasts a browser's crash.
+const storage_area: page.StorageArea = :unsent
+
 live store = storage.slot(
   storage_key,
   Saved { book: sample.household(@today), is_sample: true },
-  area: :unsent,
+  area: storage_area,
   on.outside_change: @history.clear(),
 )
 
@@ -41,8 +44,8 @@ pub live book = @store.value.book
 pub live is_sample = @store.value.is_sample
 pub live is_unreadable = @store.is_unreadable
 pub live owed = returns.owed(@book)
-pub live can_undo = @history.can_undo()
-pub live can_redo = @history.can_redo()
+pub live can_undo = @history.can_undo() and not @is_unreadable
+pub live can_redo = @history.can_redo() and not @is_unreadable
 
 pub fn save_gift(filled: Entry) {
   change(
@@ -80,20 +83,39 @@ pub fn allow(number: Yen) {
   change("Took {number.with_commas()} off the list", it => it.allow(number))
 }
 
+// This is the one way to save over a ledger that can't be read, so she has to have been asked.
 pub fn replace_with(done: Str, other: Ledger) {
+  was_readable = is_safe_to_save()
   before = @store.change(saved => replace(edit saved, Saved { book: other, is_sample: false }))
   remember(before, done)
+
+  // What was on show was only the sample, and Undo would save that.
+  if not was_readable { @history.clear() }
+}
+
+// What's saved, just as it is, for someone who may be able to mend it.
+pub fn saved_text() -> Text? { Storage.get(storage_area, storage_key) }
+
+// The sample stands in for a ledger that can't be read, and a save would put it in that one's
+// place.
+fn is_safe_to_save() -> Bool {
+  @store.read_again()
+  not @store.is_unreadable
 }
 
 // `done` says what the change is, in the past tense.
-fn change<E>(done: Str, make_change: pure fn(edit Ledger) fails E) fails E {
-  before = @store.change(saved => {
+fn change(done: Str, make_change: pure fn(edit Ledger) fails Refusal) {
+  if not is_safe_to_save() { fail Refusal.unreadable }
+  remember(save_change(make_change), done)
+}
+
+// Returns what was there before.
+fn save_change(make_change: pure fn(edit Ledger) fails Refusal) -> Saved {
+  @store.change(saved => {
     unchanged = copy saved
     make_change(edit saved.book)
     unchanged
   })
-
-  remember(before, done)
 }
 
 fn remember(before: Saved, done: Str) {
@@ -103,6 +125,7 @@ fn remember(before: Saved, done: Str) {
 }
 
 pub fn undo_last() {
+  if not is_safe_to_save() { return }
   var version = Version { saved: @store.value, done: @last_done }
   if not @history.undo(edit version) { return }
   toasts.show("Undone: {@last_done}.")
@@ -110,6 +133,7 @@ pub fn undo_last() {
 }
 
 pub fn redo_last() {
+  if not is_safe_to_save() { return }
   var version = Version { saved: @store.value, done: @last_done }
   if not @history.redo(edit version) { return }
   toasts.show("Redone: {version.done}.")

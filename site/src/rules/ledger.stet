@@ -53,6 +53,7 @@ pub table Refusal  | message: Str {
   no_such_family   | "That family is no longer in the ledger."
   already_returned | "That gift has already been settled."
   before_the_gift  | "A return can't be dated before its gift."
+  unreadable       | "Nothing can be changed while your saved ledger can't be read. See Settings."
 }
 
 // Four sounds like death, nine like suffering, and six like nothing.

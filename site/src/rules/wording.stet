@@ -30,7 +30,8 @@ pub fn reply(gift: Gift) -> Text {
 
 pub fn flaw(found: Flaw) -> Text {
   match found {
-    :early_return(gift) => "a return that's dated before its gift, the {yen(gift.amount)} of {gift.date}"
+    :early_return(gift) =>
+      "a return that's dated before its gift, the {yen(gift.amount)} of {gift.date}"
     :same_name(name) => "two families named {name}"
     :listed_twice(number) => "{number.with_commas()} twice among the numbers to avoid"
   }

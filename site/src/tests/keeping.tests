@@ -92,8 +92,14 @@ test "a ledger that came from such a backup still opens, and can be mended" {
   expect tab.texts(css("main .alert")) == []
 }
 
-test "a damaged ledger is reported" {
-  tab = open_tab("/")
-  tab.store(:unsent, "envelope-ledger", "damaged")
-  expect tab.has_text(css(".notice"), "Your saved ledger couldn't be read")
+test "a change that the browser had no room for is reported, and saved with the next one" {
+  tab = open_screen("settings")
+  tab.click("Stop avoiding 4")
+  tab.set_storage_full(true)
+  tab.click("Stop avoiding 6")
+  expect tab.has_text(css("body"), "Your changes couldn't be saved on this device.")
+  tab.set_storage_full(false)
+  tab.click("Stop avoiding 9")
+  tab.reload()
+  expect tab.is_visible("Your list is empty, so any amount may be suggested.")
 }

@@ -24,6 +24,11 @@ pub view AvoidedNumbers() {
     @typed = ""
   }
 
+  fn remove(number: Yen) {
+    @problem = none
+    household.allow(number) catch refusal { @problem = refusal.message }
+  }
+
   <section class="card stack">
     <h2>"Numbers to avoid"</h2>
     <p class="hint">
@@ -34,9 +39,9 @@ pub view AvoidedNumbers() {
       <p>"Your list is empty, so any amount may be suggested."</p>
     }
     <ul tabindex="-1">
-      for number in household.book.avoided { <Number number={number}/> }
+      for number in household.book.avoided { <Number number={number} on.remove={remove(number)}/> }
     </ul>
-    <form class="add" on.submit={add()}>
+    <form class="add" on.submit={add() catch refusal { @problem = refusal.message }}>
       <label>
         "Another number" <input inputmode="numeric" autocomplete="off" value={edit @typed}/>
       </label>
@@ -46,14 +51,14 @@ pub view AvoidedNumbers() {
   </section>
 }
 
-view Number(number: Yen) {
+view Number(number: Yen, on.remove) {
   <li>
     <b>{number.with_commas()}</b>
     <span class="effect">{wording.effect_of(number)}</span>
     <button
       class="icon ghost small"
       aria-label="Stop avoiding {number.with_commas()}"
-      on.click={household.allow(number)}
+      on.click={on.remove()}
     >
       <Icon name={icons.x}/>
     </button>

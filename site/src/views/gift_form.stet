@@ -72,7 +72,13 @@ pub view GiftForm(start: Entry, on.close, on.saved) {
     }
     view buttons() {
       if start.id is not none {
-        <button type="button" class="ghost danger" on.click={remove()}>"Remove this gift"</button>
+        <button
+          type="button"
+          class="ghost danger"
+          on.click={remove() catch refusal { @problem = refusal.message }}
+        >
+          "Remove this gift"
+        </button>
       }
     }
   </FormDialog>

@@ -14,7 +14,8 @@ import ./adviser
 pub view Notices() {
   if household.is_unreadable {
     <p class="alert danger notice" role="alert">
-      "Your saved ledger couldn't be read, so this is the sample. You can restore a backup in Settings."
+      "Your saved ledger couldn't be read, so this is the sample, and nothing can be changed. In "
+      "Settings you can download what was saved, and then restore a backup or erase the ledger."
     </p>
   } else if household.is_sample {
     <p class="notice sample">
@@ -40,6 +41,7 @@ pub view Backups() {
         :not_a_backup => "That file isn't a backup from this page, so nothing was changed."
         :flawed(flaw) => "That backup has {wording.flaw(flaw)}, so nothing was changed."
       }
+
       return
     }
   }
@@ -56,9 +58,16 @@ pub view Backups() {
       </p>
     }
     <div class="row">
-      <button class="primary" on.click={download()}>
-        <Icon name={icons.download}/>"Download a backup"
-      </button>
+      // A backup of the sample could be mistaken for one of her own ledger.
+      if household.is_unreadable {
+        <button class="primary" on.click={download_unreadable()}>
+          <Icon name={icons.download}/>"Download what was saved"
+        </button>
+      } else {
+        <button class="primary" on.click={download()}>
+          <Icon name={icons.download}/>"Download a backup"
+        </button>
+      }
       <uploads.FileButton
         accept=".json,application/json"
         multiple={false}
@@ -88,9 +97,7 @@ view RestoreQuestion(book: Ledger, on.close) {
 
   <dialog.AlertDialog class="confirm" aria-label="Restore this backup?" on.close={on.close()}>
     <h2>"Restore this backup?"</h2>
-    <p>
-      "The backup has {gift_count(book)}, and takes the place of the {gift_count(household.book)} here."
-    </p>
+    <p>"The backup has {gift_count(book)}, and takes the place of {what_is_here()}."</p>
     <div class="confirm-buttons">
       <button on.click={on.close()}>"Cancel"</button>
       <button class="primary" on.click={restore()}>"Restore"</button>
@@ -100,6 +107,16 @@ view RestoreQuestion(book: Ledger, on.close) {
 
 fn gift_count(book: Ledger) -> Text { book.gifts.size.with_noun("gift", "gifts") }
 
+fn what_is_here() -> Text {
+  if household.is_unreadable { return "the saved ledger that couldn't be read" }
+  "the {gift_count(household.book)} here"
+}
+
+fn download_unreadable() {
+  text = household.saved_text() else return
+  Files.download(File([text], "envelope-ledger-unreadable-{household.today}.txt"))
+}
+
 fn download() {
   Files.download(File([backup.write(household.book)], "envelope-ledger-{household.today}.json"))
 }
@@ -107,7 +124,12 @@ fn download() {
 action start_over() {
   skip if running
 
-  detail = "This removes every family and the {gift_count(household.book)} here, including any that you entered. Your numbers to avoid stay."
+  detail = if household.is_unreadable {
+    "This takes the place of {what_is_here()}, and of its numbers to avoid. It can't be undone."
+  } else {
+    "This removes every family and {what_is_here()}, including any that you entered. Your numbers to avoid stay."
+  }
+
   if not await dialog.confirm(
     "Start with an empty ledger?",
     detail: detail,

@@ -76,8 +76,14 @@ view ReturnForm(id: GiftId, gift: Gift, on.close) {
 }
 
 view Settled(id: GiftId, gift: Gift, on.close) {
+  var problem: Text? = none
+
   fn reopen() {
-    household.reopen(id)
+    household.reopen(id) catch refusal {
+      @problem = refusal.message
+      return
+    }
+
     on.close()
   }
 
@@ -92,6 +98,7 @@ view Settled(id: GiftId, gift: Gift, on.close) {
           "No return is outstanding."
         }
       </p>
+      if @problem is some(message) { <p class="alert danger" role="alert">{message}</p> }
       <footer>
         <button type="button" class="ghost" on.click={reopen()}>"Take it back"</button>
         <button autofocus>"Close"</button>
