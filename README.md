@@ -40,6 +40,9 @@ Undo can't take that back.
    other occasions in the same mood stand in, scaled by the going rates. The moods are celebration,
    condolence and get-well.
 3. At a wedding or a memorial service, each gift is adjusted for the seats taken then and now.
+   However little that leaves, it counts for at least a third of itself. A gift from another
+   occasion has its seats taken out first, down to a third at most, then is scaled, and then has
+   your seats added.
 4. The balance is halfway between the sides, unless you choose to match one. With neither side, it
    comes from gifts with others who are related in the same way, or else from the going rate.
 5. The suggestion is the nearest amount that covers your seats and isn't on your list. It's a round

@@ -48,6 +48,11 @@ pub fn advise(entries: [Gift], avoided: [Yen], question: Question, lean: Lean) -
     }
   }
 
+  // It's a figure that custom or a precedent vouches for.
+  claim if result.amount is some(amount) {
+    cash_amounts.has(amount) or any it in result.evidence.all() { it.gift.amount == amount }
+  }
+
   claim if average_worth(result.evidence.from_them) is some(theirs)
       and average_worth(result.evidence.to_siblings) is some(siblings) {
     min(theirs, siblings) <= result.balance <= max(theirs, siblings)
@@ -106,6 +111,9 @@ fn between(theirs: Int, siblings: Int, lean: Lean) -> Int {
 fn choices_for(evidence: Evidence, meals: Int) -> List<Yen> {
   claim every amount in result { amount % 1_000 == 0 and amount >= meals }
   claim every amount in cash_amounts { amount < meals or result.has(amount) }
+  claim every amount in result {
+    cash_amounts.has(amount) or any it in evidence.all() { it.gift.amount == amount }
+  }
 
   prove every amount in cash_amounts { amount % smallest_note == 0 }
   used = evidence.all().map(it => it.gift.amount)

@@ -51,6 +51,14 @@ pub fn nearest_allowed(target: Int, choices: [Yen], avoided: [Yen], tie: Tie) ->
     }
   }
 
+  claim if result is some(amount) {
+    every choice in choices {
+      if is_allowed(choice, avoided) and (amount - target).abs() == (choice - target).abs() {
+        if tie == :up { amount >= choice } else { amount <= choice }
+      }
+    }
+  }
+
   choices
     .filter(choice => is_allowed(choice, avoided))
     .min_by(choice => ((choice - target).abs(), if tie == :up { -choice } else { choice }))

@@ -51,6 +51,8 @@ pub fn Party.seated_at(self, occasion: Occasion) -> Party {
 
 pub fn meal_cost(occasion: Occasion, party: Party) -> Int {
   claim (result == 0) == (party.size() == 0 or occasion is not (:wedding | :memorial))
+  claim if occasion == :wedding { result == 20_000 * party.adults + 5_000 * party.children }
+  claim if occasion == :memorial { result == 5_000 * party.adults + 3_000 * party.children }
 
   party.adults * occasion.adult_seat + party.children * occasion.child_seat
 }

@@ -50,6 +50,9 @@ pub fn find(entries: [Gift], question: Question, source: Source) -> List<Precede
     source_of(gift, question) != source or not can_guide(gift.occasion, question.occasion)
   })
 
+  claim result.size <= 3
+  claim every it in result { it.worth == worth(it.gift, question) }
+
   latest(comparable(entries, question, source), question)
 }
 
@@ -85,6 +88,14 @@ pub fn worth(gift: Gift, question: Question) -> Int {
     result == gift.amount
   }
 
+  // Taking out its seats never leaves less than a third of a gift, before any scaling.
+  claim if gift.occasion == question.occasion { result >= gift.amount / 3 }
+  claim if gift.occasion != question.occasion {
+    result - meal_cost(question.occasion, question.party)
+      >= gift.amount / 3 * going_rate(question.occasion, question.relation)
+        / going_rate(gift.occasion, question.relation)
+  }
+
   meals_then = meal_cost(gift.occasion, gift.party)
   meals_now = meal_cost(question.occasion, question.party)
 
@@ -98,7 +109,17 @@ pub fn worth(gift: Gift, question: Question) -> Int {
 }
 
 pub fn average_worth(found: [Precedent]) -> Int? {
+  claim (result is none) == found.is_empty()
+  claim if result is some(average) { (found.sum(it => it.worth) - average * found.size).abs() < found.size }
+
   if found.is_empty() { none } else { found.sum(it => it.worth) / found.size }
+}
+
+// Bringing more people never makes an earlier gift count for less.
+pub proof fn more_seats_never_lower_a_precedent(gift: Gift, question: Question, larger: Party) {
+  require larger.adults >= question.party.adults and larger.children >= question.party.children
+
+  claim worth(gift, Question { ..question, party: larger }) >= worth(gift, question)
 }
 
 pub proof fn condolences_are_never_comparable(entries: [Gift], question: Question, source: Source) {

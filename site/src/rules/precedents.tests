@@ -57,6 +57,15 @@ test "a gift's worth follows the seats" {
     == [70_000, 50_000, 30_000, 16_666]
 }
 
+test "a gift counts for a third of itself, however little its seats leave" {
+  // Two seats cost 40,000, which is more than the whole gift.
+  small = received(mori, :wedding, 30_000, adults: 2)
+  expect [2, 1, 0].map(adults => worth(small, asking(:wedding, adults))) == [30_000, 10_000, 10_000]
+
+  // The third is what's scaled, here by a half.
+  expect worth(small, asking(:school)) == 5_000
+}
+
 test "a gift at another occasion is scaled by the going rates" {
   // A cousin usually gets 5,000 for starting school, and 10,000 and the seats for a wedding.
   expect worth(received(mori, :school, 10_000), asking(:wedding, adults: 1)) == 40_000
