@@ -110,6 +110,7 @@ pub fn Ledger.add_family(
 ) -> FamilyId {
   claim identical(@gifts, old @gifts)
   claim every id, family in old @families { @families.get(id) == family }
+  claim if succeeds { is_placed_beside(old self, self, result, sibling) }
 
   if @family_named(name) is not none { fail Refusal.name_taken }
   siblings = @group_beside(sibling)
@@ -131,6 +132,9 @@ pub fn Ledger.edit_family(
     @gifts.get(gift_id) is some(now) and now == Gift { ..gift, relation: now.relation }
   }
 
+  claim every other, family in old @families { other == id or @families.get(other) == family }
+  claim if succeeds { is_placed_beside(old self, self, id, sibling) }
+
   old_relation = @families.get(id)?.relation else fail Refusal.no_such_family
   if @family_named(name) is some(other) and other != id { fail Refusal.name_taken }
   siblings = @group_beside(sibling)
@@ -143,9 +147,26 @@ pub fn Ledger.edit_family(
 
 pub fn Ledger.remove_family(edit self, id: FamilyId) {
   claim identical(@gifts, old @gifts)
+  claim succeeds == every _, gift in old @gifts { gift.family != id }
+  claim if succeeds { not @families.has(id) }
+  claim every other, family in old @families { other == id or @families.get(other) == family }
 
   if @gifts.any((_, gift) => gift.family == id) { fail Refusal.has_gifts }
   @families.retain((other, _) => other != id)
+}
+
+// The family's brothers and sisters are now just those of `sibling`, or nobody if that's none.
+pub spec fn is_placed_beside(
+  before: Ledger,
+  after: Ledger,
+  id: FamilyId,
+  sibling: FamilyId?,
+) -> Bool {
+  placed = after.families.get(id) else return false
+  every _, other in before.families {
+    (other.siblings == placed.siblings)
+      == (sibling is some(named) and before.families.get(named)?.siblings == other.siblings)
+  }
 }
 
 // With no sibling, this is a group that nobody is in yet.

@@ -19,6 +19,17 @@ test "a sibling's sibling is a sibling" {
   expect book.siblings_of(stranger) == [stranger]
 }
 
+test "families that leave their siblings one after another don't become each other's" {
+  var book = Ledger()
+  eldest = book.add_family("Ichiro", :cousin)
+  middle = book.add_family("Jiro", :cousin, sibling: eldest)
+  youngest = book.add_family("Saburo", :cousin, sibling: eldest)
+  book.edit_family(middle, "Jiro", :cousin, none)
+  book.edit_family(youngest, "Saburo", :cousin, none)
+  newcomer = book.add_family("Sato", :cousin)
+  for id in [eldest, middle, youngest, newcomer] { expect book.siblings_of(id) == [id] }
+}
+
 test "a gift can be corrected until it's removed" {
   var book = Ledger()
   mori = book.add_family("Mori", :cousin)
