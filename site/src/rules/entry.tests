@@ -29,6 +29,15 @@ test "what the form was hiding isn't saved" {
   expect book.gifts.values().map(gift => (gift.party, gift.reply)) == [(Party {}, Reply.open)]
 }
 
+test "only a gift that she received can be entered as already dealt with" {
+  var book = Ledger()
+  for direction in Direction.all {
+    Entry { ..filled(), direction, is_settled: true }.save(edit book)
+  }
+
+  expect book.gifts.values().map(gift => gift.reply) == [Reply.waived, Reply.open]
+}
+
 test "a gift that is opened and saved again is as it was" {
   var book = sample.household(day("2027-01-08"))
   before = copy book

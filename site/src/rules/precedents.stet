@@ -110,7 +110,9 @@ pub fn worth(gift: Gift, question: Question) -> Int {
 
 pub fn average_worth(found: [Precedent]) -> Int? {
   claim (result is none) == found.is_empty()
-  claim if result is some(average) { (found.sum(it => it.worth) - average * found.size).abs() < found.size }
+  claim if result is some(average) {
+    (found.sum(it => it.worth) - average * found.size).abs() < found.size
+  }
 
   if found.is_empty() { none } else { found.sum(it => it.worth) / found.size }
 }

@@ -1,3 +1,4 @@
+import ./customs { Occasion }
 import ./gifts { FamilyId, Reply, ReturnGift }
 import ./helpers { day, given, received }
 import ./ledger { Refusal }
@@ -23,6 +24,10 @@ fn return_for(amount: Yen) -> Yen? { suggest(Ledger(), received(mori, :birth, am
 test "a return is about half, or a third of a large gift" {
   expect [3_000, 5_000, 10_000, 30_000, 40_000, 50_000, 100_000].map(n => return_for(n) else 0)
     == [1_500, 2_500, 5_000, 15_000, 15_000, 15_000, 35_000]
+}
+
+test "a return can be one of the shop's prices between the round figures" {
+  expect [7_000, 24_000, 75_000].map(n => return_for(n) else 0) == [3_500, 12_000, 25_000]
 }
 
 test "a return avoids the household's numbers, and a token gift gets none" {
@@ -108,6 +113,14 @@ test "only a received gift that nothing has answered is owed, soonest first" {
   ])
   expect owed(book).map(it => (it.gift.amount, "{it.due}"))
     == [(20_000, "2020-07-01"), (10_000, "2020-07-19")]
+}
+
+test "each occasion's return has its own time to be sent" {
+  book = ledger_of(Occasion.all.map(occasion => received(mori, occasion, 10_000, "2020-06-01")))
+  expect owed(book).map(it => "{it.gift.occasion.name} {it.due}") == [
+    "wedding 2020-07-01", "birth 2020-07-01", "memorial 2020-07-01",
+    "new_home 2020-07-31", "illness 2020-07-31", "funeral 2020-08-19",
+  ]
 }
 
 test "a return settles one of two identical gifts, once, and can be taken back" {

@@ -37,3 +37,18 @@ test "each step away from the balance is explained" {
 }
 
 expect describe(Party { adults: 2, children: 1 }) == "2 adults and 1 child"
+
+expect [-2, -1, 0, 1].map(days => deadline(days))
+  == ["2 days late", "1 day late", "Due today", "1 day left"]
+
+test "a return's size is explained by the rule that gave it" {
+  book = Ledger()
+  expect [10_000, 40_000, 90_000].map(
+    n => basis(returns.suggest(book, received(mori, :birth, n)), book)
+  )
+    == [
+      "Half of their gift",
+      "Between a third and a half of their gift",
+      "A third, since their gift was large",
+    ]
+}

@@ -37,6 +37,14 @@ test "her list outlasts a new gift, a fresh start and a reload" {
   expect tab.texts(css("li b")) == ["4", "9", "13"]
 }
 
+test "Undo takes back the last 50 changes, and no more" {
+  set_time_limit(120s)
+  tab = open_screen("settings")
+  for number in 101..=151 { avoid(tab, "{number}") }
+  for _ in 0..50 { tab.click("Undo") }
+  expect tab.texts(css("li b")) == ["4", "6", "9", "101"] and tab.is_disabled("Undo")
+}
+
 test "a number has to be new, and a number" {
   tab = open_screen("settings")
   avoid(tab, "4")
