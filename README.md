@@ -65,23 +65,48 @@ inflation.
 
 These are proved, for the functions in site/src/rules/.
 
-- **Suggested amounts are whole yen, and avoid your numbers.** That holds for envelopes and for
-  returns. An envelope's amount is also a multiple of ¥1,000 and covers your seats, and a return
-  costs less than the gift. No amount is given only when no round one meets these conditions.
+- **Suggested amounts are whole yen, and avoid your numbers.** That holds for envelopes, and for
+  every return in the list of those owed. An envelope's amount is also a multiple of ¥1,000 and
+  covers your seats, and a return costs less than the gift. No amount is given only when no round
+  one meets these conditions.
 - **Condolence gifts never guide a celebration.** The advice, precedents included, is just the same
-  if every funeral and memorial gift is struck out of the ledger. A return is only ever modeled on
-  one for the same kind of occasion.
+  if every funeral and memorial gift is struck out of the ledger. A return is just the same if every
+  gift at another kind of occasion is struck out.
 - **A return settles one gift, and never creates an obligation.** It's refused if that gift is
   already settled or is dated later. It changes no other gift, adds none, and leaves nothing owed
   that wasn't owed before. Only a gift that you received is ever owed, so a return that someone
   sends you, noted beside your own gift, owes nothing either.
-- When both sides have precedents, the balance lies between them, and no round amount that you allow
-  and that covers your seats is nearer to it than the suggestion.
-- Every gift belongs to a family in the ledger, and an entry that's refused changes nothing.
+- Every unsettled gift that calls for a return is listed once, soonest due first. Its return aims at
+  the last one that you sent for the same amount and occasion, and matches it if your list allows.
+  With none, it aims at half, easing to a third. No shop price below the gift that you allow is
+  nearer to that aim.
+- When both sides have precedents, the balance lies between them. The suggestion is a round figure
+  or a precedent's amount, and no round amount that you allow and that covers your seats is nearer
+  to the balance. Seats never take a precedent below a third of itself, before any scaling, and
+  bringing more people never makes one count for less.
+- Adding a number to avoid, or taking one off, does just that. No change to a gift, a return or a
+  family touches the list, and nor does a fresh start. Undo and a backup bring back their own list.
+- Every gift belongs to a family in the ledger, and a change that's refused changes nothing. Adding,
+  editing or removing a family leaves every other family's entry as it was.
+- No change brings in a return dated before its gift, a second family of the same name, or a number
+  listed twice. A ledger with none of these reads back from its backup as it was, and a backup with
+  any of them is refused.
 
-The rest is only tested: which gifts are picked as precedents and how they're adjusted, who counts
-as a sibling, which gifts call for a return, its size and due date, the formal numerals, saving and
-backups, and everything on the screen, including that it hands the rules the right ledger and list.
+One rule is checked each time that the page saves: the saved ledger has to be readable, unless you
+are restoring or erasing it. It's proved, in site/src/app.stet, that no handler skips that check.
+That the check notices a damaged ledger is only tested.
+
+The rest is only tested:
+
+- Which gifts are picked as precedents, just what each counts as, where the balance falls and which
+  way a tie goes. These are compared with a plain model of the five steps above, on generated
+  ledgers.
+- Which amounts are round and which are shop prices, the due dates, and which of two returns sent on
+  one day is matched.
+- Which spellings are the same name, whose siblings are looked up for a question, reading a typed
+  amount, and the formal numerals.
+- Saving, Undo, and everything on the screen, including that it hands the rules the right ledger and
+  list, and that Restore goes through the check on backups.
 
 ## The code
 
