@@ -144,8 +144,9 @@ pub proof fn other_occasions_never_guide_a_return(book: Ledger, changed: Ledger,
 
   claim suggest(book, gift) == suggest(changed, gift)
 
+  // Each ledger's models come from its gifts at this occasion alone, and those are the same.
   models_share_the_occasion(book.gifts.values(), gift)
-  models_share_the_occasion(changed.gifts.values(), gift)
+  models_share_the_occasion(changed.gifts.values(), gift)  // The same goes for the other.
 }
 
 proof fn models_share_the_occasion(entries: [Gift], gift: Gift) {
