@@ -1,5 +1,7 @@
 // What happens when the browser won't take a save.
+import json
 import test_tabs { BrowserTab, css }
+import ../rules/ledger { Ledger }
 import ./helpers { open_screen }
 
 with test_tabs
@@ -16,4 +18,42 @@ test "Undo after a failed save doesn't erase what another tab has saved since" {
   tab.click("Undo")
   other.reload()
   expect listed(other) == ["4", "6"]
+}
+
+type Action = add | undo | redo | reload
+data Step { in_second_tab: Bool, action: Action, is_full: Bool }
+type Steps = List<Step> where it.size <= 12
+
+data Stored { book: Ledger }
+Stored is json.Json
+
+fn saved_numbers(tab: BrowserTab) -> List<Int> {
+  text = tab.stored(:unsent, "envelope-ledger") else return [4, 6, 9]
+  stored = json.try_decode<Stored>(text) else panic("the page saved what it can't read")
+  stored.book.avoided.map(number => Int(number))
+}
+
+fn act(tab: BrowserTab, action: Action, number: Int) {
+  match action {
+    :add => {
+      tab.type("Another number", "{number}")
+      tab.click("Avoid it")
+    }
+    :undo => if not tab.is_disabled("Undo") { tab.click("Undo") }
+    :redo => if not tab.is_disabled("Redo") { tab.click("Redo") }
+    :reload => tab.reload()
+  }
+}
+
+// The first tab adds numbers in the hundreds, and the second in the two hundreds.
+test "nothing that one tab does changes what the other has saved" (steps: Steps) {
+  set_time_limit(120s)
+  tabs = [open_screen("settings"), open_screen("settings")]
+  for i, step in steps {
+    (tab, hundreds) = if step.in_second_tab { (tabs[1], 2) } else { (tabs[0], 1) }
+    others = saved_numbers(tab).filter(number => number / 100 != hundreds)
+    tab.set_storage_full(step.is_full)
+    act(tab, step.action, 100 * hundreds + i)
+    expect saved_numbers(tab).filter(number => number / 100 != hundreds) == others
+  }
 }
