@@ -140,8 +140,10 @@ pub fn redo_last() {
   go_to(version)
 }
 
+// After a failed save the slot takes in nothing from other tabs. `set` would then erase their work,
+// and `change` won't.
 fn go_to(version: Version) {
-  @store.set(version.saved)
+  @store.change(saved => saved = version.saved)
   @last_done = version.done
 }
 
