@@ -1,5 +1,6 @@
 // What happens when the browser won't take a save.
 import json
+import random
 import test_tabs { BrowserTab, css }
 import ../rules/ledger { Ledger }
 import ./helpers { open_screen }
@@ -21,8 +22,6 @@ test "Undo after a failed save doesn't erase what another tab has saved since" {
 }
 
 type Action = add | undo | redo | reload
-data Step { in_second_tab: Bool, action: Action, is_full: Bool }
-type Steps = List<Step> where it.size <= 12
 
 data Stored { book: Ledger }
 Stored is json.Json
@@ -46,14 +45,16 @@ fn act(tab: BrowserTab, action: Action, number: Int) {
 }
 
 // The first tab adds numbers in the hundreds, and the second in the two hundreds.
-test "nothing that one tab does changes what the other has saved" (steps: Steps) {
+test "nothing that one tab does changes what the other has saved" {
   set_time_limit(120s)
+  var dice = random.new(each(1..=5))
   tabs = [open_screen("settings"), open_screen("settings")]
-  for i, step in steps {
-    (tab, hundreds) = if step.in_second_tab { (tabs[1], 2) } else { (tabs[0], 1) }
+  for step in 0..60 {
+    hundreds = dice.below(2) + 1
+    tab = tabs[hundreds - 1]
     others = saved_numbers(tab).filter(number => number / 100 != hundreds)
-    tab.set_storage_full(step.is_full)
-    act(tab, step.action, 100 * hundreds + i)
+    tab.set_storage_full(dice.below(3) == 0)
+    act(tab, Action.all[dice.below(Action.all.size)], 100 * hundreds + step)
     expect saved_numbers(tab).filter(number => number / 100 != hundreds) == others
   }
 }
