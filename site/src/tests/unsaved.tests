@@ -21,6 +21,21 @@ test "Undo after a failed save doesn't erase what another tab has saved since" {
   expect listed(other) == ["4", "6"]
 }
 
+test "a change that wasn't saved isn't called a success" {
+  tab = open_screen("settings")
+  tab.set_storage_full(true)
+  tab.click("Stop avoiding 4")
+  expect tab.count(css(".toast[data-kind=success]")) == 0
+}
+
+test "the browser asks before a change that wasn't saved is lost" {
+  tab = open_screen("settings")
+  tab.set_storage_full(true)
+  tab.click("Stop avoiding 4")
+  tab.reload()
+  expect tab.browser_messages() == ["Leave site?"]
+}
+
 type Action = add | undo | redo | reload
 
 data Stored { book: Ledger }
