@@ -1,7 +1,7 @@
 // What happens when the browser won't take a save.
 import json
 import random
-import test_tabs { BrowserTab, css }
+import test_tabs { BrowserTab, css, wait }
 import ../rules/ledger { Ledger }
 import ./helpers { open_screen }
 
@@ -34,6 +34,27 @@ test "the browser asks before a change that wasn't saved is lost" {
   tab.click("Stop avoiding 4")
   tab.reload()
   expect tab.browser_messages() == ["Leave site?"]
+}
+
+// These are all the ways to save that app.stet's first claim allows.
+test "each way of saving says whether it did, and guards the tab if it didn't" {
+  set_time_limit(120s)
+  (earlier, clicks, done) = each<(List<Text>, List<Text>, Text)>(
+    ([], ["Stop avoiding 4"], "Took 4 off the list."),
+    (["Stop avoiding 4"], ["Undo"], "Undone: Took 4 off the list."),
+    (["Stop avoiding 4", "Undo"], ["Redo"], "Redone: Took 4 off the list."),
+    ([], ["Erase the ledger", "Empty it"], "Started an empty ledger."),
+  )
+  is_full = each(false, true)
+  tab = open_screen("settings")
+  for target in earlier { tab.click(target) }
+  wait(1m)
+  tab.set_storage_full(is_full)
+  for target in clicks { tab.click(target) }
+  warning = "{done} That isn't saved, so download a backup in Settings before you leave."
+  expect tab.texts(css(".toast")) == ["{if is_full { warning } else { done }} ×"]
+  tab.reload()
+  expect tab.browser_messages().has("Leave site?") == is_full
 }
 
 type Action = add | undo | redo | reload
