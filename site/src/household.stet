@@ -2,6 +2,7 @@
 import json { Json }
 import locale
 import page
+import router
 import storage
 import time { Date }
 import extra/undo
@@ -121,23 +122,44 @@ fn save_change(make_change: pure fn(edit Ledger) fails Refusal) -> Saved {
 fn remember(before: Saved, done: Str) {
   @history.record(Version { saved: before, done: @last_done })
   @last_done = done
-  toasts.show("{done}.", kind: :success)
+  announce("{done}.", :success)
+}
+
+// A change shows on the page even if the browser wouldn't save it.
+fn announce(news: Str, kind: toasts.Kind) {
+  if @store.has_failed {
+    toasts.show(
+      "{news} That isn't saved, so download a backup in Settings before you leave.",
+      kind: :warning,
+    )
+  } else {
+    toasts.show(news, kind: kind)
+  }
+}
+
+task guard_unsaved_changes {
+  run while @store.has_failed
+
+  await router.ask_before_leaving(
+    "Your latest changes aren't saved, and will be lost if this page is closed or reloaded. Go on?"
+  )
 }
 
 pub fn undo_last() {
   if not is_safe_to_save() { return }
   var version = Version { saved: @store.value, done: @last_done }
   if not @history.undo(edit version) { return }
-  toasts.show("Undone: {@last_done}.")
+  undone = copy @last_done
   go_to(version)
+  announce("Undone: {undone}.", :info)
 }
 
 pub fn redo_last() {
   if not is_safe_to_save() { return }
   var version = Version { saved: @store.value, done: @last_done }
   if not @history.redo(edit version) { return }
-  toasts.show("Redone: {version.done}.")
   go_to(version)
+  announce("Redone: {version.done}.", :info)
 }
 
 // After a failed save the slot takes in nothing from other tabs. `set` would then erase their work,

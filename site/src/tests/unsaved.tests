@@ -57,6 +57,18 @@ test "each way of saving says whether it did, and guards the tab if it didn't" {
   expect tab.browser_messages().has("Leave site?") == is_full
 }
 
+test "a change that wasn't saved can still go into a backup" {
+  tab = open_screen("ledger")
+  tab.set_storage_full(true)
+  tab.set_allowed(:dialogs, true)
+  tab.click("Sent ¥2,000")
+  tab.click("Take it back")
+  tab.click("Settings")
+  tab.click("Download a backup")
+  backup = tab.downloads()[0].body.utf8_lossy()
+  expect backup.contains("Castella") and not backup.contains("Green tea")
+}
+
 type Action = add | undo | redo | reload
 
 data Stored { book: Ledger }
