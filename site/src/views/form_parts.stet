@@ -1,6 +1,7 @@
 // The parts of a form that several screens share.
 import icons { Icon }
 import locale
+import router
 import text_search
 import widgets/combobox
 import widgets/dialog
@@ -153,8 +154,16 @@ pub view FormDialog(
   on.submit,
   on.close,
 ) {
+  var is_typed_in = false
+
+  task guard_typing {
+    run while @is_typed_in
+
+    await router.ask_before_leaving("What you've typed isn't saved yet. Leave it?")
+  }
+
   <dialog.AlertDialog class="form-dialog" aria-label={title} on.close={on.close()}>
-    <form on.submit={on.submit()}>
+    <form on.input={@is_typed_in = true} on.submit={on.submit()}>
       <h2>{title}</h2>
       fields()
       if problem is some(message) { <p class="alert danger" role="alert">{message}</p> }
