@@ -51,3 +51,40 @@ test "a new family joins the sibling that was named" {
   Entry { ..filled(), who: Who { name: "Jiro", sibling: elder } }.save(edit book)
   expect book.siblings_of(elder).size == 2
 }
+
+// What another tab can do to a gift while its form is open. After Undo or Restore, its id may even
+// belong to a different gift.
+type Meanwhile = corrected(Gift) | replaced(Gift) | removed | waived | related_as(customs.Relation)
+
+fn ledger_with(gift: Gift) -> (Ledger, GiftId) {
+  var book = Ledger()
+  family = book.add_family("Mori", gift.relation)
+  id = book.record(Gift { ..gift, family, note: "", party: Party {}, reply: :open })
+  (book, id)
+}
+
+test "saving a form as it was opened undoes nothing that has happened since" (
+  first: Gift,
+  meanwhile: Meanwhile,
+) {
+  (opened, id) = ledger_with(first)
+  gift = opened.gifts.get(id) else panic("it was just recorded")
+  form = Entry.of(opened, id, gift)
+  var book = copy opened
+  match meanwhile {
+    :corrected(other) => book.correct(id, Gift { ..other, family: gift.family })
+    :replaced(other) => book = ledger_with(other).0
+    :removed => book.remove_gift(id)
+    :waived => book.settle(id, :waived)
+    :related_as(relation) => book.edit_family(gift.family, "Mori", relation, none)
+  }
+
+  newest = copy book
+  if meanwhile is :waived {
+    form.save(edit book)
+  } else {
+    _ = form.save(edit book) catch _ {}
+  }
+
+  expect book == newest
+}
