@@ -9,11 +9,11 @@ import extra/undo
 import widgets/toasts
 import ./rules/amounts { Yen }
 import ./rules/entry { Entry }
-import ./rules/gifts { FamilyId, GiftId, ReturnGift }
+import ./rules/family_entry { FamilyEntry }
+import ./rules/gifts { GiftId, ReturnGift }
 import ./rules/ledger { Ledger, Refusal }
 import ./rules/returns
 import ./rules/sample
-import ./rules/who { Who }
 
 data Saved { book: Ledger, is_sample: Bool }
 Saved is Json
@@ -50,12 +50,12 @@ pub live can_redo = @history.can_redo() and not @is_unreadable
 
 pub fn save_gift(filled: Entry) {
   change(
-    if filled.id is none { "Recorded a gift" } else { "Corrected a gift" },
+    if filled.original is none { "Recorded a gift" } else { "Corrected a gift" },
     it => filled.save(edit it),
   )
 }
 
-pub fn remove_gift(id: GiftId) { change("Removed a gift", it => it.remove_gift(id)) }
+pub fn remove_gift(shown: Entry) { change("Removed a gift", it => shown.remove(edit it)) }
 
 pub fn record_return(id: GiftId, sent: ReturnGift) {
   change("Recorded a return gift", it => it.settle(id, :returned(sent)))
@@ -65,16 +65,14 @@ pub fn waive_return(id: GiftId) { change("Waived a return gift", it => it.settle
 
 pub fn reopen(id: GiftId) { change("Took back a return", it => it.reopen(id)) }
 
-pub fn save_family(id: FamilyId?, who: Who) {
-  name = who.checked_name()
-  if id is some(known) {
-    change("Changed a family", it => it.edit_family(known, name, who.relation, who.sibling))
-  } else {
-    change("Added a family", it => { _ = it.add_family(name, who.relation, sibling: who.sibling) })
-  }
+pub fn save_family(filled: FamilyEntry) {
+  change(
+    if filled.original is none { "Added a family" } else { "Changed a family" },
+    it => filled.save(edit it),
+  )
 }
 
-pub fn remove_family(id: FamilyId) { change("Removed a family", it => it.remove_family(id)) }
+pub fn remove_family(shown: FamilyEntry) { change("Removed a family", it => shown.remove(edit it)) }
 
 pub fn avoid(number: Yen) {
   change("Put {number.with_commas()} on the list", it => it.avoid(number))

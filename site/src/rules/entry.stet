@@ -8,8 +8,8 @@ import ./ledger { Ledger, Refusal }
 import ./who { Who }
 
 pub data Entry {
-  // This is the gift that's being corrected, if there is one.
-  id: GiftId? = none,
+  // This is the gift that's being corrected, if there is one, as it was when the form opened.
+  original: (GiftId, Gift)? = none,
   who: Who = Who {},
   direction: Direction = :received,
   occasion: Occasion = :wedding,
@@ -23,7 +23,7 @@ pub data Entry {
 
 pub fn Entry.of(book: Ledger, id: GiftId, gift: Gift) -> Entry {
   Entry {
-    id,
+    original: (id, gift),
     who: Who { name: book.family(gift.family).name, relation: gift.relation },
     direction: gift.direction,
     occasion: gift.occasion,
@@ -35,19 +35,38 @@ pub fn Entry.of(book: Ledger, id: GiftId, gift: Gift) -> Entry {
 }
 
 pub fn Entry.would_be_owed(self) -> Bool {
-  @id is none and @direction == :received and gifts.calls_for_return(@occasion, @party)
+  @original is none and @direction == :received and gifts.calls_for_return(@occasion, @party)
 }
 
 // Adds the family too, if it's new. A refusal leaves the ledger as it was.
 pub fn Entry.save(self, edit book: Ledger) {
   claim if fails { identical(book, old book) }
   claim identical(book.avoided, (old book).avoided)
-  claim every id, gift in (old book).gifts { @id == id or book.gifts.get(id) == gift }
+  claim every id, gift in (old book).gifts { book.gifts.get(id) == gift or @shows(id, gift) }
 
   var changed = copy book
   gift = @gift_with(@who.find_or_add(edit changed))
-  if @id is some(id) { changed.correct(id, gift) } else { changed.record(gift) }
+  if @unchanged_id(book) is some(id) { changed.correct(id, gift) } else { changed.record(gift) }
   book = changed
+}
+
+pub fn Entry.remove(self, edit book: Ledger) {
+  claim every id, gift in (old book).gifts { book.gifts.get(id) == gift or @shows(id, gift) }
+
+  book.remove_gift(@unchanged_id(book) else fail Refusal.no_such_gift)
+}
+
+// Whether the form was opened on this very gift. It doesn't show the return, so that may differ.
+pub spec fn Entry.shows(self, id: GiftId, gift: Gift) -> Bool {
+  @original is some((opened, seen)) and opened == id and gift == Gift { ..seen, reply: gift.reply }
+}
+
+// The original's id. It's refused if the form would undo what another tab has done to that gift.
+fn Entry.unchanged_id(self, book: Ledger) -> GiftId? {
+  (id, seen) = try @original
+  now = book.gifts.get(id) else fail Refusal.no_such_gift
+  if Gift { ..now, reply: seen.reply } != seen { fail Refusal.changed_elsewhere }
+  id
 }
 
 fn Entry.gift_with(self, family: FamilyId) -> Gift {

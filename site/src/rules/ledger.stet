@@ -51,6 +51,7 @@ pub table Refusal  | message: Str {
   no_date          | "Enter the date."
   no_such_gift     | "That gift is no longer in the ledger."
   no_such_family   | "That family is no longer in the ledger."
+  changed_elsewhere | "Another tab has changed this since you opened it. Cancel, and look again."
   already_returned | "That gift has already been settled."
   before_the_gift  | "A return can't be dated before its gift."
   unreadable       | "Nothing can be changed while your saved ledger can't be read. See Settings."

@@ -4,7 +4,8 @@ import router
 import ../household
 import ../rules/amounts { yen }
 import ../rules/circles { Account, circles }
-import ../rules/gifts { Direction, FamilyId }
+import ../rules/family_entry { FamilyEntry }
+import ../rules/gifts { Direction }
 import ../rules/who { Who }
 import ./adviser
 import ./form_parts { FormDialog, RelationField, SiblingField }
@@ -15,8 +16,7 @@ live largest =
   @groups.flat_map(it => it.accounts).map(it => max(it.received, it.given)).max() else 0
 
 pub view FamiliesScreen() {
-  var editing: FamilyId? = none
-  var is_adding = false
+  var editing: FamilyEntry? = none
 
   <div class="stack" tabindex="-1">
     <header class="screen-title">
@@ -24,7 +24,7 @@ pub view FamiliesScreen() {
         <h1>"Families"</h1>
         <p>"Brothers and sisters are kept together, since they will compare envelopes."</p>
       </hgroup>
-      <button class="primary" on.click={@is_adding = true}>
+      <button class="primary" on.click={@editing = FamilyEntry {}}>
         <Icon name={icons.plus}/>"Add a family"
       </button>
     </header>
@@ -38,17 +38,12 @@ pub view FamiliesScreen() {
         <section class="circle card">
           if circle.accounts.size > 1 { <p class="kin">"{circle.accounts.size} siblings"</p> }
           for account in circle.accounts {
-            <FamilyRow account={account} on.edit={@editing = account.id}/>
+            <FamilyRow account={account} on.edit={@editing = FamilyEntry.of(household.book, account.id)}/>
           }
         </section>
       }
     </div>
-    if @is_adding {
-      <FamilyForm id={none} start={Who {}} on.close={@is_adding = false}/>
-    }
-    if @editing is some(id) and Who.of(household.book, id) is some(start) {
-      <FamilyForm id={id} start={start} on.close={@editing = none}/>
-    }
+    if @editing is some(start) { <FamilyForm start={start} on.close={@editing = none}/> }
   </div>
 }
 
@@ -93,40 +88,40 @@ view Bar(direction: Direction, amount: Int) {
   </p>
 }
 
-view FamilyForm(id: FamilyId?, start: Who, on.close) {
+view FamilyForm(start: FamilyEntry, on.close) {
   var draft = start
   var problem: Text? = none
 
   fn save() {
-    household.save_family(id, @draft)
+    household.save_family(@draft)
     on.close()
   }
 
   fn remove() {
-    household.remove_family(id else return)
+    household.remove_family(start)
     on.close()
   }
 
   <FormDialog
-    title={if id is none { "Add a family" } else { "Edit a family" }}
+    title={if start.original is none { "Add a family" } else { "Edit a family" }}
     problem={@problem}
     on.submit={save() catch refusal { @problem = refusal.message }}
     on.close={on.close()}
   >
     view fields() {
-      <label>"Name" <input value={edit @draft.name}/></label>
+      <label>"Name" <input value={edit @draft.who.name}/></label>
       <div class="pairs">
-        <RelationField relation={edit @draft.relation}/>
-        <SiblingField sibling={edit @draft.sibling} except={id}/>
+        <RelationField relation={edit @draft.who.relation}/>
+        <SiblingField sibling={edit @draft.who.sibling} except={start.original?.0}/>
       </div>
-      if id is not none and @draft.relation != start.relation {
+      if start.original is not none and @draft.who.relation != start.who.relation {
         <p class="hint">
-          "Their gifts that were entered under “{start.relation.label}” will change too."
+          "Their gifts that were entered under “{start.who.relation.label}” will change too."
         </p>
       }
     }
     view buttons() {
-      if id is not none {
+      if start.original is not none {
         <button
           type="button"
           class="ghost danger"

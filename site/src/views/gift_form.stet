@@ -21,12 +21,12 @@ pub view GiftForm(start: Entry, on.close, on.saved) {
   }
 
   fn remove() {
-    household.remove_gift(start.id else return)
+    household.remove_gift(start)
     on.close()
   }
 
   <FormDialog
-    title={if start.id is none { "Record a gift" } else { "Correct a gift" }}
+    title={if start.original is none { "Record a gift" } else { "Correct a gift" }}
     problem={@problem}
     on.submit={save()}
     on.close={on.close()}
@@ -71,7 +71,7 @@ pub view GiftForm(start: Entry, on.close, on.saved) {
       }
     }
     view buttons() {
-      if start.id is not none {
+      if start.original is not none {
         <button
           type="button"
           class="ghost danger"
