@@ -16,3 +16,27 @@ test "a new name that begins with a known one keeps its own relation and sibling
   for name in ["Yuka Sato", "Yuka Satom", "Yuka Satomi"] { tab.type(whose, name) }
   expect tab.value(related) == "cousin" and amount(tab) == "¥70,000"
 }
+
+fn answers(tab: BrowserTab) -> (List<Text>, List<Text>) {
+  fields = if tab.is_visible(sibling) { [related, sibling][..] } else { [related][..] }
+  (fields.map(field => tab.value(field)), tab.texts(css(".reasons")))
+}
+
+test "whatever the name field has held along the way, the same name gets the same answers" {
+  set_time_limit(120s)
+  (name, choices) = each<(Text, List<(Text, Text)>)>(
+    ("Naoko Ishii", []),
+    ("Naoko Ishii", [(related, "Niece or nephew")]),
+    ("Rin Mori", [(related, "Colleague")]),
+    ("Rin Mori", [(sibling, "Emi Kondo")]),
+  )
+  tab = open_tab("/")
+  tab.type(whose, name)
+  for (field, choice) in choices { tab.type(field, choice) }
+  expected = answers(tab)
+  for detour in ["{name} ", name[..name.size - 1], "", "Yuka Sato", "Daiki Mori"] {
+    tab.type(whose, detour)
+    tab.type(whose, name)
+    expect answers(tab) == expected
+  }
+}
