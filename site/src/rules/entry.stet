@@ -2,7 +2,7 @@
 import time { Date }
 import unicode
 import ./amounts { read_yen }
-import ./customs { Occasion, Party }
+import ./customs { Occasion, Party, Relation }
 import ./gifts { Direction, FamilyId, Gift, GiftId, Reply }
 import ./ledger { Ledger, Refusal }
 import ./who { Who }
@@ -24,7 +24,7 @@ pub data Entry {
 pub fn Entry.of(book: Ledger, id: GiftId, gift: Gift) -> Entry {
   Entry {
     original: (id, gift),
-    who: Who { name: book.family(gift.family).name, relation: gift.relation },
+    who: Who { name: book.family(gift.family).name, relation: gift.relation, chosen_for: gift.family },
     direction: gift.direction,
     occasion: gift.occasion,
     date: gift.date,
@@ -45,7 +45,7 @@ pub fn Entry.save(self, edit book: Ledger) {
   claim every id, gift in (old book).gifts { book.gifts.get(id) == gift or @shows(id, gift) }
 
   var changed = copy book
-  gift = @gift_with(@who.find_or_add(edit changed))
+  gift = @gift_with(@who.find_or_add(edit changed), @who.relation_in(book))
   if @unchanged_id(book) is some(id) { changed.correct(id, gift) } else { changed.record(gift) }
   book = changed
 }
@@ -69,11 +69,11 @@ fn Entry.unchanged_id(self, book: Ledger) -> GiftId? {
   id
 }
 
-fn Entry.gift_with(self, family: FamilyId) -> Gift {
+fn Entry.gift_with(self, family: FamilyId, relation: Relation) -> Gift {
   reply: Reply = if @is_settled and @would_be_owed() { :waived } else { :open }
   Gift {
     family,
-    relation: @who.relation,
+    relation,
     direction: @direction,
     occasion: @occasion,
     amount: read_yen(@amount) else fail Refusal.bad_amount,

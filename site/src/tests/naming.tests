@@ -1,6 +1,6 @@
 // The name, the relation and the sibling, which the question and the form for a gift share.
 import test_tabs { BrowserTab, css, open_tab }
-import ./helpers { amount, open_screen }
+import ./helpers { amount, begin_gift, open_screen }
 
 with test_tabs
 
@@ -39,4 +39,15 @@ test "whatever the name field has held along the way, the same name gets the sam
     tab.type(whose, name)
     expect answers(tab) == expected
   }
+}
+
+test "a gift is recorded under the relation that the form shows" {
+  set_time_limit(120s)
+  (choice, saved) = each<(Text?, Text)>((none, "sibling"), ("Niece or nephew", "niece"))
+  tab = open_screen("ledger")
+  begin_gift(tab, "Naoko Ishii", "Starting school", "5000")
+  if choice is some(label) { tab.type(related, label) }
+  tab.click("Save")
+  tab.click("Correct Naoko Ishii, Starting school, 2027-03-01")
+  expect tab.value(related) == saved
 }

@@ -111,7 +111,7 @@ view FamilyForm(start: FamilyEntry, on.close) {
     view fields() {
       <label>"Name" <input value={edit @draft.who.name}/></label>
       <div class="pairs">
-        <RelationField relation={edit @draft.who.relation}/>
+        <RelationField relation={@draft.who.relation} on.choose={@draft.who.relation = value}/>
         <SiblingField sibling={edit @draft.who.sibling} except={start.original?.0}/>
       </div>
       if start.original is not none and @draft.who.relation != start.who.relation {

@@ -25,13 +25,6 @@ pub view WhoFields(label: Str, edit who: Who) {
     found
   }
 
-  fn rename(name: Str) {
-    @who.name = name
-    id = household.book.family_named(name) else return
-    @who.relation = household.book.family(id).relation
-    @who.sibling = none
-  }
-
   <label>
     {label}
     <combobox.Combobox
@@ -39,13 +32,13 @@ pub view WhoFields(label: Str, edit who: Who) {
       placeholder="A name"
       text={@who.name}
       options={@names}
-      on.input={rename(value)}
-      on.pick={rename(value)}
+      on.input={@who.name = value}
+      on.pick={@who.name = value}
     >
       view row(name) { {name} }
     </combobox.Combobox>
   </label>
-  <RelationField relation={edit @who.relation}/>
+  <RelationField relation={@who.relation_in(household.book)} on.choose={@who.choose(household.book, value)}/>
   if @known is some(id) {
     <SiblingNames id={id}/>
   } else if not household.book.families.is_empty() {
@@ -53,10 +46,10 @@ pub view WhoFields(label: Str, edit who: Who) {
   }
 }
 
-pub view RelationField(edit relation: Relation) {
+pub view RelationField(relation: Relation, on.choose: Relation) {
   <label>
     "How are they related to you?"
-    <select value={edit @relation}>
+    <select value={relation} on.change={on.choose(value)}>
       for choice in Relation.all { <option value={choice.name}>{choice.label}</option> }
     </select>
   </label>
