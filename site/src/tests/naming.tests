@@ -51,3 +51,12 @@ test "a gift is recorded under the relation that the form shows" {
   tab.click("Correct Naoko Ishii, Starting school, 2027-03-01")
   expect tab.value(related) == saved
 }
+
+test "names are offered until one is whole, and then nothing covers the next field" {
+  set_time_limit(120s)
+  tab = open_tab("/")
+  tab.type(whose, "Yuka Sat")
+  expect tab.texts(css(".floating-panel")) == ["Yuka Sato"]
+  tab.type(whose, "Yuka Sato")
+  expect not tab.is_visible("No matches") and not tab.is_visible(css(".floating-panel"))
+}
