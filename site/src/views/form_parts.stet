@@ -32,6 +32,7 @@ pub view WhoFields(label: Str, edit who: Who) {
       placeholder="A name"
       text={@who.name}
       options={@names}
+      no_options=""
       on.input={@who.name = value}
       on.pick={@who.name = value}
     >
