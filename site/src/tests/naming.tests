@@ -1,6 +1,6 @@
 // The name, the relation and the sibling, which the question and the form for a gift share.
 import test_tabs { BrowserTab, css, open_tab }
-import ./helpers { amount, begin_gift, open_screen }
+import ./helpers { amount, begin_gift, open_screen, totals }
 
 with test_tabs
 
@@ -59,4 +59,29 @@ test "names are offered until one is whole, and then nothing covers the next fie
   expect tab.texts(css(".floating-panel")) == ["Yuka Sato"]
   tab.type(whose, "Yuka Sato")
   expect not tab.is_visible("No matches") and not tab.is_visible(css(".floating-panel"))
+}
+
+test "the question stays with a family whose name is mended" {
+  tab = open_tab("/")
+  tab.click("Families")
+  tab.click("Edit Sota Mori")
+  tab.type("Name", "Souta Mori")
+  tab.click("Save")
+  tab.click("Advice")
+  expect tab.texts(css(".from-them .who")) == ["From Souta Mori"]
+  expect tab.value(whose) == "Souta Mori" and tab.is_visible("Return owed to Souta Mori")
+}
+
+test "a sibling who has been removed doesn't stop a gift from being recorded" {
+  tab = open_screen("families")
+  tab.click("Add a family")
+  tab.type("Name", "Rin Abe")
+  tab.click("Save")
+  tab.click("Advice")
+  tab.type(whose, "Kenji Abe")
+  tab.type(sibling, "Rin Abe")
+  tab.click("Undo")
+  tab.click("Record this gift")
+  tab.click("Save")
+  expect tab.texts(css("dialog .alert")) == [] and totals(tab)[0] == "19"
 }
