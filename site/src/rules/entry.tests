@@ -54,7 +54,7 @@ test "a new family joins the sibling that was named" {
 
 // What another tab can do to a gift while its form is open. After Undo or Restore, its id may even
 // belong to a different gift.
-type Meanwhile = corrected(Gift) | replaced(Gift) | removed | waived | related_as(Relation)
+type Meanwhile = corrected(Gift) | replaced(Gift) | removed | waived | renamed | related_as(Relation)
 
 fn ledger_with(gift: Gift) -> (Ledger, GiftId) {
   var book = Ledger()
@@ -76,11 +76,12 @@ test "saving a form as it was opened undoes nothing that has happened since" (
     :replaced(other) => book = ledger_with(other).0
     :removed => book.remove_gift(id)
     :waived => book.settle(id, :waived)
+    :renamed => book.edit_family(gift.family, "Morita", gift.relation, none)
     :related_as(relation) => book.edit_family(gift.family, "Mori", relation, none)
   }
 
   newest = copy book
-  if meanwhile is :waived {
+  if meanwhile is (:waived | :renamed) {
     form.save(edit book)
   } else {
     _ = form.save(edit book) catch _ {}

@@ -85,3 +85,27 @@ test "a sibling who has been removed doesn't stop a gift from being recorded" {
   tab.click("Save")
   expect tab.texts(css("dialog .alert")) == [] and totals(tab)[0] == "19"
 }
+
+test "after any edit to the family, or its Undo, the page answers as if it were asked afresh" {
+  set_time_limit(120s)
+  (field, text) = each(("Name", "Emi Mori"), (related, "Friend"), (sibling, "Naoko Ishii"))
+  is_undone = each(false, true)
+  tab = open_tab("/")
+  if each(true, false) {
+    tab.type(whose, "emi kondo")
+  } else {
+    tab.click("Families")
+    tab.click("Prepare an envelope for Emi Kondo")
+  }
+
+  tab.click("Families")
+  tab.click("Edit Emi Kondo")
+  tab.type(field, text)
+  tab.click("Save")
+  if is_undone { tab.click("Undo") }
+  tab.click("Advice")
+  kept = answers(tab)
+  tab.reload()
+  tab.type(whose, if field == "Name" and not is_undone { text } else { "Emi Kondo" })
+  expect kept == answers(tab)
+}
