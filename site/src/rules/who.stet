@@ -7,6 +7,8 @@ import ./precedents { Question }
 
 pub data Who {
   name: Text = "",
+  // This is the family that had the name when it was typed, which may have been renamed since.
+  named: FamilyId? = none,
   relation: Relation = :friend,
   // A family in the ledger goes by its own relation, unless `relation` was chosen for that family.
   chosen_for: FamilyId? = none,
@@ -22,19 +24,43 @@ pub fn Who.of(book: Ledger, id: FamilyId) -> Who? {
 
 pub fn Who.is_blank(self) -> Bool { unicode.trim(@name).is_empty() }
 
+pub fn Who.set_name(edit self, book: Ledger, name: Str) {
+  (@name, @named) = (name, book.family_named(name))
+}
+
+pub fn Who.family_in(self, book: Ledger) -> FamilyId? {
+  claim if result is some(id) { book.families.has(id) }
+
+  book.family_named(@name) else still_in(book, @named)
+}
+
+pub fn Who.name_in(self, book: Ledger) -> Text {
+  if book.family_named(@name) is none and still_in(book, @named) is some(renamed) {
+    return book.family(renamed).name
+  }
+
+  @name
+}
+
+pub fn Who.sibling_in(self, book: Ledger) -> FamilyId? { still_in(book, @sibling) }
+
+fn still_in(book: Ledger, family: FamilyId?) -> FamilyId? {
+  if family is some(id) and book.families.has(id) { id } else { none }
+}
+
 pub fn Who.relation_in(self, book: Ledger) -> Relation {
-  id = book.family_named(@name) else return @relation
+  id = @family_in(book) else return @relation
   if id == @chosen_for { @relation } else { book.family(id).relation }
 }
 
 pub fn Who.choose(edit self, book: Ledger, relation: Relation) {
   claim @relation_in(book) == relation
 
-  (@relation, @chosen_for) = (relation, book.family_named(@name))
+  (@relation, @chosen_for) = (relation, @family_in(book))
 }
 
 pub fn Who.question(self, book: Ledger, occasion: Occasion, party: Party) -> Question {
-  family = book.family_named(@name)
+  family = @family_in(book)
   siblings = if (family else @sibling) is some(id) { book.siblings_of(id) } else { [] }
   Question { family, siblings, relation: @relation_in(book), occasion, party }
 }
@@ -43,5 +69,5 @@ pub fn Who.checked_name(self) -> Name { Name.of(unicode.trim(@name)) else fail R
 
 pub fn Who.find_or_add(self, edit book: Ledger) -> FamilyId {
   name = @checked_name()
-  book.family_named(name) else book.add_family(name, @relation, sibling: @sibling)
+  @family_in(book) else book.add_family(name, @relation, sibling: @sibling_in(book))
 }

@@ -17,7 +17,7 @@ import ./returns_screen { OwedCard }
 
 // The question is kept here, so that it's still there after a look at another screen.
 var asked = if household.is_sample {
-  Who { name: sample.bridegroom, relation: :cousin }
+  Who { name: sample.bridegroom, named: household.book.family_named(sample.bridegroom), relation: :cousin }
 } else {
   Who {}
 }
@@ -80,7 +80,7 @@ view QuestionForm() {
 
 view Amount() {
   <p class="eyebrow">
-    {@occasion.label} if not @asked.is_blank() { " · {@asked.name}" }
+    {@occasion.label} if not @asked.is_blank() { " · {@asked.name_in(household.book)}" }
   </p>
   if @answer.amount is some(amount) {
     <p class="amount" aria-live="polite">{yen(amount)}</p>

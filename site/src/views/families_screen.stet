@@ -51,7 +51,7 @@ view FamilyRow(account: Account, on.edit) {
   live family = account.family
 
   fn prepare() {
-    adviser.ask_about(Who { name: @family.name, relation: @family.relation })
+    adviser.ask_about(Who { name: @family.name, named: account.id, relation: @family.relation })
     router.push("?screen=advice")
   }
 
@@ -112,7 +112,7 @@ view FamilyForm(start: FamilyEntry, on.close) {
       <label>"Name" <input value={edit @draft.who.name}/></label>
       <div class="pairs">
         <RelationField relation={@draft.who.relation} on.choose={@draft.who.relation = value}/>
-        <SiblingField sibling={edit @draft.who.sibling} except={start.original?.0}/>
+        <SiblingField sibling={@draft.who.sibling} on.choose={@draft.who.sibling = value} except={start.original?.0}/>
       </div>
       if start.original is not none and @draft.who.relation != start.who.relation {
         <p class="hint">

@@ -11,12 +11,13 @@ import ../rules/gifts { FamilyId }
 import ../rules/who { Who }
 
 pub view WhoFields(label: Str, edit who: Who) {
-  live known = household.book.family_named(@who.name)
+  live known = @who.family_in(household.book)
+  live typed = @who.name_in(household.book)
   live names = {
     // A name that's whole isn't offered, so that the list closes and uncovers the next field.
     var found = List<Text>()
     for id, family in household.book.families {
-      if id != @known and text_search.contains(family.name, @who.name.trim()) {
+      if id != @known and text_search.contains(family.name, @typed.trim()) {
         found.push(family.name)
       }
     }
@@ -30,11 +31,11 @@ pub view WhoFields(label: Str, edit who: Who) {
     <combobox.Combobox
       aria-label={label}
       placeholder="A name"
-      text={@who.name}
+      text={@typed}
       options={@names}
       no_options=""
-      on.input={@who.name = value}
-      on.pick={@who.name = value}
+      on.input={@who.set_name(household.book, value)}
+      on.pick={@who.set_name(household.book, value)}
     >
       view row(name) { {name} }
     </combobox.Combobox>
@@ -43,7 +44,7 @@ pub view WhoFields(label: Str, edit who: Who) {
   if @known is some(id) {
     <SiblingNames id={id}/>
   } else if not household.book.families.is_empty() {
-    <SiblingField sibling={edit @who.sibling}/>
+    <SiblingField sibling={@who.sibling_in(household.book)} on.choose={@who.sibling = value}/>
   }
 }
 
@@ -56,10 +57,10 @@ pub view RelationField(relation: Relation, on.choose: Relation) {
   </label>
 }
 
-pub view SiblingField(edit sibling: FamilyId?, except: FamilyId? = none) {
+pub view SiblingField(sibling: FamilyId?, except: FamilyId? = none, on.choose: FamilyId?) {
   <label>
     "Their brother or sister"
-    <select value={edit @sibling}>
+    <select value={sibling} on.change={on.choose(value)}>
       <option value="">"Nobody in the ledger"</option>
       for id, family in household.book.families if id != except key id {
         <option value="{Int(id)}">{family.name}</option>
