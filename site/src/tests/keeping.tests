@@ -1,5 +1,5 @@
 import test_tabs { BrowserTab, css, open_tab }
-import ./helpers { amount, open_screen, totals }
+import ./helpers { amount, begin_gift, open_screen, totals }
 
 with test_tabs
 
@@ -102,4 +102,17 @@ test "a change that the browser had no room for is reported, and saved with the 
   tab.click("Stop avoiding 9")
   tab.reload()
   expect tab.is_visible("Your list is empty, so any amount may be suggested.")
+}
+
+test "a backup whose ids have been edited to run out says so at the next gift" {
+  tab = open_screen("settings")
+  text = edited_backup(tab, `"next_id":27`, `"next_id":9223372036854775807`)
+  tab.add_file("backup.json", "application/json", text.bytes)
+  tab.type(css("input[type=file]"), "backup.json")
+  tab.click("Restore")
+  tab.click("Ledger")
+  begin_gift(tab, "Yuka Sato", "Birth", "3000")
+  tab.click("Save")
+  expect tab.texts(css("dialog .alert"))
+    == ["This ledger came from a backup whose “next_id” is too large. Lower it, and restore that."]
 }
