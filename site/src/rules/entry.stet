@@ -24,7 +24,12 @@ pub data Entry {
 pub fn Entry.of(book: Ledger, id: GiftId, gift: Gift) -> Entry {
   Entry {
     original: (id, gift),
-    who: Who { name: book.family(gift.family).name, named: gift.family, relation: gift.relation, chosen_for: gift.family },
+    who: Who {
+      name: book.family(gift.family).name,
+      named: gift.family,
+      relation: gift.relation,
+      chosen_for: gift.family,
+    },
     direction: gift.direction,
     occasion: gift.occasion,
     date: gift.date,

@@ -54,7 +54,13 @@ test "a new family joins the sibling that was named" {
 
 // What another tab can do to a gift while its form is open. After Undo or Restore, its id may even
 // belong to a different gift.
-type Meanwhile = corrected(Gift) | replaced(Gift) | removed | waived | renamed | related_as(Relation)
+type Meanwhile =
+  | corrected(Gift)
+  | replaced(Gift)
+  | removed
+  | waived
+  | renamed
+  | related_as(Relation)
 
 fn ledger_with(gift: Gift) -> (Ledger, GiftId) {
   var book = Ledger()

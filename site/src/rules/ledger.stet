@@ -43,18 +43,18 @@ pub spec fn is_sound(book: Ledger) -> Bool {
   returns_follow_their_gifts and names_differ and numbers_differ
 }
 
-pub table Refusal  | message: Str {
-  no_name          | "Enter the family's name."
-  name_taken       | "Another family has that name. Add a first name or a town to tell them apart."
-  has_gifts        | "This family still has gifts in the ledger. Remove those first."
-  bad_amount       | "Enter a whole number of yen, such as 10,000."
-  no_date          | "Enter the date."
-  no_such_gift     | "That gift is no longer in the ledger."
-  no_such_family   | "That family is no longer in the ledger."
+pub table Refusal   | message: Str {
+  no_name           | "Enter the family's name."
+  name_taken        | "Another family has that name. Add a first name or a town to tell them apart."
+  has_gifts         | "This family still has gifts in the ledger. Remove those first."
+  bad_amount        | "Enter a whole number of yen, such as 10,000."
+  no_date           | "Enter the date."
+  no_such_gift      | "That gift is no longer in the ledger."
+  no_such_family    | "That family is no longer in the ledger."
   changed_elsewhere | "Another tab has changed this since you opened it. Cancel, and look again."
-  already_returned | "That gift has already been settled."
-  before_the_gift  | "A return can't be dated before its gift."
-  unreadable       | "Nothing can be changed while your saved ledger can't be read. See Settings."
+  already_returned  | "That gift has already been settled."
+  before_the_gift   | "A return can't be dated before its gift."
+  unreadable        | "Nothing can be changed while your saved ledger can't be read. See Settings."
 }
 
 // Four sounds like death, nine like suffering, and six like nothing.

@@ -17,7 +17,11 @@ import ./returns_screen { OwedCard }
 
 // The question is kept here, so that it's still there after a look at another screen.
 var asked = if household.is_sample {
-  Who { name: sample.bridegroom, named: household.book.family_named(sample.bridegroom), relation: :cousin }
+  Who {
+    name: sample.bridegroom,
+    named: household.book.family_named(sample.bridegroom),
+    relation: :cousin,
+  }
 } else {
   Who {}
 }

@@ -38,7 +38,10 @@ pub view FamiliesScreen() {
         <section class="circle card">
           if circle.accounts.size > 1 { <p class="kin">"{circle.accounts.size} siblings"</p> }
           for account in circle.accounts {
-            <FamilyRow account={account} on.edit={@editing = FamilyEntry.of(household.book, account.id)}/>
+            <FamilyRow
+              account={account}
+              on.edit={@editing = FamilyEntry.of(household.book, account.id)}
+            />
           }
         </section>
       }
@@ -112,7 +115,11 @@ view FamilyForm(start: FamilyEntry, on.close) {
       <label>"Name" <input value={edit @draft.who.name}/></label>
       <div class="pairs">
         <RelationField relation={@draft.who.relation} on.choose={@draft.who.relation = value}/>
-        <SiblingField sibling={@draft.who.sibling} on.choose={@draft.who.sibling = value} except={start.original?.0}/>
+        <SiblingField
+          sibling={@draft.who.sibling}
+          on.choose={@draft.who.sibling = value}
+          except={start.original?.0}
+        />
       </div>
       if start.original is not none and @draft.who.relation != start.who.relation {
         <p class="hint">

@@ -40,7 +40,10 @@ pub view WhoFields(label: Str, edit who: Who) {
       view row(name) { {name} }
     </combobox.Combobox>
   </label>
-  <RelationField relation={@who.relation_in(household.book)} on.choose={@who.choose(household.book, value)}/>
+  <RelationField
+    relation={@who.relation_in(household.book)}
+    on.choose={@who.choose(household.book, value)}
+  />
   if @known is some(id) {
     <SiblingNames id={id}/>
   } else if not household.book.families.is_empty() {
