@@ -109,6 +109,7 @@ pub fn Ledger.add_family(
   relation: Relation,
   sibling: FamilyId? = none,
 ) -> FamilyId {
+  claim never panics
   claim identical(@gifts, old @gifts)
   claim every id, family in old @families { @families.get(id) == family }
   claim if succeeds { is_placed_beside(old self, self, result, sibling) }
@@ -129,6 +130,7 @@ pub fn Ledger.edit_family(
   relation: Relation,
   sibling: FamilyId?,
 ) {
+  claim never panics
   claim every gift_id, gift in old @gifts {
     @gifts.get(gift_id) is some(now) and now == Gift { ..gift, relation: now.relation }
   }
@@ -177,6 +179,7 @@ fn Ledger.group_beside(self, sibling: FamilyId?) -> SiblingGroup {
 }
 
 pub fn Ledger.record(edit self, gift: Gift) -> ignorable GiftId {
+  claim never panics
   claim succeeds
     == ((old @families).has(gift.family)
       and (if gift.reply is :returned(sent) { sent.date >= gift.date }))
