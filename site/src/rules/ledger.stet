@@ -54,6 +54,7 @@ pub table Refusal   | message: Str {
   changed_elsewhere | "Another tab has changed this since you opened it. Cancel, and look again."
   already_returned  | "That gift has already been settled."
   before_the_gift   | "A return can't be dated before its gift."
+  out_of_ids        | "This ledger came from a backup whose “next_id” is too large. Lower it, and restore that."
   unreadable        | "Nothing can be changed while your saved ledger can't be read. See Settings."
 }
 
@@ -117,7 +118,7 @@ pub fn Ledger.add_family(
   if @family_named(name) is not none { fail Refusal.name_taken }
   siblings = @group_beside(sibling)
   id = FamilyId(@next_id)
-  @next_id += 1
+  @next_id = id_after(@next_id)
   @families[id] = Family { name, relation, siblings }
   id
 }
@@ -141,7 +142,7 @@ pub fn Ledger.edit_family(
   old_relation = @families.get(id)?.relation else fail Refusal.no_such_family
   if @family_named(name) is some(other) and other != id { fail Refusal.name_taken }
   siblings = @group_beside(sibling)
-  @next_id += 1
+  @next_id = id_after(@next_id)
   @families[id] = Family { name, relation, siblings }
   for _, edit gift in @gifts {
     if gift.family == id and gift.relation == old_relation { gift.relation = relation }
@@ -172,6 +173,8 @@ pub spec fn is_placed_beside(
   }
 }
 
+fn id_after(id: Int) -> Int { id.checked_add(1) else fail Refusal.out_of_ids }
+
 // With no sibling, this is a group that nobody is in yet.
 fn Ledger.group_beside(self, sibling: FamilyId?) -> SiblingGroup {
   id = sibling else return SiblingGroup(@next_id)
@@ -182,6 +185,7 @@ pub fn Ledger.record(edit self, gift: Gift) -> ignorable GiftId {
   claim never panics
   claim succeeds
     == ((old @families).has(gift.family)
+      and old @next_id < Int.max_value()
       and (if gift.reply is :returned(sent) { sent.date >= gift.date }))
   claim if fails { identical(self, old self) } else { @gifts.get(result) == gift }
   claim every id, other in old @gifts { @gifts.get(id) == other }
@@ -190,7 +194,7 @@ pub fn Ledger.record(edit self, gift: Gift) -> ignorable GiftId {
   if not @families.has(gift.family) { fail Refusal.no_such_family }
   if gift.reply is :returned(sent) and sent.date < gift.date { fail Refusal.before_the_gift }
   id = GiftId(@next_id)
-  @next_id += 1
+  @next_id = id_after(@next_id)
   @gifts[id] = gift
   id
 }
