@@ -98,3 +98,20 @@ test "a damaged ledger is only erased once she says so" {
   expect totals(tab) == ["0", "¥0", "¥0"] and tab.is_disabled("Undo")
   expect tab.stored(:unsent, "envelope-ledger.unread") == "damaged"
 }
+
+test "what was saved can be restored once it has been mended" {
+  tab = open_screen("settings")
+  tab.click("Stop avoiding 6")
+  tab.store(:unsent, "envelope-ledger", (saved(tab) else "").replace("[4,9]", "[4,9,]"))
+  tab.click("Download what was saved")
+  file = tab.downloads()[0]
+  tab.add_file(file.name, "application/json", file.body.utf8_lossy().replace("9,]", "9]").bytes)
+  tab.type(css("input[type=file]"), file.name)
+  expect tab.texts(css(".card .alert")) == []
+
+  // The browser's picker offers only files of this type.
+  expect file.name.ends_with(".json")
+  tab.click("Restore")
+  tab.reload()
+  expect tab.texts(css("li b")) == ["4", "9"] and tab.count(css(".notice")) == 0
+}
