@@ -44,3 +44,15 @@ test "a backup's amounts are whole yen" {
     edited("10000", each("0", "-10000", "100.5", "100000000"))
   ) fails Unusable.not_a_backup
 }
+
+test "what the browser saved is read just as its ledger's backup is" (
+  book: Ledger,
+  is_sample: Bool,
+) {
+  saved = "\{\"book\":{write(book)},\"is_sample\":{is_sample}\}"
+  if first_flaw(book) is none {
+    expect read(saved) == book
+  } else {
+    expect read(saved) fails Unusable.flawed(_)
+  }
+}
