@@ -1,11 +1,15 @@
 // A ledger as a file. A file may have been edited, so it's held to the same rules as the forms.
-import json
+import json { Json }
 import ./amounts { Yen }
 import ./gifts { Gift, Name }
 import ./ledger { Ledger, is_sound, name_key }
 
 pub type Flaw = early_return(Gift) | same_name(Name) | listed_twice(Yen)
 pub type Unusable = not_a_backup | flawed(Flaw)
+
+// The browser's own copy, which she can download when it can't be read, has the ledger in a field.
+data BrowserCopy { book: Ledger }
+BrowserCopy is Json
 
 pub fn write(book: Ledger) -> Text {
   claim json.try_decode<Ledger>(result) == book
@@ -14,12 +18,18 @@ pub fn write(book: Ledger) -> Text {
 }
 
 pub fn read(text: Str) -> Ledger {
-  claim succeeds == (json.try_decode<Ledger>(text) is some(book) and is_sound(book))
-  claim if succeeds { is_sound(result) and json.try_decode<Ledger>(text) == result }
+  claim succeeds == (decode(text) is some(book) and is_sound(book))
+  claim if succeeds { is_sound(result) and decode(text) == result }
 
-  book = json.try_decode<Ledger>(text) else fail Unusable.not_a_backup
+  book = decode(text) else fail Unusable.not_a_backup
   if first_flaw(book) is some(flaw) { fail Unusable.flawed(flaw) }
   book
+}
+
+fn decode(text: Str) -> Ledger? {
+  claim if json.try_decode<Ledger>(text) is some(book) { result == book }
+
+  json.try_decode<Ledger>(text) else json.try_decode<BrowserCopy>(text)?.book
 }
 
 pub fn first_flaw(book: Ledger) -> Flaw? {

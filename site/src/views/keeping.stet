@@ -114,7 +114,7 @@ fn what_is_here() -> Text {
 
 fn download_unreadable() {
   text = household.saved_text() else return
-  Files.download(File([text], "envelope-ledger-unreadable-{household.today}.txt"))
+  Files.download(File([text], "envelope-ledger-unreadable-{household.today}.json"))
 }
 
 fn download() {
