@@ -32,3 +32,7 @@ test "an amount is read as people type it, and only in whole yen" {
   expect read_yen(each("30000", " ¥30,000 ", "￥３０，０００", "30000円")) == 30_000
   expect read_yen(each("", "0", "-5", "30,00", "100.5", "100000000", "lots")) is none
 }
+
+test "two amounts aren't run together into one" {
+  expect read_yen(each("5000円5000円", "¥5000¥3000", "10円50")) is none
+}
