@@ -36,3 +36,14 @@ test "an amount is read as people type it, and only in whole yen" {
 test "two amounts aren't run together into one" {
   expect read_yen(each("5000円5000円", "¥5000¥3000", "10円50")) is none
 }
+
+test "a sign for yen is taken at either end of a figure, and nowhere inside it" (amount: Yen) {
+  for figure in ["{amount}", amount.with_commas()] {
+    for sign in ["¥", "￥", "円"] {
+      expect read_yen("{sign} {figure}") == amount and read_yen("{figure} {sign}") == amount
+      for at in 1..figure.size {
+        expect read_yen("{figure[..at]}{sign}{figure[at..]}") is none
+      }
+    }
+  }
+}
