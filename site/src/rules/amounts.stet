@@ -69,7 +69,8 @@ pub fn yen(amount: Int) -> Text { "¥{amount.with_commas()}" }
 // Reads 30000, ¥30,000 or the same at full width. A misplaced comma may mean a missing zero, so
 // that is refused.
 pub fn read_yen(typed: Str) -> Yen? {
-  plain = unicode.nfkc(typed).replace("¥", "").replace("円", "")
+  // A sign for yen becomes a space, which only the ends may have.
+  plain = unicode.nfkc(typed).replace("¥", " ").replace("円", " ")
   figure = plain.trim()
   amount = try Yen.of(try figure.replace(",", "").to_int())
   if figure.has(',') and figure != amount.with_commas() { none } else { amount }
