@@ -95,3 +95,9 @@ test "a change can be undone and redone, until another tab saves" {
   other.click("Save")
   expect totals(tab)[0] == "20" and tab.is_disabled("Undo")
 }
+
+test "an amount is found as the ledger shows it" {
+  tab = open_screen("ledger")
+  tab.type(css("input[type=search]"), "¥70,000")
+  expect totals(tab) == ["1", "¥0", "¥70,000"]
+}
