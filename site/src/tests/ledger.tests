@@ -101,3 +101,13 @@ test "an amount is found as the ledger shows it" {
   tab.type(css("input[type=search]"), "¥70,000")
   expect totals(tab) == ["1", "¥0", "¥70,000"]
 }
+
+test "a row is found by all that any of its cells shows" {
+  set_time_limit(120s)
+  tab = open_screen("ledger")
+  cells = css("tbody td:nth-child({each(1..=6)})")
+  for shown in Set.of(tab.texts(cells)) {
+    tab.type(css("input[type=search]"), shown)
+    expect tab.texts(cells).has(shown)
+  }
+}
