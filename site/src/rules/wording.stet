@@ -16,6 +16,11 @@ pub fn describe(party: Party) -> Text {
   if party.adults == 0 { children } else { "{adults} and {children}" }
 }
 
+pub fn occasion_and_seats(gift: Gift) -> Text {
+  label = gift.occasion.label
+  if gift.was_thanked_at_table() { "{label}, {describe(gift.party)}" } else { label }
+}
+
 // Where a gift's return stands.
 pub fn reply(gift: Gift) -> Text {
   match gift.reply {

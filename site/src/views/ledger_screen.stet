@@ -5,21 +5,25 @@ import time { Date }
 import extra/data_table { DataTable, column }
 import ../household
 import ../rules/amounts { yen }
+import ../rules/customs { Occasion }
 import ../rules/entry { Entry }
-import ../rules/gifts { Direction, Gift, GiftId }
+import ../rules/gifts { Direction, GiftId }
 import ../rules/wording
 import ./form_parts { OccasionIcon }
 import ./gift_form { GiftForm }
 import ./return_form { ReturnDialog }
 
+// The search sees only these fields, so the cells draw their text from them.
 data Row {
   id: Int,
   date: Date,
   family: Text,
   occasion: Text,
+  occasion_and_seats: Text,
   note: Text,
   direction: Text,
   amount: Int,
+  in_yen: Text,
   reply: Text,
 }
 
@@ -30,9 +34,11 @@ live rows = household.book.gifts.map((id, gift) => Row {
   date: gift.date,
   family: household.book.family(gift.family).name,
   occasion: gift.occasion.label,
+  occasion_and_seats: wording.occasion_and_seats(gift),
   note: gift.note,
   direction: gift.direction.label,
   amount: gift.amount,
+  in_yen: yen(gift.amount),
   reply: wording.reply(gift),
 })
 
@@ -43,9 +49,11 @@ pub view LedgerScreen() {
   live columns = [
     column("date", "Date"),
     column("family", "Family", filter: true, cell_class: "wrap"),
-    column("occasion", "Occasion", filter: true, cell_class: "wrap", also_shows: ["note"]),
+    column("occasion", "Occasion", filter: true, cell_class: "wrap", also_shows: [
+      "occasion_and_seats", "note",
+    ]),
     column("direction", "Direction", filter: true),
-    column("amount", "Amount"),
+    column("amount", "Amount", also_shows: ["in_yen"]),
     column("reply", "Return gift"),
     data_table.actions_column("Correct"),
   ]
@@ -75,11 +83,11 @@ pub view LedgerScreen() {
         view cell(row, field) {
           gift = household.book.gifts.get(GiftId(row.id)) else return
           match field {
-            "occasion" => <OccasionCell gift={gift}/>
+            "occasion" => <OccasionCell row={row} occasion={gift.occasion}/>
             "direction" => <span class="direction" data-direction={gift.direction}>
               {row.direction}
             </span>
-            "amount" => <strong>{yen(row.amount)}</strong>
+            "amount" => <strong>{row.in_yen}</strong>
             "reply" => <button
               class="link reply"
               class.muted={not gift.is_owed()}
@@ -106,13 +114,12 @@ pub view LedgerScreen() {
   </div>
 }
 
-view OccasionCell(gift: Gift) {
-  <span class="occasion" data-mood={gift.occasion.mood}>
-    <OccasionIcon occasion={gift.occasion}/>
+view OccasionCell(row: Row, occasion: Occasion) {
+  <span class="occasion" data-mood={occasion.mood}>
+    <OccasionIcon occasion={occasion}/>
     <span>
-      {gift.occasion.label}
-      if gift.was_thanked_at_table() { ", {wording.describe(gift.party)}" }
-      if not gift.note.is_empty() { <small class="muted">{gift.note}</small> }
+      {row.occasion_and_seats}
+      if not row.note.is_empty() { <small class="muted">{row.note}</small> }
     </span>
   </span>
 }
