@@ -1,4 +1,4 @@
-import test_tabs { BrowserTab, css }
+import test_tabs { BrowserTab, css, wait }
 import ./helpers { amount, open_screen }
 
 with test_tabs
@@ -50,4 +50,15 @@ test "only a family with no gifts can be removed" {
   tab.click("Edit Emi Kondo")
   tab.click("Remove this family")
   expect tab.has_text(css("dialog .alert"), "This family still has gifts")
+}
+
+test "the keyboard finds out what a family's buttons do" {
+  set_time_limit(120s)
+  tab = open_screen("families")
+  tab.focus("Add a family")
+  for tip in ["Prepare an envelope", "Edit"] {
+    tab.press("tab")
+    wait(1s)
+    expect tab.texts(css("[role=tooltip]")) == [tip]
+  }
 }
