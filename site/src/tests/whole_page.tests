@@ -37,3 +37,8 @@ test "the page works at another path, and shows the advice for a screen that it 
   tab.click("Advice")
   expect tab.texts(css(".eyebrow")) == ["Birth · Sota Mori"]
 }
+
+test "nothing is explained by a title, which only a mouse can bring up" {
+  tab = open_screen(each("advice", "returns", "ledger", "families", "settings"))
+  expect tab.count(css("body [title]")) == 0
+}
