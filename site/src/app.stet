@@ -4,6 +4,7 @@ import router
 import site
 import widgets/dialog
 import widgets/toasts
+import widgets/tooltips
 import ./household
 import ./views/adviser { Adviser }
 import ./views/families_screen { FamiliesScreen }
@@ -68,6 +69,7 @@ view Frame(screen: Screen) {
     </main>
     <dialog.ConfirmDialog/>
     <toasts.ToastList/>
+    <tooltips.Tooltips/>
   </div>
 }
 
@@ -84,7 +86,7 @@ view UndoButtons() {
     <button
       class="ghost icon"
       aria-label="Redo"
-      title="Redo"
+      data-tip="Redo"
       disabled={not household.can_redo}
       on.click={household.redo_last()}
     >

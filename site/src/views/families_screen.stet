@@ -63,7 +63,7 @@ view FamilyRow(account: Account, on.edit) {
       <h2>{@family.name} <small>{@family.relation.label}</small></h2>
       <button
         class="icon ghost small"
-        title="Prepare an envelope"
+        data-tip="Prepare an envelope"
         aria-label="Prepare an envelope for {@family.name}"
         on.click={prepare()}
       >
@@ -71,7 +71,7 @@ view FamilyRow(account: Account, on.edit) {
       </button>
       <button
         class="icon ghost small"
-        title="Edit"
+        data-tip="Edit"
         aria-label="Edit {@family.name}"
         on.click={on.edit()}
       >
