@@ -49,6 +49,20 @@ pub fn Entry.save(self, edit book: Ledger) {
   claim identical(book.avoided, (old book).avoided)
   claim every id, gift in (old book).gifts { book.gifts.get(id) == gift or @shows(id, gift) }
 
+  // One gift is added or corrected, and it says what the form does.
+  claim if succeeds {
+    book.gifts.size == (old book).gifts.size + (if @original is none { 1 } else { 0 })
+  }
+
+  claim if succeeds {
+    any id, gift in book.gifts {
+      (if @original is some((opened, _)) { id == opened } else { not (old book).gifts.has(id) })
+        and (gift.direction, gift.occasion) == (@direction, @occasion)
+        and gift.date == @date
+        and gift.amount == read_yen(@amount)
+    }
+  }
+
   var changed = copy book
   gift = @gift_with(@who.find_or_add(edit changed), @who.relation_in(book))
   if @unchanged_id(book) is some(id) { changed.correct(id, gift) } else { changed.record(gift) }

@@ -23,6 +23,9 @@ pub type Ledger {
     if is_sound(old self) { is_sound(self) }
   }
   claim every method except [avoid, allow] { identical(@avoided, old @avoided) }
+  claim every method except [add_family, edit_family, remove_family] {
+    identical(@families, old @families)
+  }
 
 pub Ledger is Json
 
@@ -114,6 +117,9 @@ pub fn Ledger.add_family(
   claim identical(@gifts, old @gifts)
   claim every id, family in old @families { @families.get(id) == family }
   claim if succeeds { is_placed_beside(old self, self, result, sibling) }
+  claim if succeeds {
+    @families.get(result) is some(it) and it.name == name and it.relation == relation
+  }
 
   if @family_named(name) is not none { fail Refusal.name_taken }
   siblings = @group_beside(sibling)
@@ -132,12 +138,17 @@ pub fn Ledger.edit_family(
   sibling: FamilyId?,
 ) {
   claim never panics
+  claim @gifts.size == (old @gifts).size
   claim every gift_id, gift in old @gifts {
-    @gifts.get(gift_id) is some(now) and now == Gift { ..gift, relation: now.relation }
+    follows = succeeds and gift.family == id and (old @families).get(id)?.relation == gift.relation
+    @gifts.get(gift_id) == Gift { ..gift, relation: if follows { relation } else { gift.relation } }
   }
 
   claim every other, family in old @families { other == id or @families.get(other) == family }
   claim if succeeds { is_placed_beside(old self, self, id, sibling) }
+  claim if succeeds {
+    @families.get(id) is some(it) and it.name == name and it.relation == relation
+  }
 
   old_relation = @families.get(id)?.relation else fail Refusal.no_such_family
   if @family_named(name) is some(other) and other != id { fail Refusal.name_taken }
@@ -201,6 +212,10 @@ pub fn Ledger.record(edit self, gift: Gift) -> ignorable GiftId {
 
 // Mending a slip in a gift leaves its return gift as it was.
 pub fn Ledger.correct(edit self, id: GiftId, gift: Gift) {
+  claim succeeds
+    == ((old @families).has(gift.family)
+      and (old @gifts).get(id) is some(before)
+      and (if before.reply is :returned(sent) { sent.date >= gift.date }))
   claim every other, before in old @gifts { @gifts.get(other)?.reply == before.reply }
   claim if succeeds {
     @gifts.get(id) is some(now) and now == Gift { ..gift, reply: now.reply }
@@ -246,7 +261,7 @@ pub fn Ledger.settle(edit self, id: GiftId, reply: Reply) {
 // Takes back a return that was recorded or waived by mistake.
 pub fn Ledger.reopen(edit self, id: GiftId) {
   claim if (old @gifts).get(id) is some(gift) { @gifts.get(id) == Gift { ..gift, reply: :open } }
-  claim every other, gift in old @gifts { other == id or @gifts.get(other) == gift }
+  claim every other: GiftId { other == id or @gifts.get(other) == (old @gifts).get(other) }
 
   edit gift = @gifts.get(id) else fail Refusal.no_such_gift
   gift.reply = :open
@@ -256,7 +271,7 @@ pub fn Ledger.owes(self, id: GiftId) -> Bool { @gifts.get(id)?.is_owed() else fa
 
 pub fn Ledger.remove_gift(edit self, id: GiftId) {
   claim not @gifts.has(id)
-  claim every other, gift in old @gifts { other == id or @gifts.get(other) == gift }
+  claim every other: GiftId { other == id or @gifts.get(other) == (old @gifts).get(other) }
 
   @gifts.retain((other, _) => other != id)
 }
@@ -266,7 +281,7 @@ pub fn Ledger.avoid(edit self, number: Yen) {
     @avoided.has(other) == (other == number or (old @avoided).has(other))
   }
 
-  claim identical(@families, old @families) and identical(@gifts, old @gifts)
+  claim identical(@gifts, old @gifts)
 
   if @avoided.has(number) { return }
   @avoided.push(number)
@@ -278,7 +293,7 @@ pub fn Ledger.allow(edit self, number: Yen) {
     @avoided.has(other) == (other != number and (old @avoided).has(other))
   }
 
-  claim identical(@families, old @families) and identical(@gifts, old @gifts)
+  claim identical(@gifts, old @gifts)
 
   @avoided.retain(other => other != number)
 }
