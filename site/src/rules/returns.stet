@@ -45,8 +45,10 @@ pub fn owed(book: Ledger) -> List<Owed> {
 }
 
 fn due_date(gift: Gift) -> Date {
+  days = days_to_return(gift.occasion) else panic("a gift that's owed calls for a return")
+
   // The calendar ends with the year 9999, which a slip of the finger can reach.
-  gift.date.plus_days(days_to_return(gift.occasion) else 0) else gift.date
+  gift.date.plus_days(days) else gift.date
 }
 
 pub fn suggest(book: Ledger, gift: Gift) -> Suggestion {
