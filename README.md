@@ -11,6 +11,26 @@ It's written in Stet, whose pages are experimental and have been tried mostly in
     stet prove          # proves the claims
     stet release        # writes the site to site/dist
 
+## Questions for the owner
+
+The spec is silent on these. Each says what the page does today, and then the alternative.
+
+1. **Should any earlier return set the next one?** If a ¥10,000 gift last got a ¥100 card, the page
+   suggests ¥100 for the next, and names that precedent. It could ignore a return that's far from a
+   half or a third.
+2. **Should their gift be scaled when the relation differs?** A sister's ¥100,000 at your wedding
+   counts in full for her daughter's. It could be scaled by the going rates for a sister and a niece.
+3. **Should a date in the future be refused?** It's accepted, so that an envelope can be recorded
+   ahead. But a slip such as 2072 for 2027 then stays the latest precedent, and its return isn't due
+   for decades. The form could refuse a date that's more than a year off.
+4. **Should a return stay when its gift's direction is corrected?** It does, so "Got ¥5,000" becomes
+   "Sent ¥5,000", and nothing is owed. The return could be dropped, or the correction refused.
+5. **Should a family's new relation reach its old gifts?** Those under its old relation change too.
+   So if a sister is changed to a niece and back, the gifts for her daughter become a sister's,
+   unless you use Undo. The gifts could be left alone.
+6. **Should naming a sibling join two groups?** It moves just that family, which leaves its former
+   brothers and sisters. They could all come along.
+
 ## Using it
 
 The first visit has a sample household to try. "Start my own ledger" empties it.
@@ -22,15 +42,25 @@ The first visit has a sample household to try. "Start my own ledger" empties it.
 - **Families** says who is whose brother or sister.
 - **Settings** has your numbers to avoid, the going rates, and backups.
 
-Undo takes back your last 50 changes, until you reload or another tab saves.
+A name that's in the ledger brings that family's relation, unless you choose another for it. The
+question stays with the family if it's renamed.
+
+Undo takes back your last 50 changes, until you reload or another tab saves. A form for a gift or a
+family is refused if another tab has changed that one since it opened. Back and a reload ask before
+they lose what's typed in a form, but Cancel and Escape don't.
+
+If the browser won't save a change, the page says so, keeps it on the screen and in a backup, and
+asks at each link and reload. The next save includes it, unless another tab has saved meanwhile.
+Then this tab saves nothing more until it's reloaded, so as not to erase that tab's work.
 
 A backup is refused, with the reason, if it has been edited to hold what the forms would refuse: a
 return dated before its gift, two families of one name, or a number listed twice. A ledger that was
-restored from such a file before this was checked still opens, and Settings says what to mend.
+restored from such a file before this was checked still opens, and Settings says what to mend. A
+field that's misspelled in a backup is taken as left out, so a gift without its "reply" is unsettled.
 
 If the saved ledger can't be read, the page shows the sample and refuses every change. In Settings
-you can download what was saved, for mending by hand, and then restore a backup or erase the ledger.
-Undo can't take that back.
+you can download what was saved, and then restore that file once it's mended by hand, restore a
+backup, or erase the ledger. Undo can't take that back.
 
 ## How an amount is found
 
@@ -85,9 +115,14 @@ These are proved, for the functions in site/src/rules/.
   to the balance. Seats never take a precedent below a third of itself, before any scaling, and
   bringing more people never makes one count for less.
 - Adding a number to avoid, or taking one off, does just that. No change to a gift, a return or a
-  family touches the list, and nor does a fresh start. Undo and a backup bring back their own list.
+  family touches the list, and nor does a fresh start.
 - Every gift belongs to a family in the ledger, and a change that's refused changes nothing. Adding,
-  editing or removing a family leaves every other family's entry as it was.
+  editing or removing a family leaves every other family's entry and gifts as they were, and no
+  change to a gift or a return alters a family.
+- When a gift's form is saved, one gift is added or corrected, with the form's direction, occasion,
+  date and amount. The form never writes over or removes a gift that differs, apart from its return,
+  from the one that it opened on. A family's form likewise needs the same name, relation and first
+  sibling.
 - No change brings in a return dated before its gift, a second family of the same name, or a number
   listed twice. A ledger with none of these reads back from its backup as it was, and a backup with
   any of them is refused.
@@ -103,10 +138,11 @@ The rest is only tested:
   ledgers.
 - Which amounts are round and which are shop prices, the due dates, and which of two returns sent on
   one day is matched.
-- Which spellings are the same name, whose siblings are looked up for a question, reading a typed
-  amount, and the formal numerals.
-- Saving, Undo, and everything on the screen, including that it hands the rules the right ledger and
-  list, and that Restore goes through the check on backups.
+- Which spellings are the same name, which family, relation and siblings a question or a form stands
+  for, that a good form is accepted, reading a typed amount, and the formal numerals.
+- Saving, Undo, two tabs at once, and everything on the screen. That includes that it hands the rules
+  the right ledger and list, that Restore goes through the check on backups, and that Undo and
+  Restore bring back their own list.
 
 ## The code
 
@@ -115,7 +151,7 @@ The rest is only tested:
 - site/src/views/ has the screens, each with its own styles.
 - site/src/tests/ has the page tests.
 
-It uses Stet's look, data_table, combobox, dialog, toasts, uploads, undo and icons. It leaves
-widgets/tabs, since the screens are links that Back and a reload should keep, and the combobox's
-MultiSelect, since each avoided number has a line that says what it rules out. The envelope's
-characters are drawn from strokes, so no Japanese font is needed.
+It uses Stet's look, data_table, combobox, dialog, toasts, tooltips, uploads, undo and icons. It
+leaves widgets/tabs, since the screens are links that Back and a reload should keep, and the
+combobox's MultiSelect, since each avoided number has a line that says what it rules out. The
+envelope's characters are drawn from strokes, so no Japanese font is needed.
