@@ -1,5 +1,10 @@
 import test_tabs { BrowserTab, css, open_tab }
 import ../app
+import ../rules/amounts { Yen }
+import ../rules/backup
+import ../rules/gifts { Direction, FamilyId, Gift, Reply, ReturnGift }
+import ../rules/helpers { day, received }
+import ../rules/ledger { Ledger }
 
 pub fn open_screen(name: Str) -> BrowserTab { open_tab("/?screen={name}") }
 
@@ -13,4 +18,43 @@ pub fn begin_gift(tab: BrowserTab, from: Str, occasion: Str, sum: Str) {
   tab.type("From", from)
   tab.type("Occasion", occasion)
   tab.type("Amount", sum)
+}
+
+pub const aoki = FamilyId(1)
+pub const baba = FamilyId(2)
+pub const chiba = FamilyId(3)
+
+// ¥10,000 for a birth, between the household and a friend.
+pub fn birth(
+  friend: FamilyId,
+  date: Str,
+  reply: Reply = :open,
+  direction: Direction = :received,
+) -> Gift {
+  Gift { ..received(friend, :birth, 10_000, date, relation: :friend), direction, reply }
+}
+
+pub fn returned(cost: Yen, date: Str) -> Reply {
+  :returned(ReturnGift { date: day(date), amount: cost })
+}
+
+// The backup of a household that has three friends, and just these gifts.
+pub fn backup_of(entries: [Gift]) -> Text {
+  var book = Ledger()
+  for name in ["Aoki", "Baba", "Chiba"] { _ = book.add_family(name, :friend) }
+  for gift in entries { book.record(gift) }
+  backup.write(book)
+}
+
+pub fn open_ledger_of(entries: [Gift]) -> BrowserTab {
+  tab = open_screen("ledger")
+  tab.store(:unsent, "envelope-ledger", `{"is_sample":false,"book":` + backup_of(entries) + `}`)
+  tab.reload()
+  tab
+}
+
+// Goes to the returns, and reads who is owed, by when, how much and why.
+pub fn debts(tab: BrowserTab) -> List<Text> {
+  tab.click("Returns")
+  tab.texts(css(".owed > div > h2, .due small, .cost, .basis"))
 }

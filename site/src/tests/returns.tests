@@ -1,5 +1,7 @@
 import test_tabs { BrowserTab, css, open_tab }
-import ./helpers { begin_gift, open_screen, totals }
+import ./helpers {
+  aoki, baba, begin_gift, birth, chiba, debts, open_ledger_of, open_screen, returned, totals,
+}
 
 with test_tabs
 
@@ -85,4 +87,35 @@ test "a funeral's return is due a month after the 49 days, and is kept as it was
   tab.click("Ledger")
   tab.click("Sent ¥1,500")
   expect tab.texts(css(".settled")) == ["Nori, worth ¥1,500, on Mar 5, 2021."]
+}
+
+fn send_return(tab: BrowserTab, to: Str, cost: Str, date: Str) {
+  tab.click("Returns")
+  tab.click("Settle with {to}")
+  tab.type("Its value", cost)
+  tab.type("Date", date)
+  tab.click("Save")
+}
+
+test "a token settles its own gift, but only a return of a quarter or more sets the next" {
+  set_time_limit(120s)
+  (sent, cost, reason) = each(
+    ("100", "¥5,000", "Half of their gift"),
+    ("2499", "¥5,000", "Half of their gift"),
+    ("2500", "¥2,500", "What you sent Aoki for the same gift"),
+  )
+  tab = open_ledger_of([birth(baba, "2027-02-10"), birth(aoki, "2027-01-05")])
+  send_return(tab, "Aoki", sent, "2027-02-01")
+  expect debts(tab) == ["Return owed to Baba", "by Mar 12, 2027", cost, reason]
+}
+
+test "after a token, the last return that counts is matched" {
+  tab = open_ledger_of([
+    birth(baba, "2027-02-10"),
+    birth(aoki, "2027-01-05"),
+    birth(chiba, "2027-01-02", returned(3_000, "2027-01-20")),
+  ])
+  send_return(tab, "Aoki", "100", "2027-02-01")
+  expect debts(tab)
+    == ["Return owed to Baba", "by Mar 12, 2027", "¥3,000", "What you sent Chiba for the same gift"]
 }
