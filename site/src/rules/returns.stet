@@ -60,6 +60,9 @@ pub fn suggest(book: Ledger, gift: Gift) -> Suggestion {
     every price in shop_amounts { price >= gift.amount or not is_allowed(price, book.avoided) }
   }
 
+  // Whatever went out before, the aim is never a token. A gift of ¥1 can have no return at all.
+  claim gift.amount == 1 or 4 * result.target >= gift.amount
+
   // No price that the household allows is nearer to the target.
   claim if result.amount is some(amount) {
     every price in shop_amounts {
@@ -132,7 +135,8 @@ pub spec fn sent_for_the_same(other: Gift, gift: Gift) -> ReturnGift? {
   is_same = (other.direction, other.occasion, other.amount)
     == (Direction.received, gift.occasion, gift.amount)
   was_at_meal = other.occasion is (:wedding | :memorial) and other.party.size() > 0
-  if is_same and not was_at_meal and sent.amount < other.amount { sent } else { none }
+  is_fitting = other.amount <= 4 * sent.amount and sent.amount < other.amount
+  if is_same and not was_at_meal and is_fitting { sent } else { none }
 }
 
 // A gift gets just the same return if every gift at another kind of occasion is struck out of the
