@@ -15,9 +15,6 @@ It's written in Stet, whose pages are experimental and have been tried mostly in
 
 The spec is silent on these. Each says what the page does today, and then the alternative.
 
-1. **Should any earlier return set the next one?** If a ¥10,000 gift last got a ¥100 card, the page
-   suggests ¥100 for the next, and names that precedent. It could ignore a return that's far from a
-   half or a third.
 2. **Should their gift be scaled when the relation differs?** A sister's ¥100,000 at your wedding
    counts in full for her daughter's. It could be scaled by the going rates for a sister and a niece.
 3. **Should a date in the future be refused?** It's accepted, so that an envelope can be recorded
@@ -83,9 +80,10 @@ A number under 1,000 on your list is avoided wherever its digits appear, so 4 ru
 
 A return matches the last one that you sent for the same amount and occasion. That goes by the
 return's date, and on the same day by the gift's. One that went to a guest at the meal, or cost as
-much as its gift, doesn't count. With none to match, a return is about half of the gift, easing to a
-third between ¥30,000 and ¥45,000. None is owed to guests who came to the meal, or for starting
-school or coming of age.
+much as its gift, doesn't count. Nor does a token, which cost less than a quarter of its gift, though
+it can be recorded and settles that gift. Exactly a quarter counts. With none to match, a return is
+about half of the gift, easing to a third between ¥30,000 and ¥45,000. None is owed to guests who
+came to the meal, or for starting school or coming of age.
 
 The going rates, seat costs and due dates are this page's own rough figures. Custom varies by region
 and religion, the condolence inscriptions are the Buddhist ones, and old gifts aren't adjusted for

@@ -127,6 +127,7 @@ fn is_model(other: Gift, gift: Gift) -> Bool {
     and not other.was_thanked_at_table()
     and other.reply is :returned(sent)
     and sent.amount < gift.amount
+    and 4 * sent.amount >= gift.amount  // Less than a quarter is only a token.
 }
 
 // The return that went out for `other`, if README.md would have `gift`'s return match it.
