@@ -4,7 +4,7 @@ import unicode
 import ./amounts { read_yen }
 import ./customs { Occasion, Party, Relation }
 import ./gifts { Direction, FamilyId, Gift, GiftId, Reply }
-import ./ledger { Ledger, Refusal }
+import ./ledger { Ledger, Refusal, keeps_who_sent_each_return }
 import ./who { Who }
 
 pub data Entry {
@@ -48,6 +48,7 @@ pub fn Entry.save(self, edit book: Ledger) {
   claim if fails { identical(book, old book) }
   claim identical(book.avoided, (old book).avoided)
   claim every id, gift in (old book).gifts { book.gifts.get(id) == gift or @shows(id, gift) }
+  claim keeps_who_sent_each_return(old book, book)
 
   // One gift is added or corrected, and it says what the form does.
   claim if succeeds {

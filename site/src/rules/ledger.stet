@@ -22,6 +22,7 @@ pub type Ledger {
   claim every method {
     if is_sound(old self) { is_sound(self) }
   }
+  claim every method { keeps_who_sent_each_return(old self, self) }
   claim every method except [avoid, allow] { identical(@avoided, old @avoided) }
   claim every method except [add_family, edit_family, remove_family] {
     identical(@families, old @families)
@@ -44,6 +45,15 @@ pub spec fn is_sound(book: Ledger) -> Bool {
 
   numbers_differ = every number in book.avoided { book.avoided.count(it => it == number) == 1 }
   returns_follow_their_gifts and names_differ and numbers_differ
+}
+
+// A return goes the opposite way to its gift, so turning the gift around would turn it too.
+pub spec fn keeps_who_sent_each_return(before: Ledger, after: Ledger) -> Bool {
+  every id, gift in before.gifts {
+    if gift.reply is :returned(_) and after.gifts.get(id) is some(now) {
+      now.direction == gift.direction
+    }
+  }
 }
 
 pub table Refusal   | message: Str {
@@ -215,7 +225,10 @@ pub fn Ledger.correct(edit self, id: GiftId, gift: Gift) {
   claim succeeds
     == ((old @families).has(gift.family)
       and (old @gifts).get(id) is some(before)
-      and (if before.reply is :returned(sent) { sent.date >= gift.date }))
+      and (if before.reply is :returned(sent) {
+        sent.date >= gift.date and gift.direction == before.direction
+      }))
+
   claim every other, before in old @gifts { @gifts.get(other)?.reply == before.reply }
   claim if succeeds {
     @gifts.get(id) is some(now) and now == Gift { ..gift, reply: now.reply }
