@@ -20,8 +20,6 @@ The spec is silent on these. Each says what the page does today, and then the al
 3. **Should a date in the future be refused?** It's accepted, so that an envelope can be recorded
    ahead. But a slip such as 2072 for 2027 then stays the latest precedent, and its return isn't due
    for decades. The form could refuse a date that's more than a year off.
-4. **Should a return stay when its gift's direction is corrected?** It does, so "Got ¥5,000" becomes
-   "Sent ¥5,000", and nothing is owed. The return could be dropped, or the correction refused.
 5. **Should a family's new relation reach its old gifts?** Those under its old relation change too.
    So if a sister is changed to a niece and back, the gifts for her daughter become a sister's,
    unless you use Undo. The gifts could be left alone.
@@ -41,6 +39,10 @@ The first visit has a sample household to try. "Start my own ledger" empties it.
 
 A name that's in the ledger brings that family's relation, unless you choose another for it. The
 question stays with the family if it's renamed.
+
+While a gift has a recorded return, a correction that changes its direction is refused whole, so take
+the return back first. That goes by the ledger as it is when you save. A gift that's only marked as
+needing no return can change direction.
 
 Undo takes back your last 50 changes, until you reload or another tab saves. A form for a gift or a
 family is refused if another tab has changed that one since it opened. Back and a reload ask before

@@ -66,6 +66,7 @@ pub table Refusal   | message: Str {
   no_such_family    | "That family is no longer in the ledger."
   changed_elsewhere | "Another tab has changed this since you opened it. Cancel, and look again."
   already_returned  | "That gift has already been settled."
+  has_return        | "This gift has a return. To change its direction, cancel and take the return back first."
   before_the_gift   | "A return can't be dated before its gift."
   out_of_ids        | "This ledger came from a backup whose “next_id” is too large. Lower it, and restore that."
   unreadable        | "Nothing can be changed while your saved ledger can't be read. See Settings."
@@ -237,9 +238,13 @@ pub fn Ledger.correct(edit self, id: GiftId, gift: Gift) {
   claim every other: GiftId { other == id or @gifts.get(other) == (old @gifts).get(other) }
 
   if not @families.has(gift.family) { fail Refusal.no_such_family }
-  reply = @gifts.get(id)?.reply else fail Refusal.no_such_gift
-  if reply is :returned(sent) and sent.date < gift.date { fail Refusal.before_the_gift }
-  @gifts[id] = Gift { ..gift, reply }
+  before = @gifts.get(id) else fail Refusal.no_such_gift
+  if before.reply is :returned(sent) {
+    if gift.direction != before.direction { fail Refusal.has_return }
+    if sent.date < gift.date { fail Refusal.before_the_gift }
+  }
+
+  @gifts[id] = Gift { ..gift, reply: before.reply }
 }
 
 // Records a gift's return, or waives it. A gift is only ever settled once.
