@@ -10,8 +10,9 @@ import widgets/toasts
 import ./rules/amounts { Yen }
 import ./rules/entry { Entry }
 import ./rules/family_entry { FamilyEntry }
-import ./rules/gifts { GiftId, ReturnGift }
+import ./rules/gifts { GiftId }
 import ./rules/ledger { Ledger, Refusal }
+import ./rules/return_entry { ReturnEntry }
 import ./rules/returns
 import ./rules/sample
 
@@ -57,8 +58,8 @@ pub fn save_gift(filled: Entry) {
 
 pub fn remove_gift(shown: Entry) { change("Removed a gift", it => shown.remove(edit it)) }
 
-pub fn record_return(id: GiftId, sent: ReturnGift) {
-  change("Recorded a return gift", it => it.settle(id, :returned(sent)))
+pub fn record_return(filled: ReturnEntry) {
+  change("Recorded a return gift", it => filled.save(edit it))
 }
 
 pub fn waive_return(id: GiftId) { change("Waived a return gift", it => it.settle(id, :waived)) }

@@ -1,12 +1,11 @@
 // The dialog that settles one gift, or takes its return back.
 import locale
 import time { Date }
-import unicode
 import widgets/dialog
 import ../household
-import ../rules/amounts { read_yen, yen }
-import ../rules/gifts { Gift, GiftId, ReturnGift }
-import ../rules/ledger { Refusal }
+import ../rules/amounts { yen }
+import ../rules/gifts { Gift, GiftId }
+import ../rules/return_entry { ReturnEntry }
 import ../rules/returns
 import ./form_parts { AmountField, FormDialog }
 
@@ -32,13 +31,7 @@ view ReturnForm(id: GiftId, gift: Gift, on.close) {
   var problem: Text? = none
 
   fn record() {
-    sent = ReturnGift {
-      amount: read_yen(@cost) else fail Refusal.bad_amount,
-      date: @date else fail Refusal.no_date,
-      item: unicode.trim(@item),
-    }
-
-    household.record_return(id, sent)
+    household.record_return(ReturnEntry { answers: id, date: @date, cost: @cost, item: @item })
     on.close()
   }
 
