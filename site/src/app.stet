@@ -6,6 +6,10 @@ import widgets/dialog
 import widgets/toasts
 import widgets/tooltips
 import ./household
+import ./rules/entry { Entry }
+import ./rules/ledger { Ledger }
+import ./rules/return_entry { ReturnEntry }
+import ./rules/sample
 import ./views/adviser { Adviser }
 import ./views/families_screen { FamiliesScreen }
 import ./views/keeping { Notices }
@@ -17,6 +21,11 @@ import ./views/settings_screen { SettingsScreen }
 claim never uses Storage.set except [household.save_change, household.go_to, household.replace_with]
 claim before household.save_change(_) { household.is_safe_to_save returned true }
 claim before household.go_to(_) { household.is_safe_to_save returned true }
+
+// Apart from the sample's, gifts and returns come only from the two forms that limit their dates.
+claim never uses Ledger.record except [Entry.save, sample.household]
+claim never uses Ledger.correct except [Entry.save]
+claim never uses Ledger.settle except [ReturnEntry.save, household.waive_return]
 
 const config = site.Config { base: "./" }
 

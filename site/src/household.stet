@@ -50,16 +50,18 @@ pub live can_undo = @history.can_undo() and not @is_unreadable
 pub live can_redo = @history.can_redo() and not @is_unreadable
 
 pub fn save_gift(filled: Entry) {
+  saved_on = current_date()
   change(
     if filled.original is none { "Recorded a gift" } else { "Corrected a gift" },
-    it => filled.save(edit it),
+    it => filled.save(edit it, saved_on),
   )
 }
 
 pub fn remove_gift(shown: Entry) { change("Removed a gift", it => shown.remove(edit it)) }
 
 pub fn record_return(filled: ReturnEntry) {
-  change("Recorded a return gift", it => filled.save(edit it))
+  saved_on = current_date()
+  change("Recorded a return gift", it => filled.save(edit it, saved_on))
 }
 
 pub fn waive_return(id: GiftId) { change("Waived a return gift", it => it.settle(id, :waived)) }

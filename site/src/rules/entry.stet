@@ -3,6 +3,7 @@ import time { Date }
 import unicode
 import ./amounts { read_yen }
 import ./customs { Occasion, Party, Relation }
+import ./form_dates { adds_no_far_date, is_within_a_year }
 import ./gifts { Direction, FamilyId, Gift, GiftId, Reply }
 import ./ledger { Ledger, Refusal, keeps_who_sent_each_return }
 import ./who { Who }
@@ -44,11 +45,13 @@ pub fn Entry.would_be_owed(self) -> Bool {
 }
 
 // Adds the family too, if it's new. A refusal leaves the ledger as it was.
-pub fn Entry.save(self, edit book: Ledger) {
+pub fn Entry.save(self, edit book: Ledger, today: Date) {
   claim if fails { identical(book, old book) }
   claim identical(book.avoided, (old book).avoided)
   claim every id, gift in (old book).gifts { book.gifts.get(id) == gift or @shows(id, gift) }
   claim keeps_who_sent_each_return(old book, book)
+  claim adds_no_far_date(old book, book, today)
+  claim if succeeds { @date is some(date) and is_within_a_year(date, today) }
 
   // One gift is added or corrected, and it says what the form does.
   claim if succeeds {

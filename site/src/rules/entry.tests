@@ -1,30 +1,36 @@
 import ./helpers { day }
 import ./sample
 
+const today = day("2027-01-08")
+
 fn filled() -> Entry {
   Entry { who: Who { name: " Mori\u{3000}" }, date: day("2020-06-01"), amount: "30,000" }
 }
 
 test "a new name makes a family, once" {
   var book = Ledger()
-  filled().save(edit book)
-  filled().save(edit book)
+  filled().save(edit book, today)
+  filled().save(edit book, today)
   expect book.families.values().map(family => Text(family.name)) == ["Mori"]
   expect book.gifts.size == 2
 }
 
 test "a half-filled entry adds nothing, not even its family" {
   var book = Ledger()
-  expect Entry { ..filled(), amount: "" }.save(edit book) fails Refusal.bad_amount
-  expect Entry { ..filled(), date: none }.save(edit book) fails Refusal.no_date
-  expect Entry { ..filled(), who: Who { name: "\u{3000}" } }.save(edit book) fails Refusal.no_name
+  expect Entry { ..filled(), amount: "" }.save(edit book, today) fails Refusal.bad_amount
+  expect Entry { ..filled(), date: none }.save(edit book, today) fails Refusal.no_date
+  expect Entry { ..filled(), who: Who { name: "\u{3000}" } }.save(
+    edit book,
+    today,
+  ) fails Refusal.no_name
   expect book == Ledger()
 }
 
 test "what the form was hiding isn't saved" {
   var book = Ledger()
   Entry { ..filled(), occasion: :school, party: Party { adults: 2 }, is_settled: true }.save(
-    edit book
+    edit book,
+    today,
   )
   expect book.gifts.values().map(gift => (gift.party, gift.reply)) == [(Party {}, Reply.open)]
 }
@@ -32,23 +38,23 @@ test "what the form was hiding isn't saved" {
 test "only a gift that she received can be entered as already dealt with" {
   var book = Ledger()
   for direction in Direction.all {
-    Entry { ..filled(), direction, is_settled: true }.save(edit book)
+    Entry { ..filled(), direction, is_settled: true }.save(edit book, today)
   }
 
   expect book.gifts.values().map(gift => gift.reply) == [Reply.waived, Reply.open]
 }
 
 test "a gift that is opened and saved again is as it was" {
-  var book = sample.household(day("2027-01-08"))
+  var book = sample.household(today)
   before = copy book
-  for id, gift in before.gifts { Entry.of(before, id, gift).save(edit book) }
+  for id, gift in before.gifts { Entry.of(before, id, gift).save(edit book, today) }
   expect book == before
 }
 
 test "a new family joins the sibling that was named" {
   var book = Ledger()
   elder = book.add_family("Ichiro", :cousin)
-  Entry { ..filled(), who: Who { name: "Jiro", sibling: elder } }.save(edit book)
+  Entry { ..filled(), who: Who { name: "Jiro", sibling: elder } }.save(edit book, today)
   expect book.siblings_of(elder).size == 2
 }
 
@@ -86,11 +92,12 @@ test "saving a form as it was opened undoes nothing that has happened since" (
     :related_as(relation) => book.edit_family(gift.family, "Mori", relation, none)
   }
 
+  // It's saved on the day of the gift, which may be in any year.
   newest = copy book
   if meanwhile is (:waived | :renamed) {
-    form.save(edit book)
+    form.save(edit book, gift.date)
   } else {
-    _ = form.save(edit book) catch _ {}
+    _ = form.save(edit book, gift.date) catch _ {}
   }
 
   expect book == newest

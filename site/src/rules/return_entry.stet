@@ -2,12 +2,28 @@
 import time { Date }
 import unicode
 import ./amounts { read_yen }
+import ./form_dates { adds_no_far_date, is_within_a_year }
 import ./gifts { GiftId, ReturnGift }
 import ./ledger { Ledger, Refusal }
 
 pub data ReturnEntry { answers: GiftId, date: Date?, cost: Text, item: Text = "" }
 
-pub fn ReturnEntry.save(self, edit book: Ledger) {
+pub fn ReturnEntry.save(self, edit book: Ledger, today: Date) {
+  claim adds_no_far_date(old book, book, today)
+  claim if fails { identical(book, old book) }
+  claim succeeds
+    == (read_yen(@cost) is not none
+      and @date is some(date)
+      and is_within_a_year(date, today)
+      and (old book).gifts.get(@answers) is some(gift)
+      and gift.reply is :open
+      and date >= gift.date)
+  claim if succeeds {
+    book.gifts.get(@answers)?.reply is some(:returned(sent))
+      and sent.date == @date
+      and sent.amount == read_yen(@cost)
+  }
+
   sent = ReturnGift {
     amount: read_yen(@cost) else fail Refusal.bad_amount,
     date: @date else fail Refusal.no_date,
