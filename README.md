@@ -17,9 +17,6 @@ The spec is silent on these. Each says what the page does today, and then the al
 
 2. **Should their gift be scaled when the relation differs?** A sister's ¥100,000 at your wedding
    counts in full for her daughter's. It could be scaled by the going rates for a sister and a niece.
-3. **Should a date in the future be refused?** It's accepted, so that an envelope can be recorded
-   ahead. But a slip such as 2072 for 2027 then stays the latest precedent, and its return isn't due
-   for decades. The form could refuse a date that's more than a year off.
 5. **Should a family's new relation reach its old gifts?** Those under its old relation change too.
    So if a sister is changed to a niece and back, the gifts for her daughter become a sister's,
    unless you use Undo. The gifts could be left alone.
@@ -44,6 +41,12 @@ While a gift has a recorded return, a correction that changes its direction is r
 the return back first. That goes by the ledger as it is when you save. A gift that's only marked as
 needing no return can change direction.
 
+The forms for a gift and for a return refuse a date later than the same day next year, which from
+29 February is 28 February. A saved ledger or a backup that has such a date still opens and
+restores. Its gift can be given a good date, removed or marked as needing no return, and its return
+can be taken back. Until then the date counts as it's written, and a gift that's dated so takes no
+other correction.
+
 Undo takes back your last 50 changes, until you reload or another tab saves. A form for a gift or a
 family is refused if another tab has changed that one since it opened. Back and a reload ask before
 they lose what's typed in a form, but Cancel and Escape don't.
@@ -52,10 +55,10 @@ If the browser won't save a change, the page says so, keeps it on the screen and
 asks at each link and reload. The next save includes it, unless another tab has saved meanwhile.
 Then this tab saves nothing more until it's reloaded, so as not to erase that tab's work.
 
-A backup is refused, with the reason, if it has been edited to hold what the forms would refuse: a
-return dated before its gift, two families of one name, or a number listed twice. A ledger that was
-restored from such a file before this was checked still opens, and Settings says what to mend. A
-field that's misspelled in a backup is taken as left out, so a gift without its "reply" is unsettled.
+A backup is refused, with the reason, if it has been edited to hold a return dated before its gift,
+two families of one name, or a number listed twice. A ledger that was restored from such a file
+before this was checked still opens, and Settings says what to mend. A field that's misspelled in a
+backup is taken as left out, so a gift without its "reply" is unsettled.
 
 If the saved ledger can't be read, the page shows the sample and refuses every change. In Settings
 you can download what was saved, and then restore that file once it's mended by hand, restore a

@@ -1,4 +1,5 @@
-// A ledger as a file. A file may have been edited, so it's held to the same rules as the forms.
+// A ledger as a file. A file may have been edited, so it's held to the same rules as the forms,
+// apart from how far ahead a date may be.
 import json { Json }
 import ./amounts { Yen }
 import ./gifts { Gift, Name }

@@ -3,7 +3,7 @@ import time { Date }
 import unicode
 import ./amounts { read_yen }
 import ./customs { Occasion, Party, Relation }
-import ./form_dates { adds_no_far_date, is_within_a_year }
+import ./form_dates { adds_no_far_date, checked_date, is_within_a_year }
 import ./gifts { Direction, FamilyId, Gift, GiftId, Reply }
 import ./ledger { Ledger, Refusal, keeps_who_sent_each_return }
 import ./who { Who }
@@ -68,7 +68,7 @@ pub fn Entry.save(self, edit book: Ledger, today: Date) {
   }
 
   var changed = copy book
-  gift = @gift_with(@who.find_or_add(edit changed), @who.relation_in(book))
+  gift = @gift_with(@who.find_or_add(edit changed), @who.relation_in(book), today)
   if @unchanged_id(book) is some(id) { changed.correct(id, gift) } else { changed.record(gift) }
   book = changed
 }
@@ -92,7 +92,7 @@ fn Entry.unchanged_id(self, book: Ledger) -> GiftId? {
   id
 }
 
-fn Entry.gift_with(self, family: FamilyId, relation: Relation) -> Gift {
+fn Entry.gift_with(self, family: FamilyId, relation: Relation, today: Date) -> Gift {
   reply: Reply = if @is_settled and @would_be_owed() { :waived } else { :open }
   Gift {
     family,
@@ -100,7 +100,7 @@ fn Entry.gift_with(self, family: FamilyId, relation: Relation) -> Gift {
     direction: @direction,
     occasion: @occasion,
     amount: read_yen(@amount) else fail Refusal.bad_amount,
-    date: @date else fail Refusal.no_date,
+    date: checked_date(@date, today),
     party: @party.seated_at(@occasion),
     note: unicode.trim(@note),
     reply,

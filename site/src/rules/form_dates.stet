@@ -1,7 +1,16 @@
 // The dates that a form may save. An envelope can be recorded ahead, but 2072 for 2027 is a slip.
 // This isn't a rule of the ledger itself, since one that was saved with such a date has to open.
 import time { Date }
-import ./ledger { Ledger }
+import ./ledger { Ledger, Refusal }
+
+pub fn checked_date(typed: Date?, today: Date) -> Date {
+  claim succeeds == (typed is some(date) and is_within_a_year(date, today))
+  claim if succeeds { result == typed }
+
+  date = typed else fail Refusal.no_date
+  if today.plus_months(12) is some(latest) and date > latest { fail Refusal.too_far_ahead }
+  date
+}
 
 // It's no later than the same day next year. From 29 February, that leaves the 28th as the last.
 pub spec fn is_within_a_year(date: Date, today: Date) -> Bool {

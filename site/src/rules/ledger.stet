@@ -30,8 +30,9 @@ pub type Ledger {
 
 pub Ledger is Json
 
-// What the forms would have refused. This isn't a claim on the type, since earlier versions
-// restored backups without asking it, and a ledger that came in that way has to stay readable.
+// What the forms would have refused on any day. This isn't a claim on the type, since earlier
+// versions restored backups without asking it, and a ledger that came in that way has to stay
+// readable.
 pub spec fn is_sound(book: Ledger) -> Bool {
   returns_follow_their_gifts = every _, gift in book.gifts {
     if gift.reply is :returned(sent) { sent.date >= gift.date }
@@ -62,6 +63,7 @@ pub table Refusal   | message: Str {
   has_gifts         | "This family still has gifts in the ledger. Remove those first."
   bad_amount        | "Enter a whole number of yen, such as 10,000."
   no_date           | "Enter the date."
+  too_far_ahead     | "That date is more than a year from today. Check the year."
   no_such_gift      | "That gift is no longer in the ledger."
   no_such_family    | "That family is no longer in the ledger."
   changed_elsewhere | "Another tab has changed this since you opened it. Cancel, and look again."

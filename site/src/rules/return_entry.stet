@@ -2,7 +2,7 @@
 import time { Date }
 import unicode
 import ./amounts { read_yen }
-import ./form_dates { adds_no_far_date, is_within_a_year }
+import ./form_dates { adds_no_far_date, checked_date, is_within_a_year }
 import ./gifts { GiftId, ReturnGift }
 import ./ledger { Ledger, Refusal }
 
@@ -26,7 +26,7 @@ pub fn ReturnEntry.save(self, edit book: Ledger, today: Date) {
 
   sent = ReturnGift {
     amount: read_yen(@cost) else fail Refusal.bad_amount,
-    date: @date else fail Refusal.no_date,
+    date: checked_date(@date, today),
     item: unicode.trim(@item),
   }
 
