@@ -91,3 +91,13 @@ test "a return with such a date doesn't stop its gift from being corrected" {
   save_dated(tab, "2027-01-06")
   expect dates(tab) == ["2027-01-06"] and tab.texts(css("tbody .reply")) == ["Sent ¥5,000"]
 }
+
+test "a year of five digits, which the browser's field takes, is refused for the year too" {
+  set_time_limit(120s)
+  tab = open_ledger_of([birth(baba, "2027-02-10")])
+  tab.click(each("Correct Baba, Birth, 2027-02-10", "Owed"))
+  save_dated(tab, "20277-02-10")
+  expect tab.texts(css("dialog .alert"))
+    == ["That date can't be read. Check the year, month and day."]
+  expect dates(tab) == ["2027-02-10"] and tab.texts(css("tbody .reply")) == ["Owed"]
+}
