@@ -3,6 +3,7 @@ import icons { Icon }
 import locale
 import router
 import text_search
+import time { Date }
 import widgets/combobox
 import widgets/dialog
 import ../household
@@ -140,6 +141,18 @@ pub view AmountField(label: Str, edit text: Text) {
         value={edit @text}
       />
     </span>
+  </label>
+}
+
+// The browser lets a year have five digits. That's no Date, so the form isn't sent to be checked.
+pub view DateField(edit date: Date?, edit problem: Text?) {
+  <label>
+    "Date"
+    <input
+      type="date"
+      value={edit @date}
+      on.invalid={@problem = "That date can't be read. Check the year, month and day."}
+    />
   </label>
 }
 

@@ -3,7 +3,7 @@ import ../household
 import ../rules/customs { Occasion }
 import ../rules/entry { Entry }
 import ../rules/gifts { Direction }
-import ./form_parts { AmountField, FormDialog, PartyFields, WhoFields }
+import ./form_parts { AmountField, DateField, FormDialog, PartyFields, WhoFields }
 
 pub view GiftForm(start: Entry, on.close, on.saved) {
   var draft = start
@@ -53,7 +53,7 @@ pub view GiftForm(start: Entry, on.close, on.saved) {
             for choice in Occasion.all { <option value={choice.name}>{choice.label}</option> }
           </select>
         </label>
-        <label>"Date" <input type="date" value={edit @draft.date}/></label>
+        <DateField date={edit @draft.date} problem={edit @problem}/>
         <AmountField label="Amount" text={edit @draft.amount}/>
         <label>"Note" <input value={edit @draft.note}/></label>
       </div>

@@ -7,7 +7,7 @@ import ../rules/amounts { yen }
 import ../rules/gifts { Gift, GiftId }
 import ../rules/return_entry { ReturnEntry }
 import ../rules/returns
-import ./form_parts { AmountField, FormDialog }
+import ./form_parts { AmountField, DateField, FormDialog }
 
 pub view ReturnDialog(id: GiftId, on.close) {
   gift = household.book.gifts.get(id) else return
@@ -50,7 +50,7 @@ view ReturnForm(id: GiftId, gift: Gift, on.close) {
       <Answers gift={gift}/>
       <div class="pairs">
         <AmountField label="Its value" text={edit @cost}/>
-        <label>"Date" <input type="date" value={edit @date}/></label>
+        <DateField date={edit @date} problem={edit @problem}/>
       </div>
       <label>"What was it?" <input value={edit @item}/></label>
     }
