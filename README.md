@@ -80,6 +80,10 @@ backup, or erase the ledger. Undo can't take that back.
 5. The suggestion is the nearest amount that covers your seats and isn't on your list. It's a round
    figure, or the amount of a precedent. A tie goes up for a celebration, and otherwise down.
 
+A side, the balance and what a gift counts as are shown to the nearest ¥100 once they reach ¥1,000,
+with ¥50 going up, and with "about" if that changed them. The sums use the exact figures. Recorded
+amounts, suggestions and the figure that a return was moved from are shown exactly.
+
 A number under 1,000 on your list is avoided wherever its digits appear, so 4 rules out ¥14,000 and
 ¥40,000. A larger number rules out just that amount. The list starts as 4, 6 and 9.
 

@@ -8,6 +8,22 @@ import ./ledger { Ledger }
 import ./precedents { Precedent, Question, average_worth }
 import ./returns { Suggestion }
 
+// A figure that the advice has worked out, which is more exact than any custom.
+pub fn roughly(figure: Int, sign: Str = "¥") -> Text {
+  shown = rounded(figure)
+  "{if shown == figure { "" } else { "about " }}{sign}{shown.with_commas()}"
+}
+
+fn rounded(figure: Int) -> Int {
+  claim if figure < 1_000 {
+    result == figure
+  } else {
+    result % 100 == 0 and -50 < result - figure <= 50
+  }
+
+  if figure < 1_000 { figure } else { (figure + 50) / 100 * 100 }
+}
+
 pub fn describe(party: Party) -> Text {
   adults = party.adults.with_noun("adult", "adults")
   children = party.children.with_noun("child", "children")
@@ -92,13 +108,13 @@ pub fn reasons(answer: Advice, question: Question, lean: Lean, avoided: [Yen]) -
 fn weighing(answer: Advice, question: Question, lean: Lean) -> List<Text> {
   evidence = answer.evidence
   gave = "you gave {recipients(evidence.to_siblings, question)}"
-  balance = yen(answer.balance)
+  balance = roughly(answer.balance)
   match (average_worth(evidence.from_them), average_worth(evidence.to_siblings)) {
     (some(theirs), some(siblings)) if theirs == siblings => [
       "What they gave you and what {gave} both point to {balance}.",
     ]
     (some(theirs), some(siblings)) => [
-      "What they gave you points to {yen(theirs)}, and what {gave} to {yen(siblings)}.",
+      "What they gave you points to {roughly(theirs)}, and what {gave} to {roughly(siblings)}.",
       if lean == :halfway { "Halfway is {balance}." } else { "You chose to match {balance}." },
     ]
     (some(_), none) => ["What they gave you points to {balance}."]

@@ -30,10 +30,34 @@ test "each kind of evidence has its sentence" {
 
 test "each step away from the balance is explained" {
   expect said([received(mori, :wedding, 50_000, adults: 2)], adults: 0)
-    == "What they gave you points to ¥16,666. The nearest fitting amount is ¥15,000."
+    == "What they gave you points to about ¥16,700. The nearest fitting amount is ¥15,000."
   expect said([received(mori, :wedding, 10_000, adults: 2)], adults: 2)
     == "What they gave you points to ¥10,000. That wouldn't cover your seats, which cost about ¥40,000. "
       + "You avoid 4, so ¥40,000 goes up to ¥50,000."
+}
+
+test roughly {
+  0      => "¥0"
+  999    => "¥999"
+  1_000  => "¥1,000"
+  1_049  => "about ¥1,000"
+  1_050  => "about ¥1,100"
+  33_300 => "¥33,300"
+  99_950 => "about ¥100,000"
+}
+
+test "the sides and the balance are rounded only as they're shown" {
+  // Halfway between the sides as they're shown would be ¥24,950, which goes up to ¥25,000.
+  expect said([
+    received(mori, :wedding, 20_020, adults: 1),
+    given(brother, :wedding, 29_860, adults: 1),
+  ])
+    == "What they gave you points to about ¥20,000, and what you gave their siblings to about ¥29,900. "
+      + "Halfway is about ¥24,900. The nearest fitting amount is ¥20,000."
+
+  // From ¥25,000 the tie would go up to ¥30,000.
+  expect said([received(mori, :wedding, 24_999, adults: 1)])
+    == "What they gave you points to about ¥25,000. The nearest fitting amount is ¥20,000."
 }
 
 expect describe(Party { adults: 2, children: 1 }) == "2 adults and 1 child"

@@ -1,5 +1,6 @@
 import test_tabs { css, open_tab }
-import ./helpers { amount, begin_gift, open_screen }
+import ../rules/gifts { Gift }
+import ./helpers { amount, aoki, begin_gift, birth, open_ledger_of, open_screen }
 
 with test_tabs
 
@@ -107,4 +108,33 @@ test "with nothing closer, a gift from another colleague is shown as the precede
   expect tab.texts(css(".with-others :is(.who, small, strong)"))
     == ["From Kenji Abe", "Birth, Apr 2019", "¥7,000"]
   expect amount(tab) == "¥7,000"
+}
+
+test "a figure that's worked out is shown to the nearest ¥100" {
+  tab = open_tab("/")
+  tab.type("Whose occasion is it?", "Naoko Ishii")
+  tab.click("Birth")
+  expect tab.texts(css(".reasons")) == [
+    "What they gave you points to ¥30,000, and what you gave them before to about ¥33,300. "
+      + "Halfway is about ¥31,700. The nearest fitting amount is ¥30,000.",
+  ]
+  expect tab.texts(css(".to-siblings :is(.worth, strong)"))
+    == ["Counts as about ¥33,300 at this occasion", "¥50,000"]
+  expect tab.texts(css(".pin")) == ["To repay ¥30,000", "To keep level about ¥33,300"]
+  expect amount(tab) == "¥30,000"
+  expect not tab.screen().contains("33,333") and not tab.screen().contains("31,666")
+  tab.click("Match the siblings")
+  expect tab.has_text(css(".reasons"), "You chose to match about ¥33,300.")
+}
+
+test "a recorded amount is shown exactly, and nowhere but beside its gift" {
+  (gave, exact, rough) =
+    each((12_345, "12,345", "12,300"), (99_999_949, "99,999,949", "99,999,900"))
+  tab = open_ledger_of([Gift { ..birth(aoki, "2027-01-05", :waived), amount: gave }])
+  tab.click("Advice")
+  tab.type("Whose occasion is it?", "Aoki")
+  tab.click("Birth")
+  expect tab.texts(css(".from-them strong")) == ["¥{exact}"]
+  expect tab.texts(css(".pin")) == ["To repay about ¥{rough}"]
+  expect not tab.has_text(css(".reasons, .number-line"), exact)
 }

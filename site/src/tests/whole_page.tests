@@ -1,5 +1,6 @@
-import test_tabs { css, open_tab }
-import ./helpers { open_screen }
+import test_tabs { css, open_tab, wait }
+import ../rules/gifts { Gift }
+import ./helpers { aoki, birth, open_ledger_of, open_screen }
 
 with test_tabs
 
@@ -12,6 +13,22 @@ test "every screen fits a phone" {
     tab.click(screen)
     expect not tab.overflows_horizontally(css("html"))
   }
+}
+
+test "a rounded figure at either end of the number line fits a phone" {
+  set_time_limit(120s)
+  (theirs, ours) = each((10_001, 133_333), (133_333, 10_001))
+  tab = open_ledger_of([
+    Gift { ..birth(aoki, "2027-01-05", :waived), amount: theirs },
+    Gift { ..birth(aoki, "2026-01-05", direction: :given), amount: ours },
+  ])
+  tab.resize(360, 740)
+  tab.click("Advice")
+  tab.type("Whose occasion is it?", "Aoki")
+  tab.click("Birth")
+  wait(1s)
+  pins = tab.bounding_boxes(css(".pin"))
+  expect pins.size == 2 and pins.all(pin => pin.x >= 0.0 and pin.x + pin.width <= 360.0)
 }
 
 test "the bar fits a tablet" {

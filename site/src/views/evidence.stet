@@ -61,7 +61,7 @@ view Side(title: Str, found: List<Precedent>, question: Question, ...div) {
         <GiftLine gift={precedent.gift}>
           if precedent.worth != precedent.gift.amount {
             <small class="worth">
-              "Counts as {yen(precedent.worth)} "
+              "Counts as {wording.roughly(precedent.worth)} "
               if precedent.gift.occasion == question.occasion {
                 "for {wording.describe(question.party)}"
               } else {

@@ -22,7 +22,9 @@ li span { padding: .2rem .6rem; border: 1px solid var(--border); border-radius: 
 
 @media (width < 40rem) {
   li span { padding-inline: .2rem; font-size: .68rem }
-  .pin { font-size: .75rem }
+  .above, .below { height: 3.2rem }
+  .pin { font-size: .75rem; text-align: center }
+  .pin b { display: block }
 }
 
 @media (prefers-reduced-motion) {

@@ -1,9 +1,10 @@
 // Shows where the suggestion falls between the two sides, and which amounts it had to step round.
 import ../household
 import ../rules/advice { Advice }
-import ../rules/amounts { is_allowed, yen }
+import ../rules/amounts { is_allowed }
 import ../rules/precedents { average_worth }
 import ../rules/scale { Scale }
+import ../rules/wording { roughly }
 
 pub view NumberLine(answer: Advice) {
   live theirs = average_worth(answer.evidence.from_them)
@@ -28,7 +29,8 @@ pub view NumberLine(answer: Advice) {
           class.chosen={answer.amount is some(amount) and amount == mark}
           class.avoided={not is_allowed(mark, household.book.avoided)}
         >
-          <span>{mark.with_commas()}</span>
+          // Past the largest round amount, the last mark is a side itself.
+          <span>{roughly(mark, sign: "")}</span>
         </li>
       }
     </ol>
@@ -41,7 +43,7 @@ pub view NumberLine(answer: Advice) {
 view Pin(label: Str, amount: Int, line: Scale, ...div) {
   <div ...>
     <p class="pin" style.left="{line.percent(amount).round_to(1)}%">
-      "{label} " <b>{yen(amount)}</b>
+      "{label} " <b>{roughly(amount)}</b>
     </p>
   </div>
 }
