@@ -11,18 +11,6 @@ It's written in Stet, whose pages are experimental and have been tried mostly in
     stet prove          # proves the claims
     stet release        # writes the site to site/dist
 
-## Questions for the owner
-
-The spec is silent on these. Each says what the page does today, and then the alternative.
-
-2. **Should their gift be scaled when the relation differs?** A sister's ¥100,000 at your wedding
-   counts in full for her daughter's. It could be scaled by the going rates for a sister and a niece.
-5. **Should a family's new relation reach its old gifts?** Those under its old relation change too.
-   So if a sister is changed to a niece and back, the gifts for her daughter become a sister's,
-   unless you use Undo. The gifts could be left alone.
-6. **Should naming a sibling join two groups?** It moves just that family, which leaves its former
-   brothers and sisters. They could all come along.
-
 ## Using it
 
 The first visit has a sample household to try. "Start my own ledger" empties it.
@@ -37,9 +25,13 @@ The first visit has a sample household to try. "Start my own ledger" empties it.
 A name that's in the ledger brings that family's relation, unless you choose another for it. The
 question stays with the family if it's renamed.
 
-While a gift has a recorded return, a correction that changes its direction is refused whole, so take
-the return back first. That goes by the ledger as it is when you save. A gift that's only marked as
-needing no return can change direction.
+A family's new relation also reaches the gifts that were entered under its old one, which is how to
+mend a wrong relation, and the form warns of it. Naming a sibling moves just that family, which
+leaves its former brothers and sisters.
+
+While a gift has a recorded return, a correction that changes its direction is refused whole, so
+take the return back first. That goes by the ledger as it is when you save. A gift that's only
+marked as needing no return can change direction.
 
 The forms for a gift and for a return refuse a date later than the same day next year, which from
 29 February is 28 February. A saved ledger or a backup that has such a date still opens and
@@ -67,7 +59,8 @@ backup, or erase the ledger. Undo can't take that back.
 ## How an amount is found
 
 1. One side is what that family gave you. The other is what you gave their siblings, or that family
-   itself, for someone related to you in the same way.
+   itself, for someone related to you in the same way. Their gift isn't scaled when the relation
+   differs, since it's one household repaying another.
 2. Each side is the average of its latest three gifts at the same kind of occasion. If it has none,
    other occasions in the same mood stand in, scaled by the going rates. The moods are celebration,
    condolence and get-well.
@@ -89,14 +82,14 @@ A number under 1,000 on your list is avoided wherever its digits appear, so 4 ru
 
 A return matches the last one that you sent for the same amount and occasion. That goes by the
 return's date, and on the same day by the gift's. One that went to a guest at the meal, or cost as
-much as its gift, doesn't count. Nor does a token, which cost less than a quarter of its gift, though
-it can be recorded and settles that gift. Exactly a quarter counts. With none to match, a return is
-about half of the gift, easing to a third between ¥30,000 and ¥45,000. None is owed to guests who
-came to the meal, or for starting school or coming of age.
+much as its gift, doesn't count. Nor does a token, which cost less than a quarter of its gift,
+though it can be recorded and settles that gift. Exactly a quarter counts. With none to match, a
+return is about half of the gift, easing to a third between ¥30,000 and ¥45,000. None is owed to
+guests who came to the meal, or for starting school or coming of age.
 
 The going rates, seat costs and due dates are this page's own rough figures. Custom varies by region
 and religion, the condolence inscriptions are the Buddhist ones, and old gifts aren't adjusted for
-inflation.
+inflation. The page is in English only.
 
 ## The rules that it keeps
 
@@ -113,10 +106,17 @@ These are proved, for the functions in site/src/rules/.
   already settled or is dated later. It changes no other gift, adds none, and leaves nothing owed
   that wasn't owed before. Only a gift that you received is ever owed, so a return that someone
   sends you, noted beside your own gift, owes nothing either.
+- **Your return is never matched to one that cost less than a quarter of its gift.** For any gift
+  above ¥1 it aims at a quarter or more. The shop's prices and your list can still move it lower.
+- **No correction changes who sent a return.** No change to the ledger alters the direction of a
+  gift that has one.
+- **No form saves a date later than the same day next year.** The check takes every date up to
+  that day. Apart from the sample and Restore, only the forms for a gift and a return bring in
+  dates, and a backup is never refused for how far ahead they are.
 - Every unsettled gift that calls for a return is listed once, soonest due first. Its return aims at
-  the last one that you sent for the same amount and occasion, and matches it if your list allows.
-  With none, it aims at half, easing to a third. No shop price below the gift that you allow is
-  nearer to that aim.
+  the last one that you sent for the same amount and occasion, of those that count, and matches it
+  if your list allows. With none, it aims at half, easing to a third. No shop price below the gift
+  that you allow is nearer to that aim.
 - When both sides have precedents, the balance lies between them. The suggestion is a round figure
   or a precedent's amount, and no round amount that you allow and that covers your seats is nearer
   to the balance. Seats never take a precedent below a third of itself, before any scaling, and
@@ -146,10 +146,12 @@ The rest is only tested:
 - Which amounts are round and which are shop prices, the due dates, and which of two returns sent on
   one day is matched.
 - Which spellings are the same name, which family, relation and siblings a question or a form stands
-  for, that a good form is accepted, reading a typed amount, and the formal numerals.
+  for, that a good form for a gift or a family is accepted, reading a typed amount, and the formal
+  numerals.
 - Saving, Undo, two tabs at once, and everything on the screen. That includes that it hands the rules
-  the right ledger and list, that Restore goes through the check on backups, and that Undo and
-  Restore bring back their own list.
+  the right ledger, list and date, which figures it rounds, that a saved ledger with a far-off date
+  opens, that Restore goes through the check on backups, and that Undo and Restore bring back their
+  own list.
 
 ## The code
 
