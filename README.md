@@ -111,7 +111,7 @@ These are proved, for the functions in site/src/rules/.
 - **No correction changes who sent a return.** No change to the ledger alters the direction of a
   gift that has one.
 - **No form saves a date later than the same day next year.** The check takes every date up to
-  that day. Apart from the sample and Restore, only the forms for a gift and a return bring in
+  that day. Apart from the sample, Restore and Undo, only the forms for a gift and a return bring in
   dates, and a backup is never refused for how far ahead they are.
 - Every unsettled gift that calls for a return is listed once, soonest due first. Its return aims at
   the last one that you sent for the same amount and occasion, of those that count, and matches it

@@ -7,6 +7,7 @@ import widgets/toasts
 import widgets/tooltips
 import ./household
 import ./rules/entry { Entry }
+import ./rules/form_dates { checked_date }
 import ./rules/ledger { Ledger }
 import ./rules/return_entry { ReturnEntry }
 import ./rules/sample
@@ -26,6 +27,12 @@ claim before household.go_to(_) { household.is_safe_to_save returned true }
 claim never uses Ledger.record except [Entry.save, sample.household]
 claim never uses Ledger.correct except [Entry.save]
 claim never uses Ledger.settle except [ReturnEntry.save, household.waive_return]
+
+claim before Ledger.settle(_, _, reply) {
+  if reply is :returned(sent) {
+    any checked_date(_, _) returned date { date == sent.date }
+  }
+}
 
 const config = site.Config { base: "./" }
 
