@@ -18,7 +18,8 @@ The first visit has a sample household to try. "Start my own ledger" empties it.
 - **Advice** asks whose occasion it is, how they're related and who will attend. It shows the
   amount, the notes to use, and the envelope as it should be tied and inscribed.
 - **Returns** lists the return gifts that you owe, with a budget and a date for each.
-- **Ledger** has every gift, to record, correct, search and add up.
+- **Ledger** has every gift, to record, correct, search and add up. It can also bring in a list from
+  a spreadsheet.
 - **Families** says who is whose brother or sister.
 - **Settings** has your numbers to avoid, the going rates, and backups.
 
@@ -32,6 +33,9 @@ leaves its former brothers and sisters.
 While a gift has a recorded return, a correction that changes its direction is refused whole, so
 take the return back first. That goes by the ledger as it is when you save. A gift that's only
 marked as needing no return can change direction.
+
+In the forms for a gift and for a return, an amount may be whole 万, 千 or both, as in 3万, 5千円 or
+1万5千. Fractions and other mixtures, such as 1.5万 or 1万5000, are refused.
 
 The forms for a gift and for a return refuse a date later than the same day next year, which from
 29 February is 28 February. A saved ledger or a backup that has such a date still opens and
@@ -56,6 +60,58 @@ If the saved ledger can't be read, the page shows the sample and refuses every c
 you can download what was saved, and then restore that file once it's mended by hand, restore a
 backup, or erase the ledger. Undo can't take that back.
 
+## Bringing in a list
+
+In the Ledger, "Bring in a list" takes pasted rows or a CSV file in UTF-8.
+
+    Date,Family,Relation,Direction,Occasion,Amount,Adults,Return,Return date,Note
+    2015/6/7,山田 太郎,Friend,Received,Wedding,3万,1,,,Our wedding
+    2018-04-02,山田 太郎,,Received,Birth,"10,000",,3000,2018-05-01,
+
+The first row has the headings, in any order. Tabs separate the cells if that row has any, and
+otherwise commas do, with the usual quoting. Empty rows are skipped. Case, full-width characters and
+surrounding spaces don't matter.
+
+| Heading | Required | A cell holds |
+|-|-|-|
+| Date | Yes | 2015-06-07, 2015/6/7 or 2015年6月7日, no later than the same day next year |
+| Family | Yes | A name |
+| Direction | Yes | Received or Given |
+| Occasion | Yes | One of the page's, such as Wedding or Memorial service |
+| Amount | Yes | 30000, ¥30,000, 3万, 5千円 or 1万5千 |
+| Relation | | One of the page's, such as Friend. It's for that gift alone, and a blank means the family's |
+| Adults, Children | | 0 to 20. If just one is blank, it's 0. They're kept only for a wedding or a memorial service |
+| Note | | Any text |
+| Return | | An amount, which records the return, or "Not needed" |
+| Return date | | A date, only beside an amount and not before the gift. A blank means the gift's date |
+
+Other columns are ignored, and named. A required heading that's missing, or a known one twice,
+refuses the list.
+
+A name finds its family as in the forms, counting those that earlier rows add. Failing that, spaces
+are ignored, and more than one match is a problem. Otherwise it's a new family without siblings, and
+its first row has to give its relation.
+
+A row is already there if the ledger has a gift with its family, direction, occasion, date and
+amount. Each such gift accounts for one row, the earliest, so two equal envelopes stay two.
+
+The preview shows each row as new, already there or a problem. Any problem blocks the whole list.
+Confirming goes by the ledger as it is then, and one Undo takes it all back. A list never alters a
+gift or a family that's already there, and bringing it in again adds nothing.
+
+Its limits:
+
+- **Seats are guessed** at a wedding or a memorial service where Adults and Children are both blank:
+  one adult if the amount is more than an adult's seat (¥20,000 at a wedding, ¥5,000 at a service),
+  and otherwise nobody. So a couple is taken for one guest. Guessed seats count like any others, in
+  the advice and in whether a return is owed. The ledger and the precedents mark them until you save
+  that gift's form.
+- **Old returns are guessed.** With Return blank, a gift that would be owed but is over 365 days old
+  comes in as needing no return, even if you never sent one.
+- A row that's already there changes nothing, even if you've since filled in its return or its seats.
+  If you change one of the five things above, on either side, the row comes in as another gift. That
+  includes renaming or removing its family.
+
 ## How an amount is found
 
 1. One side is what that family gave you. The other is what you gave their siblings, or that family
@@ -73,9 +129,10 @@ backup, or erase the ledger. Undo can't take that back.
 5. The suggestion is the nearest amount that covers your seats and isn't on your list. It's a round
    figure, or the amount of a precedent. A tie goes up for a celebration, and otherwise down.
 
-A side, the balance and what a gift counts as are shown to the nearest ¥100 once they reach ¥1,000,
-with ¥50 going up, and with "about" if that changed them. The sums use the exact figures. Recorded
-amounts, suggestions and the figure that a return was moved from are shown exactly.
+A side, the balance, what a gift counts as and a worked-out figure that a return was moved from are
+shown to the nearest ¥100 once they reach ¥1,000, with ¥50 going up, and with "about" if that
+changed them. The sums use the exact figures. Recorded amounts, suggestions and a matched return's
+figure are shown exactly.
 
 A number under 1,000 on your list is avoided wherever its digits appear, so 4 rules out ¥14,000 and
 ¥40,000. A larger number rules out just that amount. The list starts as 4, 6 and 9.
