@@ -73,7 +73,9 @@ pub fn basis(suggestion: Suggestion, book: Ledger) -> Text {
   }
 
   if suggestion.amount is some(amount) and amount != suggestion.target {
-    return "{rule}, moved from {yen(suggestion.target)} to a fitting amount"
+    target = suggestion.target
+    figure = if suggestion.basis is :same_as(_) { yen(target) } else { roughly(target) }
+    return "{rule}, moved from {figure} to a fitting amount"
   }
 
   rule

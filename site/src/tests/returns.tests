@@ -1,4 +1,5 @@
 import test_tabs { BrowserTab, css, open_tab }
+import ../rules/gifts { Gift }
 import ./helpers {
   aoki, baba, begin_gift, birth, chiba, debts, open_ledger_of, open_screen, returned, totals,
 }
@@ -118,4 +119,21 @@ test "after a token, the last return that counts is matched" {
   send_return(tab, "Aoki", "100", "2027-02-01")
   expect debts(tab)
     == ["Return owed to Baba", "by Mar 12, 2027", "¥3,000", "What you sent Chiba for the same gift"]
+}
+
+test "a worked-out figure that a return was moved from is rounded" {
+  tab = open_ledger_of([Gift { ..birth(aoki, "2027-02-10"), amount: 100_000 }])
+  expect debts(tab)[2..] == [
+    "¥35,000",
+    "A third, since their gift was large, moved from about ¥33,300 to a fitting amount",
+  ]
+}
+
+test "a matched return's figure is given exactly, when the list moves it" {
+  tab = open_ledger_of([
+    birth(aoki, "2027-01-05", returned(3_240, "2027-02-01")),
+    birth(baba, "2027-02-10"),
+  ])
+  expect debts(tab)[2..]
+    == ["¥3,000", "What you sent Aoki for the same gift, moved from ¥3,240 to a fitting amount"]
 }
