@@ -31,6 +31,17 @@ test "a rounded figure at either end of the number line fits a phone" {
   expect pins.size == 2 and pins.all(pin => pin.x >= 0.0 and pin.x + pin.width <= 360.0)
 }
 
+test "the choice of which side to match stays inside its card on a phone" {
+  set_time_limit(120s)
+  tab = open_tab("/")
+  tab.resize(each(360, 320), 740)
+  card = tab.bounding_box(css("[aria-label=Precedents]"))
+  buttons = tab.bounding_boxes(css(".segmented button"))
+  expect buttons.size == 3
+  expect buttons.all(it => it.x > card.x and it.x + it.width < card.x + card.width)
+  expect not tab.overflows_horizontally(css(".segmented"))
+}
+
 test "the bar fits a tablet" {
   set_time_limit(120s)
   tab = open_tab("/")

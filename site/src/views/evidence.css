@@ -17,3 +17,9 @@ small { display: block; color: var(--muted-foreground) }
 .worth { color: var(--side); font-weight: 600 }
 
 .left-out summary { color: var(--muted-foreground); font-weight: 400 }
+
+/* The three choices don't fit a phone's card on one line each. */
+@media (width < 26rem) {
+  .segmented { width: 100%; height: auto }
+  .segmented button { flex: 1 1 auto; height: auto; padding-block: .25rem; white-space: normal }
+}
