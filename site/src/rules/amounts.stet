@@ -66,12 +66,34 @@ pub fn nearest_allowed(target: Int, choices: [Yen], avoided: [Yen], tie: Tie) ->
 
 pub fn yen(amount: Int) -> Text { "¥{amount.with_commas()}" }
 
-// Reads 30000, ¥30,000 or the same at full width. A misplaced comma may mean a missing zero, so
-// that is refused.
+// Reads 30000, ¥30,000 or the same at full width.
+pub fn read_figure(typed: Str) -> Yen? { whole_number(without_yen_signs(typed)) }
+
+// Reads a figure, or whole 万, 千 or both, as in 3万, 5千円 or 1万5千.
 pub fn read_yen(typed: Str) -> Yen? {
-  // A sign for yen becomes a space, which only the ends may have.
-  plain = unicode.nfkc(typed).replace("¥", " ").replace("円", " ")
-  figure = plain.trim()
+  plain = without_yen_signs(typed)
+  whole_number(plain) else in_units(plain)
+}
+
+// A sign for yen becomes a space, which only the ends may have.
+fn without_yen_signs(typed: Str) -> Text {
+  unicode.nfkc(typed).replace("¥", " ").replace("円", " ").trim()
+}
+
+// A misplaced comma may mean a missing zero, so that is refused.
+fn whole_number(figure: Str) -> Yen? {
   amount = try Yen.of(try figure.replace(",", "").to_int())
   if figure.has(',') and figure != amount.with_commas() { none } else { amount }
+}
+
+fn in_units(plain: Str) -> Yen? {
+  (first, some(rest)) =
+    plain.cut_text("万") else return Yen.of(1_000 * try whole_number(try plain.strip_suffix("千")))
+
+  thousands = match rest {
+    "" => 0
+    else => try (try rest.strip_suffix("千")).parse_digits(10)
+  }
+
+  if thousands > 9 { none } else { Yen.of(10_000 * try whole_number(first) + 1_000 * thousands) }
 }

@@ -47,3 +47,29 @@ test "a sign for yen is taken at either end of a figure, and nowhere inside it" 
     }
   }
 }
+
+test read_yen {
+  "3万"                     => 30_000
+  "5千円"                   => 5_000
+  "1万5千"                  => 15_000
+  " ￥１０万５千円\u{3000}" => 105_000
+  "15千"                    => 15_000
+  "1,000万"                 => 10_000_000
+  "9999万9千"               => 99_999_000
+}
+
+test "only whole 万 and 千 are read, in that order" {
+  expect read_yen(each("万", "千", "1.5万", "1万千", "万5千", "5千1万", "5千万", "1万1万")) is none
+  expect read_yen(each("1万5", "1万5000", "1万15千", "1万-5千", "-1万", "0万", "1万円5千")) is none
+  expect read_yen(each("10000万", "100000千", "9223372036854775807万", "1万9223372036854775807千"))
+    is none
+}
+
+test "any number of 万 and 千 comes to their sum" (ten_thousands: u8) {
+  for thousands in 1..=9 {
+    written = if ten_thousands == 0 { "{thousands}千" } else { "{ten_thousands}万{thousands}千" }
+    expect read_yen(written) == 10_000 * Int(ten_thousands) + 1_000 * thousands
+  }
+}
+
+expect read_figure("￥３０，０００") == 30_000 and read_figure("3万") is none

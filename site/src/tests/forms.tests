@@ -1,6 +1,6 @@
 // What's typed into a form isn't lost unasked, and doesn't undo anything else.
 import test_tabs { css, open_tab }
-import ./helpers { begin_gift, open_screen, totals }
+import ./helpers { begin_gift, open_ledger_of, open_screen, totals }
 
 with test_tabs
 
@@ -66,4 +66,18 @@ test "nor does a family's" {
   first.click(each("Save", "Remove this family"))
   expect second.is_visible("Edit Emi Mori")
   expect first.texts(css("dialog .alert")) == [changed_elsewhere]
+}
+
+test "a gift's amount and a return's can be in 万 and 千" {
+  tab = open_ledger_of([])
+  begin_gift(tab, "Aoki", "Birth", each("1.5万", "万"))
+  tab.click("Save")
+  expect tab.texts(css("dialog .alert")) == ["Enter a whole number of yen, such as 10,000."]
+  tab.type("Amount", "1万5千")
+  tab.click("Save")
+  expect totals(tab) == ["1", "¥15,000", "¥0"]
+  tab.click("Owed")
+  tab.type("Its value", "5千")
+  tab.click("Save")
+  expect tab.texts(css("tbody .reply")) == ["Sent ¥5,000"]
 }

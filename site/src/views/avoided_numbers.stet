@@ -1,7 +1,7 @@
 // The household's own list of numbers that no suggestion may have.
 import icons { Icon }
 import ../household
-import ../rules/amounts { Yen, read_yen }
+import ../rules/amounts { Yen, read_figure }
 import ../rules/wording
 
 pub view AvoidedNumbers() {
@@ -10,7 +10,7 @@ pub view AvoidedNumbers() {
 
   fn add() {
     @problem = none
-    number = read_yen(@typed) else {
+    number = read_figure(@typed) else {
       @problem = "Enter a whole number above zero, such as 13 or 20,000."
       return
     }

@@ -130,13 +130,13 @@ pub view OccasionIcon(occasion: Occasion) {
   />
 }
 
+// It asks for the ordinary keyboard, since a phone's keypad has no 万 or 千.
 pub view AmountField(label: Str, edit text: Text) {
   <label>
     {label}
     <span class="input">
       <span>"¥"</span> <input
         aria-label={label}
-        inputmode="numeric"
         autocomplete="off"
         value={edit @text}
       />
