@@ -64,6 +64,7 @@ pub fn Entry.save(self, edit book: Ledger, today: Date) {
         and (gift.direction, gift.occasion) == (@direction, @occasion)
         and gift.date == @date
         and gift.amount == read_yen(@amount)
+        and not gift.are_seats_guessed
     }
   }
 

@@ -93,12 +93,14 @@ test "saving a form as it was opened undoes nothing that has happened since" (
   }
 
   // It's saved on the day of the gift, which may be in any year.
-  newest = copy book
-  if meanwhile is (:waived | :renamed) {
-    form.save(edit book, gift.date)
-  } else {
-    _ = form.save(edit book, gift.date) catch _ {}
+  var newest = copy book
+  form.save(edit book, gift.date) catch _ {
+    expect meanwhile is not (:waived | :renamed) and book == newest
+    return
   }
 
+  // All that a save changes is that the seats are no longer a guess.
+  now = newest.gifts.get(id) else panic("a gift that's gone can't be saved")
+  newest.correct(id, Gift { ..now, are_seats_guessed: false })
   expect book == newest
 }

@@ -28,6 +28,8 @@ pub data Gift {
   date: Date,
   amount: Yen,
   party: Party = Party {},
+  // It came from a list that didn't say who was at the meal, and its form hasn't been saved since.
+  are_seats_guessed: Bool = false,
   note: Text = "",
   reply: Reply = :open,
 }

@@ -32,9 +32,13 @@ pub fn describe(party: Party) -> Text {
   if party.adults == 0 { children } else { "{adults} and {children}" }
 }
 
+pub fn seats(gift: Gift) -> Text {
+  "{describe(gift.party)}{if gift.are_seats_guessed { " (guessed)" } else { "" }}"
+}
+
 pub fn occasion_and_seats(gift: Gift) -> Text {
   label = gift.occasion.label
-  if gift.was_thanked_at_table() { "{label}, {describe(gift.party)}" } else { label }
+  if gift.was_thanked_at_table() or gift.are_seats_guessed { "{label}, {seats(gift)}" } else { label }
 }
 
 // Where a gift's return stands.

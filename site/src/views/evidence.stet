@@ -102,7 +102,7 @@ view GiftLine(gift: Gift, children: view()) {
       <p class="who">"{@way} {household.book.family(gift.family).name}"</p>
       <small>
         "{gift.occasion.label}, {locale.month_name(gift.date.month, short: true)} {gift.date.year}"
-        if gift.occasion.has_meal() { " · {wording.describe(gift.party)}" }
+        if gift.occasion.has_meal() { " · {wording.seats(gift)}" }
       </small>
       children()
     </div>
