@@ -1,0 +1,161 @@
+// The text of a list, cut into rows and cells, with each cell under its heading.
+import csv
+import unicode
+import ./ledger { name_key }
+
+pub table Column | label: Str    | is_required: Bool {
+  date           | "Date"        | true
+  family         | "Family"      | true
+  direction      | "Direction"   | true
+  occasion       | "Occasion"    | true
+  amount         | "Amount"      | true
+  relation       | "Relation"    | false
+  adults         | "Adults"      | false
+  children       | "Children"    | false
+  note           | "Note"        | false
+  return_gift    | "Return"      | false
+  return_date    | "Return date" | false
+}
+
+// `column` is a heading, or something like "Column 9" where there's none.
+pub data Problem { column: Text, message: Text }
+
+// `number` is the one that a spreadsheet shows beside the row. A row that couldn't be cut into
+// cells has none, and a problem that says why.
+pub data Line { number: Int, cells: Map<Column, Text>, problems: List<Problem> }
+
+pub data Sheet { ignored: List<Text>, lines: List<Line> }
+
+pub type Unreadable =
+  | empty
+  | bad_quote_in_headings
+  | bad_headings(missing: List<Column>, repeated: List<Column>)
+
+// `bad_quote` is the row and the position of the cell that stopped the reading.
+data Grid { rows: List<(Int, List<Text>)>, bad_quote: (Int, Int)? = none }
+
+// A spreadsheet's clipboard leaves the quotes in 5" pipe or "Chef" knife as they are.
+const leniency = csv.Leniency { quotes: :allow_stray, trim_around_quotes: true }
+
+pub fn Sheet.read(text: Str) -> Sheet {
+  plain = text.replace("\r\n", "\n").replace("\r", "\n")
+  grid = cut(plain, if has_tabs(plain) { '\t' } else { ',' })
+  (_, headings) = grid.rows.first() else {
+    fail if grid.bad_quote is none { Unreadable.empty } else { Unreadable.bad_quote_in_headings }
+  }
+
+  columns = columns_under(headings)
+  rows = grid.rows[1..]
+  var lines = rows.map(((number, cells)) => line_of(number, cells, columns))
+  if grid.bad_quote is some((number, at)) {
+    problem = Problem {
+      column: column_name(headings, at),
+      message: "A quote here isn't closed at the cell's end, so the rest can't be read.",
+    }
+
+    lines.push(Line { number, cells: Map(), problems: [problem] })
+  }
+
+  var ignored = List<Text>()
+  for at, heading in headings {
+    is_used = not heading.is_empty() or rows.any(((_, cells)) => is_filled(cells, at))
+    if columns[at] is none and is_used { ignored.push(column_name(headings, at)) }
+  }
+
+  Sheet { ignored, lines }
+}
+
+// Text that a list doesn't give is blank.
+pub fn Line.cell(self, column: Column) -> Str { @cells.get(column) else "" }
+
+// Finds one of the page's words, however it's typed.
+pub fn is_word(typed: Str, word: Str) -> Bool { name_key(typed) == word.lower_ascii() }
+
+// The first row ends at the first line break that's outside quotes.
+fn has_tabs(text: Str) -> Bool {
+  var is_quoted = false
+  for line in text.split('\n') {
+    if unicode.trim(line).is_empty() { continue }
+    if line.has('\t') { return true }
+    is_quoted = is_quoted != (line.bytes.count(it => it == '"') % 2 == 1)
+    if not is_quoted { break }
+  }
+
+  false
+}
+
+fn cut(text: Str, separator: csv.Separator) -> Grid {
+  strict = csv.repair(text, separator, leniency)
+  var reader = csv.reader(strict, separator)
+  var rows = List<(Int, List<Text>)>()
+  loop {
+    has_row = reader.next() catch error {
+      so_far = strict.split('\n').list()[reader.line - 1..error.line].join("\n")
+      return Grid { rows, bad_quote: (reader.row_number, last_quoted_cell(so_far, separator)) }
+    }
+
+    if not has_row { return Grid { rows } }
+
+    // A name or a note is one line in the forms.
+    cells = reader.row.map(cell => Text(unicode.trim(cell.replace("\n", " "))))
+    if cells.any(cell => not cell.is_empty()) { rows.push((reader.row_number, cells)) }
+  }
+}
+
+// The reader doesn't say which cell it stopped in. That's the last one that it can read up to.
+fn last_quoted_cell(row: Str, separator: csv.Separator) -> Int {
+  for at in reverse 0..row.size {
+    if row[at] != '"' { continue }
+    before = csv.rows(row[..at], separator) catch _ { continue }
+    if before.first() is some(cells) { return cells.size - 1 }
+  }
+
+  0
+}
+
+fn columns_under(headings: [Text]) -> List<Column?> {
+  columns = headings.map(heading => Column.all.first_where(it => is_word(heading, it.label)))
+  missing = Column.all.filter(it => it.is_required and not columns.has(it))
+  repeated = Column.all.filter(it => columns.count(other => other == it) > 1)
+  if missing.is_empty() and repeated.is_empty() { return columns }
+  fail Unreadable.bad_headings(missing, repeated)
+}
+
+fn line_of(number: Int, cells: [Text], columns: [Column?]) -> Line {
+  var line = Line { number, cells: Map(), problems: [] }
+  for at, cell in cells {
+    if columns.get(at) is some(some(column)) { line.cells[column] = cell }
+  }
+
+  if stray_comma(cells, columns) is some(column) {
+    message =
+      "This row has more cells than there are headings. Put quotes around a cell that has a comma."
+    line.problems.push(Problem { column, message })
+  }
+
+  line
+}
+
+// Without quotes, 10,000 would come in as ¥10. Empty cells at a row's end are otherwise harmless.
+fn stray_comma(cells: [Text], columns: [Column?]) -> Text? {
+  if cells.size <= columns.size { return none }
+  for at, found in columns {
+    next = cells[at + 1]
+    is_thousands = next.size >= 3 and next.bytes[..3].all(it => it.is_digit())
+    if found is some(column) and column is (:amount | :return_gift) and is_thousands {
+      if cells[at].bytes.count(it => it.is_digit()) is 1..=3 { return column.label }
+    }
+  }
+
+  for at in columns.size..cells.size {
+    if is_filled(cells, at) { return column_name([], at) }
+  }
+
+  none
+}
+
+fn is_filled(cells: [Text], at: Int) -> Bool { at < cells.size and not cells[at].is_empty() }
+
+fn column_name(headings: [Text], at: Int) -> Text {
+  if is_filled(headings, at) { headings[at] } else { "Column {at + 1}" }
+}

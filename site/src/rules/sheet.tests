@@ -1,0 +1,69 @@
+const headings = "Date,Family,Direction,Occasion,Amount,Note"
+
+fn column_of(text: Str, column: Column) -> List<(Int, Text)> {
+  Sheet.read(text).lines.map(line => (line.number, Text(line.cell(column))))
+}
+
+fn problems(text: Str) -> List<(Int, Text)> {
+  Sheet.read(text).lines.flat_map(line => line.problems.map(it => (line.number, it.column)))
+}
+
+test "headings come in any order, case and width, and others are named" {
+  text =
+    " amount\tAddress\tＤＡＴＥ\tFamily\t\tOccasion\tDirection\tAddress\t\n15,000\tKobe\t1\t2\t3"
+  expect Sheet.read(text).ignored == ["Address", "Column 5", "Address"]
+  expect column_of(text, :amount) == [(2, "15,000")] and column_of(text, :date) == [(2, "1")]
+  expect column_of(text, each(Column.direction, Column.note)) == [(2, "")]
+}
+
+test "a heading that's missing or repeated refuses the list" {
+  expect Sheet.read("Date,Family,Direction,Note, note") fails Unreadable.bad_headings(
+    [:occasion, :amount],
+    [:note],
+  )
+  expect Sheet.read(each("", " \n", ",,\n")) fails Unreadable.empty
+  expect Sheet.read("Date,\"Family\n1,2") fails Unreadable.bad_quote_in_headings
+}
+
+test "rows are counted as a spreadsheet does, whatever ends them" {
+  text = "\u{feff}\n{headings}\n1,,,,,\"two\nlines\"\n\n , ,\u{3000}\n2,,,,, \"Hana, \"\"our\"\" first\" \n"
+  expect column_of(text.replace("\n", each("\n", "\r\n", "\r")), :note)
+    == [(3, "two lines"), (6, `Hana, "our" first`)]
+}
+
+test "only the first row says whether tabs separate the cells" {
+  tabbed = headings.replace(",", "\t")
+  expect column_of("{headings}\n1,,,,,a\tb", :note) == [(2, "a\tb")]
+  expect column_of("\t\t\n{headings}\n1,,,,,a", :note) == [(3, "a")]
+  expect column_of("{tabbed}\n\t\t\t\t\t5\" cake, plain", :note) == [(2, "5\" cake, plain")]
+  expect column_of("\"Home\ntown\"\t{tabbed}\nKobe\t1", :date) == [(2, "1")]
+}
+
+test "a quote that isn't closed is a problem in its row and column" {
+  rest = each("", "\n3,,,,1,", "\n3,,,,\"10,000\",")
+  expect problems("{headings}\n1,,,,,\"a\nb\"\n2,\"c\nd\",,\"Birth,1,{rest}") == [(3, "Occasion")]
+  expect problems("{headings}\n\"2,,,,1,{rest}") == [(2, "Date")]
+}
+
+test "a comma without quotes never cuts an amount or a note short unnoticed" {
+  expect problems("{headings}\n1,,,,{each("10,000", "¥1,000,000", "5,000円")},") == [(2, "Amount")]
+  expect problems("{headings}\n1,,,,10000,Hana, our first") == [(2, "Column 7")]
+  expect problems("{headings}\n1,,,,{each("10000,2015 trip", "500,Hana")},,").is_empty()
+}
+
+test "any cells that a spreadsheet writes are read back" (names: List<Text>) {
+  var writer = csv.Writer.for_programs(if each(true, false) { '\t' } else { ',' })
+  writer.write_row(["Family", "Date", "Direction", "Occasion", "Amount"])
+  for name in names { writer.write_row([name, "1", "", "", ""]) }
+  expect column_of(writer.take_text(), :family).map(it => it.1) == names.map(name => {
+    Text(unicode.trim(name.replace("\r\n", " ").replace("\r", " ").replace("\n", " ")))
+  })
+}
+
+test "any jumble of quotes, commas and line ends is read or refused" (picks: List<u8>) {
+  pieces = ["\"", "\"", ",", ",", "\n", "\r", "\t", " ", "1", "000", "万", "\u{feff}"]
+  jumble = picks.map(pick => pieces[pick % 12]).join("")
+  numbers = Sheet.read("{headings}\n{jumble}").lines.map(line => line.number)
+  expect numbers == Set.of(numbers).keys().sorted() and numbers.all(number => number >= 2)
+  expect Sheet.read(jumble) fails Unreadable(_)
+}
