@@ -70,6 +70,7 @@ pub table Refusal   | message: Str {
   already_returned  | "That gift has already been settled."
   has_return        | "This gift has a return. To change its direction, cancel and take the return back first."
   before_the_gift   | "A return can't be dated before its gift."
+  list_has_problems | "Nothing was brought in, since the list has problems."
   out_of_ids        | "This ledger came from a backup whose “next_id” is too large. Lower it, and restore that."
   unreadable        | "Nothing can be changed while your saved ledger can't be read. See Settings."
 }

@@ -111,7 +111,7 @@ fn Row.check_reply(edit self, gift_date: Date?, today: Date) -> Reply {
 // Reads a cell, or notes its problem.
 fn Row.check<T: Owned>(edit self, column: Column, read_cell: fn(Str) -> T fails Slip) -> T? {
   read_cell(@line.cell(column)) catch wrong {
-    @problems.push(Problem { column: column.label, message: wrong.message })
+    @problems.push(Problem.under(column, wrong.message))
     return none
   }
 }

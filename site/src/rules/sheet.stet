@@ -65,6 +65,10 @@ pub fn Sheet.read(text: Str) -> Sheet {
   Sheet { ignored, lines }
 }
 
+pub fn Problem.under(column: Column, message: Str) -> Problem {
+  Problem { column: column.label, message }
+}
+
 // Text that a list doesn't give is blank.
 pub fn Line.cell(self, column: Column) -> Str { @cells.get(column) else "" }
 
