@@ -8,6 +8,7 @@ import widgets/tooltips
 import ./household
 import ./rules/entry { Entry }
 import ./rules/form_dates { checked_date }
+import ./rules/gift_list
 import ./rules/ledger { Ledger }
 import ./rules/return_entry { ReturnEntry }
 import ./rules/sample
@@ -23,8 +24,9 @@ claim never uses Storage.set except [household.save_change, household.go_to, hou
 claim before household.save_change(_) { household.is_safe_to_save returned true }
 claim before household.go_to(_) { household.is_safe_to_save returned true }
 
-// Apart from the sample's, gifts and returns come only from the two forms that limit their dates.
-claim never uses Ledger.record except [Entry.save, sample.household]
+// Apart from the sample's, gifts and returns come only from the two forms and from a list, which
+// all limit their dates.
+claim never uses Ledger.record except [Entry.save, gift_list.bring_in, sample.household]
 claim never uses Ledger.correct except [Entry.save]
 claim never uses Ledger.settle except [ReturnEntry.save, household.waive_return]
 

@@ -10,11 +10,13 @@ import widgets/toasts
 import ./rules/amounts { Yen }
 import ./rules/entry { Entry }
 import ./rules/family_entry { FamilyEntry }
+import ./rules/gift_list
 import ./rules/gifts { GiftId }
 import ./rules/ledger { Ledger, Refusal }
 import ./rules/return_entry { ReturnEntry }
 import ./rules/returns
 import ./rules/sample
+import ./rules/sheet { Sheet }
 
 data Saved { book: Ledger, is_sample: Bool }
 Saved is Json
@@ -58,6 +60,16 @@ pub fn save_gift(filled: Entry) {
 }
 
 pub fn remove_gift(shown: Entry) { change("Removed a gift", it => shown.remove(edit it)) }
+
+// A list that adds nothing leaves no step for Undo, which still takes back the one that did.
+pub fn bring_in(list: Sheet) {
+  saved_on = current_date()
+  if not is_safe_to_save() { fail Refusal.unreadable }
+  before = save_change(it => gift_list.bring_in(edit it, list, saved_on))
+  added = @book.gifts.size - before.book.gifts.size
+  if added == 0 { return announce("That list has nothing new.", :info) }
+  remember(before, "Brought in {added.with_noun("gift", "gifts")}")
+}
 
 pub fn record_return(filled: ReturnEntry) {
   saved_on = current_date()

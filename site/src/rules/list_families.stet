@@ -12,7 +12,10 @@ pub fn loose_key(name: Str) -> Text { unicode.words(name_key(name)).join("") }
 
 pub fn Directory.of(families: Map<FamilyId, Family>) -> Directory {
   var namesakes = Map<Text, List<(FamilyId, Family)>>()
-  for id, family in families { namesakes.get_or_insert(loose_key(family.name), []).push((id, family)) }
+  for id, family in families {
+    namesakes.get_or_insert(loose_key(family.name), []).push((id, family))
+  }
+
   Directory { namesakes }
 }
 
@@ -20,7 +23,11 @@ pub fn Directory.of(families: Map<FamilyId, Family>) -> Directory {
 pub fn Directory.matches(self, name: Str) -> List<(FamilyId, Family)> {
   alike = @namesakes.get(loose_key(name)) else return []
   wanted = name_key(name)
-  if alike.first_where(it => name_key(it.1.name) == wanted) is some(exact) { [exact] } else { alike }
+  if alike.first_where(it => name_key(it.1.name) == wanted) is some(exact) {
+    [exact]
+  } else {
+    alike
+  }
 }
 
 // Adds a family for each name that matches none, and returns the numbers of their first rows. A new

@@ -7,6 +7,7 @@ import ./gifts { Gift, calls_for_return }
 import ./ledger { Ledger }
 import ./precedents { Precedent, Question, average_worth }
 import ./returns { Suggestion }
+import ./sheet { Column, Unreadable }
 
 // A figure that the advice has worked out, which is more exact than any custom.
 pub fn roughly(figure: Int, sign: Str = "¥") -> Text {
@@ -38,7 +39,11 @@ pub fn seats(gift: Gift) -> Text {
 
 pub fn occasion_and_seats(gift: Gift) -> Text {
   label = gift.occasion.label
-  if gift.was_thanked_at_table() or gift.are_seats_guessed { "{label}, {seats(gift)}" } else { label }
+  if gift.was_thanked_at_table() or gift.are_seats_guessed {
+    "{label}, {seats(gift)}"
+  } else {
+    label
+  }
 }
 
 // Where a gift's return stands.
@@ -60,6 +65,31 @@ pub fn flaw(found: Flaw) -> Text {
     :same_name(name) => "two families named {name}"
     :listed_twice(number) => "{number.with_commas()} twice among the numbers to avoid"
   }
+}
+
+pub fn unreadable(why: Unreadable) -> Text {
+  match why {
+    :empty => "There are no rows in that."
+    :bad_quote_in_headings => "A quote among the headings isn't closed at its cell's end."
+    :bad_headings(missing, repeated) => {
+      var said = List<Text>()
+      if not missing.is_empty() {
+        said.push("The first row has no heading for {listed(missing)}.")
+      }
+
+      if not repeated.is_empty() {
+        said.push("The first row has {listed(repeated)} more than once.")
+      }
+
+      said.join(" ")
+    }
+  }
+}
+
+pub fn listed(columns: [Column]) -> Text {
+  labels = columns.map(it => Text(it.label))
+  last = labels.size - 1
+  if last < 1 { labels.join("") } else { "{labels[..last].join(", ")} and {labels[last]}" }
 }
 
 pub fn deadline(days_left: Int) -> Text {

@@ -46,9 +46,11 @@ pub fn backup_of(entries: [Gift]) -> Text {
   backup.write(book)
 }
 
-pub fn open_ledger_of(entries: [Gift]) -> BrowserTab {
+pub fn open_ledger_of(entries: [Gift]) -> BrowserTab { open_saved(backup_of(entries)) }
+
+pub fn open_saved(book: Str) -> BrowserTab {
   tab = open_screen("ledger")
-  tab.store(:unsent, "envelope-ledger", `{"is_sample":false,"book":` + backup_of(entries) + `}`)
+  tab.store(:unsent, "envelope-ledger", `{"is_sample":false,"book":` + book + `}`)
   tab.reload()
   tab
 }
@@ -58,3 +60,24 @@ pub fn debts(tab: BrowserTab) -> List<Text> {
   tab.click("Returns")
   tab.texts(css(".owed > div > h2, .due small, .cost, .basis"))
 }
+
+pub const list_a = """
+  Date,Family,Relation,Direction,Occasion,Amount,Adults,Children,Return,Return date,Note
+  2015/6/7,山田 太郎,Friend,Received,Wedding,3万,,,,,Our wedding
+  2018年4月2日,山田太郎,,received,Birth,"¥10,000",,,3000,2018-05-01,"Hana, our first"
+  2019-09-14,Baba,Cousin,Given,Funeral,10000,,,5000,,
+  2020-01-20,Chiba,Neighbor,Received,Funeral,5千円,,,,,
+  2027-02-10,Baba,,Received,Birth,10000,,,,,
+  """
+
+// A ledger with no families either.
+pub fn open_empty_ledger() -> BrowserTab { open_saved(backup.write(Ledger())) }
+
+// Leaves the dialog open.
+pub fn preview_list(tab: BrowserTab, list: Str) {
+  tab.click("Bring in a list")
+  tab.paste("Your rows", list)
+}
+
+// How many gifts are new, how many of them are owed a return, and how many are already there.
+pub fn preview_counts(tab: BrowserTab) -> List<Text> { tab.texts(css(".preview .stats dd")) }

@@ -7,3 +7,9 @@
 
 .other-buttons { margin-inline-end: auto }
 .form-dialog { width: 36rem }
+.wide-form { width: 64rem }
+.wide-form form { grid-template-columns: minmax(0, 1fr) }
+
+/* A long preview scrolls behind the buttons. */
+.wide-form { padding-bottom: 0; scroll-padding-bottom: 5rem }
+.wide-form footer { position: sticky; bottom: 0; z-index: 5; padding-bottom: 1rem; background: var(--popover) }

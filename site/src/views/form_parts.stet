@@ -135,11 +135,7 @@ pub view AmountField(label: Str, edit text: Text) {
   <label>
     {label}
     <span class="input">
-      <span>"¥"</span> <input
-        aria-label={label}
-        autocomplete="off"
-        value={edit @text}
-      />
+      <span>"¥"</span> <input aria-label={label} autocomplete="off" value={edit @text}/>
     </span>
   </label>
 }
@@ -164,6 +160,9 @@ pub view FormDialog(
   buttons: view(),
   on.submit,
   on.close,
+  accept: Str = "Save",
+  can_accept: Bool = true,
+  is_wide: Bool = false,
 ) {
   var is_typed_in = false
 
@@ -173,7 +172,12 @@ pub view FormDialog(
     await router.ask_before_leaving("What you've typed isn't saved yet. Leave it?")
   }
 
-  <dialog.AlertDialog class="form-dialog" aria-label={title} on.close={on.close()}>
+  <dialog.AlertDialog
+    class="form-dialog"
+    class.wide-form={is_wide}
+    aria-label={title}
+    on.close={on.close()}
+  >
     <form on.input={@is_typed_in = true} on.submit={on.submit()}>
       <h2>{title}</h2>
       fields()
@@ -181,7 +185,7 @@ pub view FormDialog(
       <footer>
         <span class="other-buttons">buttons()</span>
         <button type="button" on.click={on.close()}>"Cancel"</button>
-        <button class="primary">"Save"</button>
+        <button class="primary" disabled={not can_accept}>{accept}</button>
       </footer>
     </form>
   </dialog.AlertDialog>

@@ -11,6 +11,7 @@ import ../rules/gifts { Direction, GiftId }
 import ../rules/wording
 import ./form_parts { OccasionIcon }
 import ./gift_form { GiftForm }
+import ./list_form { ListForm }
 import ./return_form { ReturnDialog }
 
 // The search sees only these fields, so the cells draw their text from them.
@@ -45,6 +46,7 @@ live rows = household.book.gifts.map((id, gift) => Row {
 pub view LedgerScreen() {
   var editing: Entry? = none
   var settling: GiftId? = none
+  var is_bringing_in = false
 
   live columns = [
     column("date", "Date"),
@@ -63,9 +65,14 @@ pub view LedgerScreen() {
   <div class="stack">
     <header class="screen-title">
       <h1>"Ledger"</h1>
-      <button class="primary" on.click={@editing = Entry { date: household.today }}>
-        <Icon name={icons.plus}/>"Record a gift"
-      </button>
+      <div class="row">
+        <button on.click={@is_bringing_in = true}>
+          <Icon name={icons.sheet}/>"Bring in a list"
+        </button>
+        <button class="primary" on.click={@editing = Entry { date: household.today }}>
+          <Icon name={icons.plus}/>"Record a gift"
+        </button>
+      </div>
     </header>
     <dl class="stats">
       <div><dt>"Envelopes shown"</dt><dd>"{@shown.size}"</dd></div>
@@ -108,6 +115,7 @@ pub view LedgerScreen() {
       </DataTable>
     </div>
     if @settling is some(id) { <ReturnDialog id={id} on.close={@settling = none}/> }
+    if @is_bringing_in { <ListForm on.close={@is_bringing_in = false}/> }
     if @editing is some(start) {
       <GiftForm start={start} on.close={@editing = none} on.saved={@editing = none}/>
     }

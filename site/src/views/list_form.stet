@@ -1,0 +1,85 @@
+// The dialog for bringing in a list, whose preview follows both the text and the ledger.
+import extra/code_view { CodeField }
+import ../household
+import ../rules/gift_list { Preview }
+import ../rules/sheet { Column, Sheet, Unreadable }
+import ../rules/wording
+import ./form_parts { FormDialog }
+import ./list_preview { ListPreview }
+
+const example = """
+  Date,Family,Relation,Direction,Occasion,Amount,Adults,Return,Note
+  2015/6/7,Taro Yamada,Friend,Received,Wedding,3万,1,,Our wedding
+  2018-04-02,Taro Yamada,,Received,Birth,"10,000",,3000,
+  """
+
+type Reading = blank | refused(Text) | ready(Sheet, Preview)
+
+pub view ListForm(on.close) {
+  var text = ""
+  var problem: Text? = none
+
+  live reading = read_list(@text)
+
+  fn bring_in() {
+    :ready(list, _) = @reading else return
+    household.bring_in(list)
+    on.close()
+  }
+
+  <FormDialog
+    title="Bring in a list"
+    accept="Bring it in"
+    can_accept={@reading is :ready(_, preview) and not preview.is_blocked()}
+    is_wide={true}
+    problem={@problem}
+    on.submit={bring_in() catch refusal { @problem = refusal.message }}
+    on.close={on.close()}
+  >
+    view fields() {
+      <p class="hint">"Paste the rows of your spreadsheet, with their headings."</p>
+      <div class="rows">
+        // Here Escape is what lets Tab leave the field, so it mustn't close the dialog.
+        <CodeField aria-label="Your rows" value={edit @text} on.input={@problem = none} on.keydown.escape={event.prevent_default()}/>
+      </div>
+      <Format is_open={@reading is :blank}/>
+      match @reading {
+        :blank => {}
+        :refused(message) => <p class="alert danger" role="alert">{message}</p>
+        :ready(list, preview) => <ListPreview list={list} preview={preview}/>
+      }
+    }
+  </FormDialog>
+}
+
+fn read_list(text: Str) -> Reading {
+  list = Sheet.read(text) catch unreadable {
+    return if unreadable is :empty { :blank } else { :refused(wording.unreadable(unreadable)) }
+  }
+
+  preview = Preview.of(household.book, list, household.today) catch refusal {
+    return :refused(refusal.message)
+  }
+
+  :ready(list, preview)
+}
+
+view Format(is_open: Bool) {
+  <details class="format" open={is_open}>
+    <summary>"What a list looks like"</summary>
+    <pre tabindex="0">{example}</pre>
+    <p class="hint">
+      "{headings(true)} are required, in any order. {headings(false)} are optional. Directions are "
+      "Received or Given, and occasions and relations use this page's words. A new family's first "
+      "row needs its relation. Return is an amount, “Not needed” or blank."
+    </p>
+    <p class="hint">
+      "Seats at a meal are guessed if Adults and Children are both blank. A gift over 365 days old "
+      "is taken to need no return if Return is blank."
+    </p>
+  </details>
+}
+
+fn headings(is_required: Bool) -> Text {
+  wording.listed(Column.all.filter(it => it.is_required == is_required))
+}
