@@ -37,6 +37,9 @@ p { margin: 0 }
 .pairs { display: grid; grid-template-columns: repeat(auto-fit, minmax(12rem, 1fr)); gap: 1rem; align-items: start }
 .hint { color: var(--muted-foreground); font-size: .875rem }
 
+/* A toast would cover the buttons of a dialog that fills the window. */
+:root:has(.wide-form) .toasts { --toasts-inset: auto 1rem 6rem auto }
+
 /* On a tablet, the bar has room for the screens but not for the page's name too. */
 @media (48rem < width < 64rem) {
   .brand span { display: none }

@@ -1,11 +1,30 @@
 // Bringing in a list from a spreadsheet. The page's clock starts on 1 March 2027.
 import test_tabs { BrowserTab, css }
-import ./helpers { debts, list_a, open_empty_ledger, preview_counts, preview_list, totals }
+import ../rules/backup
+import ../rules/ledger { Ledger }
+import ./helpers {
+  amount, debts, list_a, open_empty_ledger, open_saved, open_screen, preview_counts, preview_list,
+  totals,
+}
 
 with test_tabs
 
 fn cells(tab: BrowserTab, column: Int) -> List<Text> {
   tab.texts(css("tbody td:nth-child({column})"))
+}
+
+fn bring_in(tab: BrowserTab, list: Str) {
+  preview_list(tab, list)
+  tab.click("Bring it in")
+}
+
+// Each row's number and status, as the preview lists them.
+fn statuses(tab: BrowserTab) -> List<Text> {
+  tab.texts(css(".preview tbody td:first-child, .preview .badge")).chunks(2).map(it => it.join(" "))
+}
+
+fn faulty_columns(tab: BrowserTab) -> List<Text> {
+  tab.texts(css(".preview .problem")).map(it => Text(it.cut(':').0))
 }
 
 test "a list is previewed, comes in whole, and goes with one Undo" {
@@ -39,4 +58,181 @@ test "a list is previewed, comes in whole, and goes with one Undo" {
   expect totals(tab) == ["0", "¥0", "¥0"]
   tab.click("Families")
   expect tab.is_visible("Nobody yet. A family is added when you record its first gift.")
+}
+
+test "a guessed seat guides the advice, and is marked until it's corrected" {
+  set_time_limit(120s)
+  tab = open_empty_ledger()
+  bring_in(tab, list_a)
+  tab.reload()
+  tab.click("Settings")
+  tab.click("Download a backup")
+  tab.click("Erase the ledger")
+  tab.click("Empty it")
+  tab.click("Settings")
+  tab.add_file("backup.json", "application/json", tab.downloads()[0].body)
+  tab.type(css("input[type=file]"), "backup.json")
+  tab.click("Restore")
+
+  tab.click("Advice")
+  tab.paste("Whose occasion is it?", "山田 太郎")
+  expect tab.texts(css(".from-them small"))[0] == "Wedding, Jun 2015 · 1 adult (guessed)"
+  expect amount(tab) == "¥50,000"
+  tab.click("One adult fewer")
+  expect amount(tab) == "¥30,000"
+  tab.click("One adult fewer")
+  expect amount(tab) == "¥10,000"
+
+  tab.click("Ledger")
+  tab.click("Correct 山田 太郎, Wedding, 2015-06-07")
+  tab.click("One adult more")
+  tab.click("Save")
+  preview_list(tab, list_a)
+  expect preview_counts(tab) == ["0", "0", "5"]
+  tab.click("Bring it in")
+  expect totals(tab)[0] == "5" and cells(tab, 3)[4] == "Wedding, 2 adults Our wedding"
+}
+
+test "a row that's already there changes nothing, but a second equal envelope comes in" {
+  set_time_limit(120s)
+  tab = open_empty_ledger()
+  bring_in(tab, list_a)
+  preview_list(tab, list_a.replace("Birth,10000,,,,,", "Birth,10000,,,5000,,"))
+  expect preview_counts(tab) == ["0", "0", "5"]
+  tab.click("Bring it in")
+  expect cells(tab, 6)[0] == "Owed" and tab.is_visible("That list has nothing new.")
+
+  longer = "{list_a}\n2027-02-10,Baba,,Received,Birth,10000,,,,,"
+  preview_list(tab, longer)
+  expect statuses(tab) == ["7 New"] + [2, 3, 4, 5, 6].map(row => "{row} Already there")
+  tab.click("Bring it in")
+  bring_in(tab, longer)
+  expect totals(tab)[0] == "6"
+  expect debts(tab).filter(it => it.starts_with("Return owed"))
+    == List.filled(2, "Return owed to Baba")
+
+  // The lists that added nothing are no steps to undo.
+  tab.click("Undo")
+  expect tab.is_visible("Undone: Brought in 1 gift.")
+}
+
+test "confirming goes by the ledger as another tab has left it" {
+  set_time_limit(120s)
+  tab = open_empty_ledger()
+  other = open_screen("ledger")
+  preview_list(tab, list_a)
+  bring_in(other, list_a)
+  expect preview_counts(tab) == ["0", "0", "5"]
+  tab.click("Bring it in")
+  expect totals(tab) == ["5", "¥55,000", "¥10,000"] and totals(other) == totals(tab)
+}
+
+test "any problem blocks the list, and the text stays to be mended" {
+  set_time_limit(120s)
+  list = """
+    Date,Family,Relation,Direction,Occasion,Amount,Return,Return date
+    2027-01-05,Doi,Friend,Received,Birth,10000,,
+    2027-02-30,Doi,,Received,Birth,10000,,
+    ,,,,,,,
+    2028-03-02,Doi,,Received,Birth,10000,,
+    2027-01-05,Endo,,Received,Birth,10000,,
+    2027-01-05,Doi,,Received,Birthday,10000,,
+    2027-01-05,Doi,,Received,Birth,1.5万,,
+    2027-01-05,Doi,,Received,Birth,10000,5000,2027-01-04
+    """
+  tab = open_empty_ledger()
+  preview_list(tab, list)
+  expect statuses(tab) == [3, 5, 6, 7, 8, 9].map(row => "{row} Problem") + ["2 New"]
+  expect faulty_columns(tab) == ["Date", "Date", "Relation", "Occasion", "Amount", "Return date"]
+  expect tab.is_visible("This list has 6 problems to mend before any of it can come in.")
+  expect tab.is_disabled("Bring it in") and tab.value("Your rows") == list
+
+  tab.type("Your rows", "")
+  tab.paste("Your rows", list.lines()[..2].join("\n"))
+  expect tab.texts(css(".newcomers")) == ["1 new family: Doi"]
+  tab.click("Bring it in")
+  expect totals(tab) == ["1", "¥10,000", "¥0"]
+}
+
+test "seats and old returns are guessed, and a relation is for its own gift" {
+  set_time_limit(120s)
+  list = """
+    Date,Family,Relation,Direction,Occasion,Amount,Adults
+    2026-03-01,Aoki,Friend,Received,Birth,10000,
+    2026-02-28,Aoki,,Received,Birth,10000,
+    2027-02-01,Aoki,,Received,Wedding,20000,
+    2027-02-01,Aoki,,Received,Wedding,30000,0
+    2027-02-01,Aoki,Cousin,Received,Memorial service,10000,
+    """
+  tab = open_empty_ledger()
+  preview_list(tab, list)
+  expect preview_counts(tab) == ["5", "3", "0"]
+  tab.click("Bring it in")
+  expect cells(tab, 3) == [
+    "Wedding, no seats (guessed)",
+    "Wedding",
+    "Memorial service, 1 adult (guessed)",
+    "Birth",
+    "Birth",
+  ]
+  expect cells(tab, 6) == ["Owed", "Owed", "At the meal", "Owed", "Not needed"]
+  tab.click("Correct Aoki, Memorial service, 2027-02-01")
+  expect tab.value("How are they related to you?") == "cousin"
+  tab.click("Cancel")
+  tab.click("Returns")
+  expect tab.texts(css(".due small, .cost"))
+    == ["by Mar 31, 2026", "¥5,000", "by Mar 3, 2027", "¥10,000", "by Mar 3, 2027", "¥15,000"]
+  tab.click("Families")
+  expect tab.texts(css(".circle h2 small")) == ["Friend"]
+}
+
+const tabbed = "amount\tAddress\tDATE\tFamily\tOccasion\tDirection\n"
+  + "15,000\tKobe\t２０２７\u{ff0f}２\u{ff0f}２０\tyuka sato\tNew home\tGiven"
+
+test "rows with tabs find a family in the sample, and an unknown column is named" {
+  tab = open_screen("ledger")
+  preview_list(tab, tabbed)
+  expect tab.texts(css(".ignored, .newcomers")) == ["Ignored columns: Address"]
+  tab.click("Bring it in")
+  expect totals(tab) == ["19", "¥410,000", "¥200,000"]
+  tab.click("Correct Yuka Sato, New home, 2027-02-20")
+  expect tab.value("How are they related to you?") == "friend"
+}
+
+test "a heading that's missing or repeated is named, and refuses the list" {
+  (list, said) = each(
+    (tabbed.replace("amount\t", "").replace("15,000\t", ""), "has no heading for Amount"),
+    (tabbed.replace("Address", "Date"), "has Date more than once"),
+  )
+  tab = open_screen("ledger")
+  preview_list(tab, list)
+  expect tab.texts(css("dialog .alert")) == ["The first row {said}."]
+  expect tab.is_disabled("Bring it in")
+}
+
+test "a name that could be either of two families is a problem that names both" {
+  var book = Ledger()
+  for name in ["森 田一", "森田 一"] { _ = book.add_family(name, :friend) }
+  tab = open_saved(backup.write(book))
+  list = "Date,Family,Direction,Occasion,Amount\n2027-02-01,森田 一,Given,Birth,10000"
+  bring_in(tab, list)
+  expect cells(tab, 2) == ["森田 一"]
+  preview_list(tab, list.replace(" ", ""))
+  expect tab.texts(css(".problem"))
+    == ["Family: This could be “森 田一” or “森田 一”. Space the name as the ledger does."]
+}
+
+test "the keyboard can leave the rows without losing them" {
+  tab = open_empty_ledger()
+  preview_list(tab, list_a)
+  tab.press_in("Your rows", "escape")
+  tab.press("tab")
+  expect not tab.is_focused("Your rows") and tab.value("Your rows") == list_a
+}
+
+test "the example in the dialog can be brought in" {
+  tab = open_empty_ledger()
+  tab.click("Bring in a list")
+  tab.paste("Your rows", tab.texts(css(".format pre"))[0].replace(" 20", "\n20"))
+  expect statuses(tab) == ["2 New", "3 New"]
 }
