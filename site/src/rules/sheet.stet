@@ -38,7 +38,7 @@ data Grid { rows: List<(Int, List<Text>)>, bad_quote: (Int, Int)? = none }
 const leniency = csv.Leniency { quotes: :allow_stray, trim_around_quotes: true }
 
 pub fn Sheet.read(text: Str) -> Sheet {
-  plain = text.replace("\r\n", "\n").replace("\r", "\n")
+  plain = with_plain_line_ends(text)
   grid = cut(plain, if has_tabs(plain) { '\t' } else { ',' })
   (_, headings) = grid.rows.first() else {
     fail if grid.bad_quote is none { Unreadable.empty } else { Unreadable.bad_quote_in_headings }
@@ -64,6 +64,8 @@ pub fn Sheet.read(text: Str) -> Sheet {
 
   Sheet { ignored, lines }
 }
+
+pub fn with_plain_line_ends(text: Str) -> Text { text.replace("\r\n", "\n").replace("\r", "\n") }
 
 pub fn Problem.under(column: Column, message: Str) -> Problem {
   Problem { column: column.label, message }

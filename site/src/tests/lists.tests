@@ -210,6 +210,43 @@ test "a heading that's missing or repeated is named, and refuses the list" {
   expect tab.is_disabled("Bring it in")
 }
 
+fn choose_file(tab: BrowserTab, bytes: [u8]) {
+  tab.add_file("gifts.csv", "text/csv", bytes)
+  tab.type(css("input[type=file]"), "gifts.csv")
+}
+
+test "a file with a byte order mark and Windows line ends reads as a paste does" {
+  set_time_limit(120s)
+  tab = open_empty_ledger()
+  bring_in(tab, list_a)
+  pasted = tab.stored(:unsent, "envelope-ledger")
+  tab.click("Undo")
+  tab.click("Bring in a list")
+  choose_file(tab, "\u{feff}{list_a.replace("\n", "\r\n")}".bytes)
+  expect tab.value("Your rows") == list_a and preview_counts(tab) == ["5", "1", "0"]
+  tab.click("Bring it in")
+  expect totals(tab)[0] == "5" and tab.stored(:unsent, "envelope-ledger") == pasted
+}
+
+test "a file in Shift JIS is refused, and she's told what to do" {
+  in_shift_jis: [(Str, List<u8>)] = [
+    ("山田", [0x8e, 0x52, 0x93, 0x63]), ("太郎", [0x91, 0xbe, 0x98, 0x59]), ("万", [0x96, 0x9c]),
+    ("千円", [0x90, 0xe7, 0x89, 0x7e]), ("年", [0x94, 0x4e]), ("月", [0x8c, 0x8e]),
+    ("日", [0x93, 0xfa]), ("¥", [0x5c]),
+  ]
+  var bytes = concat([list_a])
+  for (characters, encoded) in in_shift_jis { bytes = bytes.replace(characters, encoded) }
+  tab = open_empty_ledger()
+  tab.click("Bring in a list")
+  choose_file(tab, bytes)
+  expect tab.texts(css("dialog .alert")) == [
+    "That file couldn't be read as UTF-8. Paste the rows, or save them as UTF-8 and choose that.",
+  ]
+  expect tab.is_disabled("Bring it in")
+  choose_file(tab, list_a.bytes)
+  expect tab.count(css("dialog .alert")) == 0 and preview_counts(tab)[0] == "5"
+}
+
 test "a name that could be either of two families is a problem that names both" {
   var book = Ledger()
   for name in ["森 田一", "森田 一"] { _ = book.add_family(name, :friend) }

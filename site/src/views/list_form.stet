@@ -1,4 +1,6 @@
 // The dialog for bringing in a list, whose preview follows both the text and the ledger.
+import icons { Icon }
+import uploads
 import extra/code_view { CodeField }
 import ../household
 import ../rules/gift_list { Preview }
@@ -18,8 +20,19 @@ type Reading = blank | refused(Text) | ready(Sheet, Preview)
 pub view ListForm(on.close) {
   var text = ""
   var problem: Text? = none
+  var is_file_refused = false
 
   live reading = read_list(@text)
+
+  action open_file(file: File) {
+    restart if running
+
+    found = await Files.read_text(file)
+    (@problem, @is_file_refused) = (none, found is none)
+
+    // The field has only one kind of line end, so the text is just what a paste would leave.
+    if found is some(rows) { @text = sheet.with_plain_line_ends(rows) }
+  }
 
   fn bring_in() {
     :ready(list, _) = @reading else return
@@ -37,10 +50,24 @@ pub view ListForm(on.close) {
     on.close={on.close()}
   >
     view fields() {
-      <p class="hint">"Paste the rows of your spreadsheet, with their headings."</p>
+      <div class="row">
+        <p class="hint">"Paste your spreadsheet's rows, with their headings, or"</p>
+        <uploads.FileButton
+          accept=".csv,.tsv,.txt,text/csv"
+          multiple={false}
+          on.files={for file in value { open_file(file) }}
+        >
+          <Icon name={icons.upload}/>"Choose a CSV file"
+        </uploads.FileButton>
+      </div>
+      if @is_file_refused {
+        <p class="alert danger" role="alert">
+          "That file couldn't be read as UTF-8. Paste the rows, or save them as UTF-8 and choose that."
+        </p>
+      }
       <div class="rows">
         // Here Escape is what lets Tab leave the field, so it mustn't close the dialog.
-        <CodeField aria-label="Your rows" value={edit @text} on.input={@problem = none} on.keydown.escape={event.prevent_default()}/>
+        <CodeField aria-label="Your rows" value={edit @text} on.input={(@problem, @is_file_refused) = (none, false)} on.keydown.escape={event.prevent_default()}/>
       </div>
       <Format is_open={@reading is :blank}/>
       match @reading {
