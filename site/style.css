@@ -38,7 +38,7 @@ p { margin: 0 }
 .hint { color: var(--muted-foreground); font-size: .875rem }
 
 /* A toast would cover the buttons of a dialog that fills the window. */
-:root:has(.wide-form) .toasts { --toasts-inset: auto 1rem 6rem auto }
+.wide-form .toasts { --toasts-inset: auto 1rem 6rem auto }
 
 /* On a tablet, the bar has room for the screens but not for the page's name too. */
 @media (48rem < width < 64rem) {
