@@ -24,7 +24,7 @@ pub type Ledger {
   }
   claim every method { keeps_who_sent_each_return(old self, self) }
   claim every method except [avoid, allow] { identical(@avoided, old @avoided) }
-  claim every method except [add_family, edit_family, remove_family] {
+  claim every method except [add_family, add_unknown_family, edit_family, remove_family] {
     identical(@families, old @families)
   }
 
@@ -136,6 +136,18 @@ pub fn Ledger.add_family(
   }
 
   if @family_named(name) is not none { fail Refusal.name_taken }
+  @add_unknown_family(name, relation, sibling)
+}
+
+// This is for a caller that knows the name to be free, and has too many to search for each.
+pub fn Ledger.add_unknown_family(
+  edit self,
+  name: Name,
+  relation: Relation,
+  sibling: FamilyId?,
+) -> FamilyId {
+  proved require every _, family in @families { name_key(family.name) != name_key(name) }
+
   siblings = @group_beside(sibling)
   id = FamilyId(@next_id)
   @next_id = id_after(@next_id)

@@ -40,7 +40,7 @@ pub fn add_newcomers(edit book: Ledger, rows: [Row]) -> Set<Int> {
     if not known.add(loose_key(name)) { continue }
 
     // A first row without a relation blocks the list, so this stand-in only reaches the preview.
-    _ = book.add_family(name, row.relation else Relation.friend)
+    _ = book.add_unknown_family(name, row.relation else Relation.friend, none)
     first_rows.add(row.line.number)
   }
 

@@ -1,5 +1,5 @@
 // Bringing in a list from a spreadsheet. The page's clock starts on 1 March 2027.
-import test_tabs { BrowserTab, css }
+import test_tabs { BrowserTab, css, wait }
 import ../rules/backup
 import ../rules/ledger { Ledger }
 import ./helpers {
@@ -272,4 +272,27 @@ test "the example in the dialog can be brought in" {
   tab.click("Bring in a list")
   tab.paste("Your rows", tab.texts(css(".format pre"))[0].replace(" 20", "\n20"))
   expect statuses(tab) == ["2 New", "3 New"]
+}
+
+test "2,000 rows are previewed a page at a time, with a problem first, and come in once" {
+  set_time_limit(120s)
+  rows = List.filled_by(2_000, at => "2020-01-05,山田 {at},Friend,Given,Birth,1万").join("\n")
+  list = "Date,Family,Relation,Direction,Occasion,Amount\n{rows}"
+  tab = open_empty_ledger()
+  preview_list(tab, list)
+  wait(1s)
+  expect preview_counts(tab) == ["2000", "0", "0"] and statuses(tab).size == 25
+  tab.click("Next page")
+  expect statuses(tab)[0] == "27 New"
+  tab.click("Bring it in")
+  expect totals(tab) == ["2000", "¥0", "¥20,000,000"]
+
+  // Until the preview has caught up with the text, it can't be confirmed.
+  preview_list(tab, list)
+  wait(1s)
+  expect preview_counts(tab) == ["0", "0", "2000"] and not tab.is_disabled("Bring it in")
+  tab.paste("Your rows", "?")
+  expect tab.is_disabled("Bring it in")
+  wait(1s)
+  expect statuses(tab)[..2] == ["2001 Problem", "2 Already there"]
 }

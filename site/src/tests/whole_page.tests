@@ -1,6 +1,6 @@
 import test_tabs { css, open_tab, wait }
 import ../rules/gifts { Gift }
-import ./helpers { aoki, birth, open_ledger_of, open_screen }
+import ./helpers { aoki, birth, list_a, open_ledger_of, open_screen }
 
 with test_tabs
 
@@ -40,6 +40,24 @@ test "the choice of which side to match stays inside its card on a phone" {
   expect buttons.size == 3
   expect buttons.all(it => it.x > card.x and it.x + it.width < card.x + card.width)
   expect not tab.overflows_horizontally(css(".segmented"))
+}
+
+test "the dialog for a list fits a phone, and keeps its buttons in sight" {
+  set_time_limit(120s)
+  tab = open_screen("ledger")
+  tab.resize(360, 740)
+  tab.click("Bring in a list")
+  for pasted in ["", "{list_a}\n{"9".repeat(80)},{"W".repeat(80)},,,Birthday"] {
+    tab.paste("Your rows", pasted)
+    for box in tab.bounding_boxes(css("dialog[open], dialog footer > button")) {
+      expect box.x >= 0.0 and box.x + box.width <= 360.0 and box.y + box.height <= 740.0
+    }
+
+    expect not tab.overflows_horizontally(css("dialog[open]"))
+  }
+
+  cards = tab.bounding_boxes(css(".preview tbody td"))
+  expect cards.size > 6 and cards.all(it => it.x + it.width <= 360.0)
 }
 
 test "the bar fits a tablet" {

@@ -15,14 +15,28 @@ const example = """
   2018-04-02,Taro Yamada,,Received,Birth,"10,000",,3000,
   """
 
+// This is some 300 rows. A longer list would make typing lag, so its preview waits for a pause.
+const quick_bytes = 20_000
+const pause = 500ms
+
 type Reading = blank | refused(Text) | ready(Sheet, Preview)
 
 pub view ListForm(on.close) {
   var text = ""
+  var previewed = ""
   var problem: Text? = none
   var is_file_refused = false
 
-  live reading = read_list(@text)
+  live reading = read_list(@previewed)
+  live is_ready =
+    @previewed == @text and @reading is :ready(_, preview) and not preview.is_blocked()
+
+  task follow_the_text {
+    restart on @text
+
+    if @text.size > quick_bytes { await sleep(pause) }
+    @previewed = @text
+  }
 
   action open_file(file: File) {
     restart if running
@@ -43,7 +57,7 @@ pub view ListForm(on.close) {
   <FormDialog
     title="Bring in a list"
     accept="Bring it in"
-    can_accept={@reading is :ready(_, preview) and not preview.is_blocked()}
+    can_accept={@is_ready}
     is_wide={true}
     problem={@problem}
     on.submit={bring_in() catch refusal { @problem = refusal.message }}
@@ -67,7 +81,12 @@ pub view ListForm(on.close) {
       }
       <div class="rows">
         // Here Escape is what lets Tab leave the field, so it mustn't close the dialog.
-        <CodeField aria-label="Your rows" value={edit @text} on.input={(@problem, @is_file_refused) = (none, false)} on.keydown.escape={event.prevent_default()}/>
+        <CodeField
+          aria-label="Your rows"
+          value={edit @text}
+          on.input={(@problem, @is_file_refused) = (none, false)}
+          on.keydown.escape={event.prevent_default()}
+        />
       </div>
       <Format is_open={@reading is :blank}/>
       match @reading {
