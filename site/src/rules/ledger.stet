@@ -147,6 +147,15 @@ pub fn Ledger.add_unknown_family(
   sibling: FamilyId?,
 ) -> FamilyId {
   proved require every _, family in @families { name_key(family.name) != name_key(name) }
+  claim every id, family in old @families { @families.get(id) == family }
+  claim if succeeds {
+    @families.get(result) is some(it) and identical(it.name, name)
+  }
+
+  claim every id, family in @families {
+    (succeeds and id == result)
+      or ((old @families).get(id) is some(before) and identical(before, family))
+  }
 
   siblings = @group_beside(sibling)
   id = FamilyId(@next_id)
@@ -227,6 +236,7 @@ pub fn Ledger.record(edit self, gift: Gift) -> ignorable GiftId {
   claim if fails { identical(self, old self) } else { @gifts.get(result) == gift }
   claim every id, other in old @gifts { @gifts.get(id) == other }
   claim if succeeds { @gifts.size == (old @gifts).size + 1 }
+  claim if succeeds { identical(@gifts.values(), (old @gifts).values() + [gift]) }
 
   if not @families.has(gift.family) { fail Refusal.no_such_family }
   if gift.reply is :returned(sent) and sent.date < gift.date { fail Refusal.before_the_gift }

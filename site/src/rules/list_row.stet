@@ -3,7 +3,7 @@ import time { Date }
 import unicode
 import ./amounts { Yen, read_yen }
 import ./customs { Guests, Occasion, Party, Relation, max_guests }
-import ./form_dates { checked_date }
+import ./form_dates { checked_date, is_within_a_year }
 import ./gifts { Direction, FamilyId, Gift, Name, Reply, ReturnGift, calls_for_return }
 import ./ledger { Refusal }
 import ./sheet { Column, Line, Problem, is_word }
@@ -53,13 +53,42 @@ pub fn Envelope.gift_with(self, family: FamilyId, relation: Relation) -> Gift {
 
 // Every cell is looked at, so that she hears of all a row's problems at once.
 pub fn Row.read(line: Line, today: Date) -> Row {
+  claim identical(result.line, line)
+  claim if result.name is some(name) { name == line.cell(:family) }
+  claim if result.envelope is some(it) {
+    line.problems.is_empty()
+      and it.direction == read_direction(line.cell(:direction))
+      and it.occasion == read_occasion(line.cell(:occasion))
+      and it.date == read_date(line.cell(:date))
+      and it.amount == read_yen(line.cell(:amount))
+  }
+
+  claim if result.envelope is some(it) {
+    is_within_a_year(it.date, today)
+      and (if it.reply is :returned(sent) { is_within_a_year(sent.date, today) })
+  }
+
+  // A return that's owed is never let go, unless she says so or the gift is over a year old.
+  claim if result.envelope is some(it) and it.reply is :waived {
+    is_word(line.cell(:return_gift), "Not needed") or time.days_between(it.date, today) > 365
+  }
+
   if line.cells.is_empty() { return Row { line, problems: line.problems } }
   var row = Row { line, problems: line.problems }
   date = row.check(:date, cell => date_in(cell, today))
   row.name = row.check(:family, cell => Name.of(cell) else fail slip(:no_name))
-  row.relation = row.check_filled(:relation, cell => one_of(Relation.all, cell, it => it.label))
-  direction = row.check(:direction, cell => one_of(Direction.all, cell, it => it.label))
-  occasion = row.check(:occasion, cell => one_of(Occasion.all, cell, it => it.label))
+  row.relation = row.check_filled(
+    :relation,
+    cell => read_relation(cell) else fail none_of(Relation.all.map(it => it.label)),
+  )
+  direction = row.check(
+    :direction,
+    cell => read_direction(cell) else fail none_of(Direction.all.map(it => it.label)),
+  )
+  occasion = row.check(
+    :occasion,
+    cell => read_occasion(cell) else fail none_of(Occasion.all.map(it => it.label)),
+  )
   amount = row.check(:amount, cell => read_yen(cell) else fail slip(:bad_amount))
   adults = row.check_filled(:adults, guests_in)
   children = row.check_filled(:children, guests_in)
@@ -123,6 +152,12 @@ fn Row.check_filled<T: Owned>(edit self, column: Column, read_cell: fn(Str) -> T
 
 // The party, and whether it's a guess.
 fn seats(occasion: Occasion, amount: Yen, adults: Guests?, children: Guests?) -> (Party, Bool) {
+  claim result.1 == (occasion is (:wedding | :memorial) and adults is none and children is none)
+  claim if result.1 {
+    seat = if occasion == :wedding { 20_000 } else { 5_000 }
+    result.0 == Party { adults: if amount > seat { 1 } else { 0 } }
+  }
+
   if occasion.has_meal() and adults is none and children is none {
     return (Party { adults: if amount > occasion.adult_seat { 1 } else { 0 } }, true)
   }
@@ -139,7 +174,7 @@ fn date_in(cell: Str, today: Date) -> Date {
 }
 
 // The year has all four digits, since 15/6/7 could mean several days.
-fn read_date(cell: Str) -> Date? {
+pub fn read_date(cell: Str) -> Date? {
   plain = unicode.nfkc(cell)
   date_between(plain, "-", "-")
     else date_between(plain, "/", "/")
@@ -153,10 +188,17 @@ fn date_between(text: Str, after_year: Str, after_month: Str) -> Date? {
   Date.of(try year.parse_digits(10), try month.parse_digits(10), try day.parse_digits(10))
 }
 
-fn one_of<T: Owned + Copy>(choices: [T], cell: Str, label: fn(T) -> Text) -> T {
-  choices.first_where(it => is_word(cell, label(it)))
-    else fail Slip { message: "Enter one of these: {choices.map(label).join(", ")}." }
+pub fn read_direction(cell: Str) -> Direction? {
+  Direction.all.first_where(it => is_word(cell, it.label))
 }
+
+pub fn read_occasion(cell: Str) -> Occasion? {
+  Occasion.all.first_where(it => is_word(cell, it.label))
+}
+
+fn read_relation(cell: Str) -> Relation? { Relation.all.first_where(it => is_word(cell, it.label)) }
+
+fn none_of(words: [Str]) -> Slip { Slip { message: "Enter one of these: {words.join(", ")}." } }
 
 fn guests_in(cell: Str) -> Guests {
   if unicode.nfkc(cell).parse_digits(10) is some(count) and count <= max_guests { return count }
