@@ -261,8 +261,10 @@ test "a name that could be either of two families is a problem that names both" 
 
 test "the keyboard can leave the rows without losing them" {
   tab = open_empty_ledger()
-  preview_list(tab, list_a)
-  tab.press_in("Your rows", "escape")
+  tab.click("Bring in a list")
+  expect tab.is_focused("Your rows")
+  tab.paste("Your rows", list_a)
+  tab.press("escape")
   tab.press("tab")
   expect not tab.is_focused("Your rows") and tab.value("Your rows") == list_a
 }
@@ -295,4 +297,13 @@ test "2,000 rows are previewed a page at a time, with a problem first, and come 
   expect tab.is_disabled("Bring it in")
   wait(1s)
   expect statuses(tab)[..2] == ["2001 Problem", "2 Already there"]
+}
+
+test "a list that the browser won't save stays whole on the screen, and none of it is saved" {
+  tab = open_empty_ledger()
+  before = tab.stored(:unsent, "envelope-ledger")
+  tab.set_storage_full(true)
+  bring_in(tab, list_a)
+  expect totals(tab)[0] == "5" and tab.stored(:unsent, "envelope-ledger") == before
+  expect tab.has_text(css(".toast[data-kind=warning]"), "Brought in 5 gifts. That isn't saved")
 }

@@ -1,5 +1,5 @@
 import test_tabs { BrowserTab, css, open_tab }
-import ./helpers { begin_gift, open_screen, totals }
+import ./helpers { begin_gift, list_a, open_screen, preview_list, totals }
 
 with test_tabs
 
@@ -27,6 +27,18 @@ test "a new gift doesn't put the sample in a damaged ledger's place" {
   begin_gift(tab, "Kenji Abe", "Birth", "3000")
   tab.click("Save")
   expect tab.texts(css("dialog .alert")) == [refusal] and tab.value("Amount") == "3000"
+  expect saved(tab) == "damaged"
+}
+
+test "nor does a list, whose refusal is in sight and whose text stays" {
+  set_time_limit(120s)
+  tab = open_damaged("ledger")
+  tab.resize(360, 740)
+  preview_list(tab, list_a)
+  tab.click("Bring it in")
+  expect tab.texts(css("dialog .alert")) == [refusal] and tab.value("Your rows") == list_a
+  alert = tab.bounding_box(css("dialog .alert"))
+  expect alert.y > 0.0 and alert.y + alert.height <= tab.bounding_box("Cancel").y
   expect saved(tab) == "damaged"
 }
 

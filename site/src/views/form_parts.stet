@@ -181,7 +181,10 @@ pub view FormDialog(
     <form on.input={@is_typed_in = true} on.submit={on.submit()}>
       <h2>{title}</h2>
       fields()
-      if problem is some(message) { <p class="alert danger" role="alert">{message}</p> }
+      if problem is some(message) {
+        // Below a long preview it would be out of sight, so there the focus brings it into view.
+        <p class="alert danger" role="alert" tabindex={if is_wide { "-1" }} autofocus={is_wide}>{message}</p>
+      }
       <footer>
         <span class="other-buttons">buttons()</span>
         <button type="button" on.click={on.close()}>"Cancel"</button>
