@@ -307,3 +307,12 @@ test "a list that the browser won't save stays whole on the screen, and none of 
   expect totals(tab)[0] == "5" and tab.stored(:unsent, "envelope-ledger") == before
   expect tab.has_text(css(".toast[data-kind=warning]"), "Brought in 5 gifts. That isn't saved")
 }
+
+test "Back doesn't throw away a list unasked, whether it was pasted or chosen" {
+  tab = open_screen("advice")
+  tab.click("Ledger")
+  tab.click("Bring in a list")
+  if each(true, false) { tab.paste("Your rows", list_a) } else { choose_file(tab, list_a.bytes) }
+  tab.back()
+  expect tab.is_visible("Bring it in") and tab.value("Your rows") == list_a
+}
