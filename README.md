@@ -86,7 +86,9 @@ surrounding spaces don't matter.
 | Return date | | A date, only beside an amount and not before the gift. A blank means the gift's date |
 
 Other columns are ignored, and named. A required heading that's missing, or a known one twice,
-refuses the list.
+refuses the list. A row may stop short, but text beyond the last heading is a problem, and so is an
+amount such as 10,000 whose unquoted comma has made its row too long. A line break in a quoted cell
+becomes a space. "Not needed" is kept for any gift, even one that wouldn't be owed.
 
 A name finds its family as in the forms, counting those that earlier rows add. Failing that, spaces
 are ignored, and more than one match is a problem. Otherwise it's a new family without siblings, and
@@ -95,9 +97,10 @@ its first row has to give its relation.
 A row is already there if the ledger has a gift with its family, direction, occasion, date and
 amount. Each such gift accounts for one row, the earliest, so two equal envelopes stay two.
 
-The preview shows each row as new, already there or a problem. Any problem blocks the whole list.
-Confirming goes by the ledger as it is then, and one Undo takes it all back. A list never alters a
-gift or a family that's already there, and bringing it in again adds nothing.
+The preview shows each row as a problem, new or already there, in that order. Any problem blocks the
+whole list, even one in a row that would be already there. Confirming goes by the ledger as it is
+then, and one Undo takes it all back. A list that adds nothing is no step for Undo. In the box of
+rows, Escape and then Tab moves on, and Escape doesn't close the dialog.
 
 Its limits:
 
@@ -108,9 +111,11 @@ Its limits:
   that gift's form.
 - **Old returns are guessed.** With Return blank, a gift that would be owed but is over 365 days old
   comes in as needing no return, even if you never sent one.
-- A row that's already there changes nothing, even if you've since filled in its return or its seats.
-  If you change one of the five things above, on either side, the row comes in as another gift. That
-  includes renaming or removing its family.
+- A row that's already there changes nothing, even if you've since filled in its return or its
+  seats.
+- If you correct a gift's family, direction, occasion, date or amount, or rename its family, do so
+  in the spreadsheet too. Otherwise its row comes in again as new, as does that of a gift you
+  removed.
 
 ## How an amount is found
 
@@ -167,9 +172,17 @@ These are proved, for the functions in site/src/rules/.
   above ¥1 it aims at a quarter or more. The shop's prices and your list can still move it lower.
 - **No correction changes who sent a return.** No change to the ledger alters the direction of a
   gift that has one.
-- **No form saves a date later than the same day next year.** The check takes every date up to
-  that day. Apart from the sample, Restore and Undo, only the forms for a gift and a return bring in
-  dates, and a backup is never refused for how far ahead they are.
+- **No form or list saves a date later than the same day next year.** The check takes every date up
+  to that day. Apart from the sample, Restore and Undo, only a list and the forms for a gift and a
+  return bring in dates, and a backup is never refused for how far ahead they are.
+- **A list comes in whole or not at all.** Either the ledger is as it was, or each row has a gift of
+  its own there, with that row's family, direction, occasion, date and amount. No gift is added
+  beyond those that were lacking. Cutting the text into rows, reading each cell and finding a name's
+  family are only tested.
+- **Bringing in the same list twice adds nothing the second time,** on that day or any other, if the
+  ledger hasn't been changed in between.
+- **A list never alters a gift or a family that's already there,** or your numbers to avoid.
+- A row is read as needing no return only if it says so, or is over 365 days old.
 - Every unsettled gift that calls for a return is listed once, soonest due first. Its return aims at
   the last one that you sent for the same amount and occasion, of those that count, and matches it
   if your list allows. With none, it aims at half, easing to a third. No shop price below the gift
@@ -184,9 +197,9 @@ These are proved, for the functions in site/src/rules/.
   editing or removing a family leaves every other family's entry and gifts as they were, and no
   change to a gift or a return alters a family.
 - When a gift's form is saved, one gift is added or corrected, with the form's direction, occasion,
-  date and amount. The form never writes over or removes a gift that differs, apart from its return,
-  from the one that it opened on. A family's form likewise needs the same name, relation and first
-  sibling.
+  date and amount, and with seats that aren't marked as guessed. The form never writes over or
+  removes a gift that differs, apart from its return, from the one that it opened on. A family's
+  form likewise needs the same name, relation and first sibling.
 - No change brings in a return dated before its gift, a second family of the same name, or a number
   listed twice. A ledger with none of these reads back from its backup as it was, and a backup with
   any of them is refused.
@@ -205,10 +218,15 @@ The rest is only tested:
 - Which spellings are the same name, which family, relation and siblings a question or a form stands
   for, that a good form for a gift or a family is accepted, reading a typed amount, and the formal
   numerals.
-- Saving, Undo, two tabs at once, and everything on the screen. That includes that it hands the rules
-  the right ledger, list and date, which figures it rounds, that a saved ledger with a far-off date
-  opens, that Restore goes through the check on backups, and that Undo and Restore bring back their
-  own list.
+- That a good list is accepted, which problems are found, that any of them blocks it, the preview,
+  and the relation, seats, note and return that a row's gift is saved with. Which family a row goes
+  to, and which rows are new, are compared with a plain model that takes one row at a time.
+- That a ledger or a backup from before seats were guessed still opens. The compiler also checks the
+  saved types against those in saved/.
+- Saving, Undo, two tabs at once, and everything on the screen. That includes that it hands the
+  rules the right ledger, list and date, which figures it rounds, that a saved ledger with a far-off
+  date opens, that Restore goes through the check on backups, and that Undo and Restore bring back
+  their own list.
 
 ## The code
 
@@ -217,7 +235,8 @@ The rest is only tested:
 - site/src/views/ has the screens, each with its own styles.
 - site/src/tests/ has the page tests.
 
-It uses Stet's look, data_table, combobox, dialog, toasts, tooltips, uploads, undo and icons. It
-leaves widgets/tabs, since the screens are links that Back and a reload should keep, and the
-combobox's MultiSelect, since each avoided number has a line that says what it rules out. The
-envelope's characters are drawn from strokes, so no Japanese font is needed.
+It uses Stet's look, data_table, combobox, dialog, toasts, tooltips, uploads, undo, icons and csv,
+and code_view's field for a list's numbered rows. It leaves widgets/tabs, since the screens are
+links that Back and a reload should keep, and the combobox's MultiSelect, since each avoided number
+has a line that says what it rules out. The envelope's characters are drawn from strokes, so it
+needs no Japanese font.
