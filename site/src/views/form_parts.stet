@@ -183,7 +183,9 @@ pub view FormDialog(
       fields()
       if problem is some(message) {
         // Below a long preview it would be out of sight, so there the focus brings it into view.
-        <p class="alert danger" role="alert" tabindex={if is_wide { "-1" }} autofocus={is_wide}>{message}</p>
+        <p class="alert danger" role="alert" tabindex={if is_wide { "-1" }} autofocus={is_wide}>
+          {message}
+        </p>
       }
       <footer>
         <span class="other-buttons">buttons()</span>

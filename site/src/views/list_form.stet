@@ -82,7 +82,8 @@ pub view ListForm(on.close) {
       <div class="rows">
         // Here Escape is what lets Tab leave the field, so it mustn't close the dialog.
         <CodeField
-          aria-label="Your rows" autofocus
+          aria-label="Your rows"
+          autofocus
           value={edit @text}
           on.input={(@problem, @is_file_refused) = (none, false)}
           on.keydown.escape={event.prevent_default()}
