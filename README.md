@@ -26,6 +26,10 @@ The first visit has a sample household to try. "Start my own ledger" empties it.
 A name that's in the ledger brings that family's relation, unless you choose another for it. The
 question stays with the family if it's renamed.
 
+A wedding's question has a box, "Keep the notes odd", which other occasions hide and ignore. It stays
+as you left it while you change the question or visit other screens. It isn't saved and is no step
+for Undo, so a reload unticks it. You can still record whatever you really gave.
+
 A family's new relation also reaches the gifts that were entered under its old one, which is how to
 mend a wrong relation, and the form warns of it. Naming a sibling moves just that family, which
 leaves its former brothers and sisters.
@@ -133,6 +137,12 @@ Its limits:
    comes from gifts with others who are related in the same way, or else from the going rate.
 5. The suggestion is the nearest amount that covers your seats and isn't on your list. It's a round
    figure, or the amount of a precedent. A tie goes up for a celebration, and otherwise down.
+6. At a wedding with "Keep the notes odd" ticked, ¥20,000, ¥40,000, ¥60,000 or ¥80,000 gets one more
+   ¥10,000 note, unless your list rules out the amount that would make. The reasons end by saying
+   which happened, and the amount from step 5 is still a mark on the number line.
+
+**Your list outranks "Keep the notes odd",** since no suggestion may be one that you avoid. So while
+9 is on it, as it is at first, ¥80,000 stays ¥80,000. It doesn't move to some other odd amount.
 
 A side, the balance, what a gift counts as and a worked-out figure that a return was moved from are
 shown to the nearest ¥100 once they reach ¥1,000, with ¥50 going up, and with "about" if that
