@@ -115,6 +115,9 @@ Its limits:
   that gift's form.
 - **Old returns are guessed.** With Return blank, a gift that would be owed but is over 365 days old
   comes in as needing no return, even if you never sent one.
+- **An unquoted 10,000 may be read as two cells** if its row also stops short, since the row is then
+  not too long. The amount becomes ¥10, and 000 goes under the next heading. The preview shows ¥10
+  but may find no problem, so write "10,000" in quotes, or 10000.
 - A row that's already there changes nothing, even if you've since filled in its return or its
   seats.
 - If you correct a gift's family, direction, occasion, date or amount, or rename its family, do so
