@@ -1,5 +1,7 @@
 // Turns the precedents into one amount.
-import ./amounts { Tie, Yen, cash_amounts, is_allowed, nearest_allowed, smallest_note }
+import ./amounts {
+  Tie, Yen, cash_amounts, is_allowed, largest_note, nearest_allowed, smallest_note,
+}
 import ./customs { going_rate, meal_cost }
 import ./gifts { Gift }
 import ./precedents { Precedent, Question, average_worth }
@@ -25,13 +27,25 @@ pub data Advice {
   meals: Int,
   // This is none if the household's list leaves nothing that would cover the meals.
   amount: Yen?,
-  // The amount that would have been suggested but for the household's list.
+  // The amount that would have been nearest but for the household's list.
   passed_over: Yen?,
+  // The nearest fitting amount, if the notes are to be kept odd and it would split in two. `amount`
+  // is then one note more, unless the household's list rules that out.
+  even_amount: Yen?,
 }
+
+// The amount before any note was added to keep the notes odd.
+pub fn Advice.nearest_fitting(self) -> Yen? { @even_amount else @amount }
 
 pub fn Evidence.all(self) -> List<Precedent> { @from_them + @to_siblings + @with_others }
 
-pub fn advise(entries: [Gift], avoided: [Yen], question: Question, lean: Lean) -> Advice {
+pub fn advise(
+  entries: [Gift],
+  avoided: [Yen],
+  question: Question,
+  lean: Lean,
+  keeps_notes_odd: Bool = false,
+) -> Advice {
   claim if result.amount is some(amount) { is_allowed(amount, avoided) and not avoided.has(amount) }
 
   // It can be paid in notes, and the hosts are never out of pocket for the meals.
@@ -39,8 +53,12 @@ pub fn advise(entries: [Gift], avoided: [Yen], question: Question, lean: Lean) -
     amount % 1_000 == 0 and amount >= meal_cost(question.occasion, question.party)
   }
 
-  // No round amount that the household allows is nearer to the balance.
-  claim if result.amount is some(amount) {
+  // Until a note is added, no round amount that the household allows is nearer to the balance.
+  claim if not (keeps_notes_odd and question.occasion == :wedding) {
+    result.amount == result.nearest_fitting()
+  }
+
+  claim if result.nearest_fitting() is some(amount) {
     every other in cash_amounts {
       other < result.meals
         or not is_allowed(other, avoided)
@@ -72,11 +90,24 @@ pub fn advise(entries: [Gift], avoided: [Yen], question: Question, lean: Lean) -
 
   // Too much at a time of sorrow suggests that more sorrow is on its way.
   tie: Tie = if question.occasion.mood == :celebration { :up } else { :down }
-  amount = nearest_allowed(balance, choices, avoided, tie)
+  fitting = nearest_allowed(balance, choices, avoided, tie)
   nearest = nearest_allowed(balance, choices, [], tie)
-  passed_over = if nearest == amount { none } else { nearest }
-  Advice { evidence, balance, meals, amount, passed_over }
+  passed_over = if nearest == fitting { none } else { nearest }
+
+  var amount = fitting, even_amount: Yen? = none
+  if keeps_notes_odd
+      and question.occasion == :wedding
+      and fitting is some(found)
+      and splits_in_two(found) {
+    even_amount = found
+    if is_allowed(found + largest_note, avoided) { amount = found + largest_note }
+  }
+
+  Advice { evidence, balance, meals, amount, passed_over, even_amount }
 }
+
+// From ¥100,000 up, nobody minds an even number of notes.
+fn splits_in_two(amount: Yen) -> Bool { amount < 100_000 and amount % (2 * largest_note) == 0 }
 
 fn gather(entries: [Gift], question: Question) -> Evidence {
   from_them = precedents.find(entries, question, :from_them)
@@ -126,11 +157,13 @@ pub proof fn condolences_never_guide_a_celebration(
   avoided: [Yen],
   question: Question,
   lean: Lean,
+  keeps_notes_odd: Bool,
 ) {
   require question.occasion is not (:funeral | :memorial)
 
   spec others = entries.filter(gift => gift.occasion is not (:funeral | :memorial))
-  claim advise(entries, avoided, question, lean) == advise(others, avoided, question, lean)
+  claim advise(entries, avoided, question, lean, keeps_notes_odd)
+    == advise(others, avoided, question, lean, keeps_notes_odd)
 
   precedents.condolences_are_never_comparable(entries, question, :from_them)
   precedents.condolences_are_never_comparable(entries, question, :to_siblings)

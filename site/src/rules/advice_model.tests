@@ -1,4 +1,4 @@
-// README.md's five steps, written out plainly and compared with the advice. Of the code's own
+// README.md's six steps, written out plainly and compared with the advice. Of the code's own
 // functions, this uses only the table of going rates.
 import time { Date }
 import ./advice { Lean, advise }
@@ -115,6 +115,7 @@ fn plain_advice(
   occasion: Occasion,
   party: Party,
   lean: Lean,
+  is_ticked: Bool,
 ) -> Plain {
   cousins = ledger.filter(gift => gift.relation == :cousin)
   got = ledger.filter(gift => gift.direction == :received and gift.family == them)
@@ -150,6 +151,12 @@ fn plain_advice(
     if gain > 0 or (gain == 0 and mood_of(occasion) == "celebration") { best = amount }
   }
 
+  if is_ticked and occasion == :wedding {
+    for (even, odd) in [(20_000, 30_000), (40_000, 50_000), (60_000, 70_000), (80_000, 90_000)] {
+      if best == even and not is_avoided(odd, list) { best = odd }
+    }
+  }
+
   Plain { precedents, balance, amount: best }
 }
 
@@ -172,11 +179,13 @@ test "the advice is what README.md's steps give" (
     }
 
     for lean in Lean.all {
-      answer = advise(ledger, list, question, lean)
-      expect plain_advice(ledger, list, occasion, party, lean) == Plain {
-        precedents: answer.evidence.all().map(it => it.gift),
-        balance: answer.balance,
-        amount: answer.amount.map(amount => Int(amount)),
+      for is_ticked in [false, true] {
+        answer = advise(ledger, list, question, lean, keeps_notes_odd: is_ticked)
+        expect plain_advice(ledger, list, occasion, party, lean, is_ticked) == Plain {
+          precedents: answer.evidence.all().map(it => it.gift),
+          balance: answer.balance,
+          amount: answer.amount.map(amount => Int(amount)),
+        }
       }
     }
   }

@@ -4,6 +4,7 @@ import unicode
 // This is the most that can be written on an envelope without the character for a hundred million.
 pub const max_yen = 99_999_999
 pub const smallest_note = 1_000
+pub const largest_note = 10_000
 
 pub type Yen = Int where 1 <= it <= max_yen, "Enter a whole number of yen, from 1 to 99,999,999."
 
