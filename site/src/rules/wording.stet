@@ -1,6 +1,6 @@
 // The words that describe a gift, or explain a suggestion.
 import ./advice { Advice, Lean }
-import ./amounts { Yen, rules_out, shop_amounts, smallest_note, yen }
+import ./amounts { Yen, largest_note, rules_out, shop_amounts, smallest_note, yen }
 import ./backup { Flaw }
 import ./customs { Party, going_rate }
 import ./gifts { Gift, calls_for_return }
@@ -138,7 +138,9 @@ pub fn recipients(found: [Precedent], question: Question) -> Text {
 }
 
 pub fn reasons(answer: Advice, question: Question, lean: Lean, avoided: [Yen]) -> Text {
-  (weighing(answer, question, lean) + rounding(answer, avoided)).join(" ")
+  (
+    weighing(answer, question, lean) + rounding(answer, avoided) + keeping_odd(answer, avoided)
+  ).join(" ")
 }
 
 fn weighing(answer: Advice, question: Question, lean: Lean) -> List<Text> {
@@ -169,7 +171,7 @@ fn custom(answer: Advice, question: Question) -> Text {
 }
 
 fn rounding(answer: Advice, avoided: [Yen]) -> List<Text> {
-  amount = answer.amount else return []
+  amount = answer.nearest_fitting() else return []
   var said = List<Text>()
   if answer.balance < answer.meals {
     said.push("That wouldn't cover your seats, which cost about {yen(answer.meals)}.")
@@ -184,4 +186,15 @@ fn rounding(answer: Advice, avoided: [Yen]) -> List<Text> {
   }
 
   said
+}
+
+fn keeping_odd(answer: Advice, avoided: [Yen]) -> List<Text> {
+  even = answer.even_amount else return []
+  odd = even + largest_note
+  if avoided.first_where(it => rules_out(it, odd)) is some(number) {
+    why = "one more would make {yen(odd)}, and you avoid {number.with_commas()}"
+    return ["The notes stay even, since {why}."]
+  }
+
+  ["{yen(even)} would split in two, so it goes up to {yen(odd)}."]
 }

@@ -4,7 +4,12 @@ import ./helpers { given, received }
 const mori = FamilyId(1)
 const brother = FamilyId(2)
 
-fn said(entries: [Gift], adults: customs.Guests = 1) -> Text {
+fn said(
+  entries: [Gift],
+  adults: customs.Guests = 1,
+  avoided: List<Yen> = [4],
+  keeps_notes_odd: Bool = false,
+) -> Text {
   question = Question {
     family: mori,
     siblings: [mori, brother],
@@ -13,7 +18,8 @@ fn said(entries: [Gift], adults: customs.Guests = 1) -> Text {
     party: Party { adults },
   }
 
-  reasons(advice.advise(entries, [4], question, :halfway), question, :halfway, [4])
+  answer = advice.advise(entries, avoided, question, :halfway, keeps_notes_odd)
+  reasons(answer, question, :halfway, avoided)
 }
 
 test "each kind of evidence has its sentence" {
@@ -34,6 +40,28 @@ test "each step away from the balance is explained" {
   expect said([received(mori, :wedding, 10_000, adults: 2)], adults: 2)
     == "What they gave you points to ¥10,000. That wouldn't cover your seats, which cost about ¥40,000. "
       + "You avoid 4, so ¥40,000 goes up to ¥50,000."
+}
+
+fn said_if_kept_odd(theirs: Yen, avoided: List<Yen>) -> Text {
+  said([received(mori, :wedding, theirs, adults: 1)], avoided: avoided, keeps_notes_odd: true)
+}
+
+test "an added note is explained last, after the steps to the amount before it" {
+  expect said_if_kept_odd(21_500, [4])
+    == "What they gave you points to ¥21,500. The nearest fitting amount is ¥20,000. "
+      + "¥20,000 would split in two, so it goes up to ¥30,000."
+  expect said_if_kept_odd(24_000, [4])
+    == "What they gave you points to ¥24,000. You avoid 4, so ¥24,000 goes down to ¥20,000. "
+      + "¥20,000 would split in two, so it goes up to ¥30,000."
+}
+
+test "a note that the list rules out is explained by the number that does so" {
+  expect said_if_kept_odd(80_000, [4, 6, 9])
+    == "What they gave you points to ¥80,000. "
+      + "The notes stay even, since one more would make ¥90,000, and you avoid 9."
+  expect said_if_kept_odd(20_000, [4, 30_000])
+    == "What they gave you points to ¥20,000. "
+      + "The notes stay even, since one more would make ¥30,000, and you avoid 30,000."
 }
 
 test roughly {
