@@ -29,10 +29,11 @@ var asked = if household.is_sample {
 var occasion = Occasion.wedding
 var guests = Party { adults: 2 }
 var lean = Lean.halfway
+var keeps_notes_odd = false
 
 live party = @guests.seated_at(@occasion)
 live question = @asked.question(household.book, @occasion, @party)
-live answer = advise(household.book.gifts.values(), household.book.avoided, @question, @lean)
+live answer = advise(household.book.gifts.values(), household.book.avoided, @question, @lean, keeps_notes_odd: @keeps_notes_odd)
 
 pub fn ask_about(who: Who) { (@asked, @lean) = (who, :halfway) }
 
@@ -78,6 +79,9 @@ view QuestionForm() {
       <PartyFields legend="Who will attend from your household?" party={edit @guests}/>
     } else {
       <p class="hint">"There are no seats to pay for, so it's the same whoever attends."</p>
+    }
+    if @occasion == :wedding {
+      <label><input type="checkbox" checked={edit @keeps_notes_odd}/> "Keep the notes odd"</label>
     }
   </section>
 }
