@@ -17,8 +17,11 @@ pub fn Scale.new(points: [Int], named: [Int]) -> Scale {
   high = ladder.first_where(amount => amount > most) else most
   round = ladder.filter(amount => low < amount < high)
 
+  // A third named amount takes the place of a round one.
+  room = max_round_marks - (if Set.of(named).size > 2 { 1 } else { 0 })
+
   var marks = Set.of([low, high] + named)
-  stride = round.size / (max_round_marks - 1) + 1
+  stride = round.size / (room - 1) + 1
   for i, amount in round {
     if i % stride == stride - 1 { marks.add(amount) }
   }

@@ -10,3 +10,12 @@ test "any points fit on a line of a few marks, in order" (a: amounts.Yen, b: amo
   expect 0.0 < line.percent(min(a, b)) <= line.percent(max(a, b)) < 100.0
   expect (line.percent(a) == line.percent(b)) == (a == b)
 }
+
+test "a line with three named amounts has them all, among eight marks at most" (
+  a: amounts.Yen,
+  b: amounts.Yen,
+) {
+  named = [30_000, 20_000, 24_000]
+  line = Scale([a, b], named)
+  expect line.marks.size <= 8 and named.all(amount => line.marks.has(amount))
+}

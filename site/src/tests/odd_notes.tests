@@ -146,3 +146,29 @@ test "¥80,000 stays for as long as she avoids 9" {
   for button in ["Settings", "Stop avoiding 9", "Advice"] { tab.click(button) }
   expect amount(tab) == "¥90,000"
 }
+
+test "on a phone the box fits, and the figure above the question has the added note" {
+  set_time_limit(120s)
+  tab = open_staying_away()
+  tab.resize(360, 740)
+  tab.click(box)
+  expect tab.texts(css(".glance")) == ["¥30,000"]
+  card = tab.bounding_box(css(".question"))
+  label = tab.bounding_box(css("label", text: box))
+  expect label.x > card.x and label.x + label.width < card.x + card.width
+  expect not tab.overflows_horizontally(css("html"))
+}
+
+test "a long number line marks the amount passed over, the even one and the chosen one" {
+  set_time_limit(120s)
+  tab = open_advice_on("""
+    2020-05-10,Aoki,Friend,Received,Wedding,3000,0
+    2021-05-10,Aoki,,Given,Wedding,24000,0
+    2022-05-10,Aoki,,Given,Wedding,66000,0
+    """)
+  for button in ["One adult fewer", "One adult fewer", box] { tab.click(button) }
+  expect amount_for(tab, "Aoki") == "¥30,000"
+  expect tab.texts(css(".number-line li"))
+    == ["2,000", "6,000", "10,000", "20,000", "24,000", "30,000", "40,000", "50,000"]
+  expect tab.texts(css(".number-line .chosen")) == ["30,000"]
+}
