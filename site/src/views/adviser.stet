@@ -33,7 +33,14 @@ var keeps_notes_odd = false
 
 live party = @guests.seated_at(@occasion)
 live question = @asked.question(household.book, @occasion, @party)
-live answer = advise(household.book.gifts.values(), household.book.avoided, @question, @lean, keeps_notes_odd: @keeps_notes_odd)
+
+live answer = advise(
+  household.book.gifts.values(),
+  household.book.avoided,
+  @question,
+  @lean,
+  keeps_notes_odd: @keeps_notes_odd,
+)
 
 pub fn ask_about(who: Who) { (@asked, @lean) = (who, :halfway) }
 

@@ -11,7 +11,9 @@ pub view NumberLine(answer: Advice) {
   live siblings = average_worth(answer.evidence.to_siblings)
   live line = Scale(
     [@theirs else answer.balance, @siblings else answer.balance],
-    [answer.amount, answer.even_amount, answer.passed_over].filter_map(it => it.map(amount => Int(amount))),
+    [answer.amount, answer.even_amount, answer.passed_over].filter_map(
+      it => it.map(amount => Int(amount))
+    ),
   )
 
   // The sentences beside the amount say all that this does, so screen readers can skip it.
