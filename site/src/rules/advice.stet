@@ -66,6 +66,11 @@ pub fn advise(
     }
   }
 
+  // Only the list can leave her with a small pile of notes that the relatives could halve.
+  claim if keeps_notes_odd and question.occasion == :wedding and result.amount is some(amount) {
+    amount >= 100_000 or amount % 20_000 != 0 or not is_allowed(amount + 10_000, avoided)
+  }
+
   // It's a figure that custom or a precedent vouches for.
   claim if result.amount is some(amount) {
     cash_amounts.has(amount) or any it in result.evidence.all() { it.gift.amount == amount }
@@ -168,4 +173,27 @@ pub proof fn condolences_never_guide_a_celebration(
   precedents.condolences_are_never_comparable(entries, question, :from_them)
   precedents.condolences_are_never_comparable(entries, question, :to_siblings)
   precedents.condolences_are_never_comparable(entries, question, :with_others)
+}
+
+// Keeping the notes odd adds one note to four amounts at a wedding, and does nothing else.
+pub proof fn odd_notes_change_only_the_amount(
+  entries: [Gift],
+  avoided: [Yen],
+  question: Question,
+  lean: Lean,
+) {
+  spec unticked = advise(entries, avoided, question, lean, keeps_notes_odd: false)
+  spec ticked = advise(entries, avoided, question, lean, keeps_notes_odd: true)
+  claim if question.occasion == :wedding
+      and unticked.amount is some(even)
+      and even is (20_000 | 40_000 | 60_000 | 80_000)
+      and is_allowed(even + 10_000, avoided) {
+    ticked.amount is some(odd) and odd == even + 10_000
+  } else {
+    ticked.amount == unticked.amount
+  }
+
+  claim ticked.nearest_fitting() == unticked.amount
+  claim unticked == Advice { ..ticked, amount: unticked.amount, even_amount: none }
+  claim if question.occasion != :wedding { ticked == unticked }
 }
