@@ -26,9 +26,9 @@ The first visit has a sample household to try. "Start my own ledger" empties it.
 A name that's in the ledger brings that family's relation, unless you choose another for it. The
 question stays with the family if it's renamed.
 
-A wedding's question has a box, "Keep the notes odd", which other occasions hide and ignore. It stays
-as you left it while you change the question or visit other screens. It isn't saved and is no step
-for Undo, so a reload unticks it. You can still record whatever you really gave.
+A wedding's question has a box, "Keep the notes odd", which other occasions hide and ignore. It
+stays as you left it while you change the question or visit other screens. It isn't saved, so a
+reload unticks it, and it's no step for Undo. You can still record whatever you really gave.
 
 A family's new relation also reaches the gifts that were entered under its old one, which is how to
 mend a wrong relation, and the form warns of it. Naming a sibling moves just that family, which
@@ -170,10 +170,13 @@ inflation. The page is in English only.
 
 These are proved, for the functions in site/src/rules/.
 
-- **Suggested amounts are whole yen, and avoid your numbers.** That holds for envelopes, and for
-  every return in the list of those owed. An envelope's amount is also a multiple of ¥1,000 and
-  covers your seats, and a return costs less than the gift. No amount is given only when no round
-  one meets these conditions.
+- **Suggested amounts are whole yen, and avoid your numbers.** That holds for envelopes, even with
+  their notes kept odd, and for every return in the list of those owed. An envelope's amount is also
+  a multiple of ¥1,000 and covers your seats, and a return costs less than the gift. No amount is
+  given only when no round one meets these conditions.
+- **"Keep the notes odd" adds one note, or does nothing to the amount.** It adds ¥10,000 just when a
+  wedding's amount would be ¥20,000, ¥40,000, ¥60,000 or ¥80,000 and your list allows the result. It
+  never changes the precedents, the balance or another occasion's advice.
 - **Condolence gifts never guide a celebration.** The advice, precedents included, is just the same
   if every funeral and memorial gift is struck out of the ledger. A return is just the same if every
   gift at another kind of occasion is struck out.
@@ -202,8 +205,8 @@ These are proved, for the functions in site/src/rules/.
   that you allow is nearer to that aim.
 - When both sides have precedents, the balance lies between them. The suggestion is a round figure
   or a precedent's amount, and no round amount that you allow and that covers your seats is nearer
-  to the balance. Seats never take a precedent below a third of itself, before any scaling, and
-  bringing more people never makes one count for less.
+  to the balance, until a note is added to keep the notes odd. Seats never take a precedent below a
+  third of itself, before any scaling, and bringing more people never makes one count for less.
 - Adding a number to avoid, or taking one off, does just that. No change to a gift, a return or a
   family touches the list, and nor does a fresh start.
 - Every gift belongs to a family in the ledger, and a change that's refused changes nothing. Adding,
@@ -224,8 +227,10 @@ That the check notices a damaged ledger is only tested.
 The rest is only tested:
 
 - Which gifts are picked as precedents, just what each counts as, where the balance falls and which
-  way a tie goes. These are compared with a plain model of the five steps above, on generated
+  way a tie goes. These are compared with a plain model of the six steps above, on generated
   ledgers.
+- That the envelope, its notes, the reasons, the number line and the form for the gift all follow an
+  added note, and that ticking the box leaves the returns alone and nothing to undo.
 - Which amounts are round and which are shop prices, the due dates, and which of two returns sent on
   one day is matched.
 - Which spellings are the same name, which family, relation and siblings a question or a form stands
