@@ -172,8 +172,8 @@ These are proved, for the functions in site/src/rules/.
 
 - **Suggested amounts are whole yen, and avoid your numbers.** That holds for envelopes, even with
   their notes kept odd, and for every return in the list of those owed. An envelope's amount is also
-  a multiple of ¥1,000 and covers your seats, and a return costs less than the gift. No amount is
-  given only when no round one meets these conditions.
+  a multiple of ¥1,000 and covers your seats, and a return costs less than the gift. You always
+  get an amount if any round one meets these conditions.
 - **"Keep the notes odd" adds one note, or does nothing to the amount.** It adds ¥10,000 just when a
   wedding's amount would be ¥20,000, ¥40,000, ¥60,000 or ¥80,000 and your list allows the result. It
   never changes the precedents, the balance or another occasion's advice.
@@ -186,42 +186,50 @@ These are proved, for the functions in site/src/rules/.
   sends you, noted beside your own gift, owes nothing either.
 - **Your return is never matched to one that cost less than a quarter of its gift.** For any gift
   above ¥1 it aims at a quarter or more. The shop's prices and your list can still move it lower.
-- **No correction changes who sent a return.** No change to the ledger alters the direction of a
-  gift that has one.
-- **No form or list saves a date later than the same day next year.** The check takes every date up
-  to that day. Apart from the sample, Restore and Undo, only a list and the forms for a gift and a
-  return bring in dates, and a backup is never refused for how far ahead they are.
-- **A list comes in whole or not at all.** Either the ledger is as it was, or each row has a gift of
-  its own there, with that row's family, direction, occasion, date and amount. No gift is added
-  beyond those that were lacking. Cutting the text into rows, reading each cell and finding a name's
-  family are only tested.
+- **No correction turns a return that you got into one that you sent,** or the other way round. A
+  gift can still be corrected to another family, and its return goes with it.
+- **No form or list brings in a date later than the same day next year,** and no date up to that day
+  is refused as too far ahead. Restore and Undo can bring back a later one.
+- **A list comes in whole or not at all.** That's proved of the rows as the page reads them. Either
+  the ledger is as it was, or each row has a gift of its own there, with that row's family,
+  direction, occasion, date and amount. Only the gifts that were lacking are added. Cutting the text
+  into rows, reading each cell and finding a name's family are only tested, and two stray quotes can
+  make several rows read as one (bug 1 in REVIEWS.md).
 - **Bringing in the same list twice adds nothing the second time,** on that day or any other, if the
   ledger hasn't been changed in between.
 - **A list never alters a gift or a family that's already there,** or your numbers to avoid.
-- A row is read as needing no return only if it says so, or is over 365 days old.
+- A row's return is read as "Not needed" only if it says so, or its gift is over 365 days old. A
+  newer gift is still owed nothing if its giver is guessed to have come to the meal.
 - Every unsettled gift that calls for a return is listed once, soonest due first. Its return aims at
   the last one that you sent for the same amount and occasion, of those that count, and matches it
-  if your list allows. With none, it aims at half, easing to a third. No shop price below the gift
-  that you allow is nearer to that aim.
+  if your list allows. With none, it aims at half, easing to a third. Of the shop prices that you
+  allow and that are below the gift, none is nearer to that aim.
 - When both sides have precedents, the balance lies between them. The suggestion is a round figure
-  or a precedent's amount, and no round amount that you allow and that covers your seats is nearer
-  to the balance, until a note is added to keep the notes odd. Seats never take a precedent below a
-  third of itself, before any scaling, and bringing more people never makes one count for less.
+  or a precedent's amount. Of the round amounts that you allow and that cover your seats, none is
+  nearer to the balance, unless a note was added to keep the notes odd.
+- Seats never take a precedent below a third of itself, before any scaling, and bringing more people
+  never makes one count for less.
 - Adding a number to avoid, or taking one off, does just that. No change to a gift, a return or a
   family touches the list, and nor does a fresh start.
 - Every gift belongs to a family in the ledger, and a change that's refused changes nothing. Adding,
   editing or removing a family leaves every other family's entry and gifts as they were, and no
-  change to a gift or a return alters a family.
+  change to a gift or a return alters a family that's already there.
 - When a gift's form is saved, one gift is added or corrected, with the form's direction, occasion,
-  date and amount, and with seats that aren't marked as guessed. The form never writes over or
-  removes a gift that differs, apart from its return, from the one that it opened on. A family's
-  form likewise needs the same name, relation and first sibling.
+  date and amount, and its seats aren't marked as guessed. That it gets the form's seats, note and
+  "already dealt with" is only tested.
+- A gift's form never writes over or removes a gift that has changed since the form opened, unless
+  only its return has. A family's form is refused if the name, relation or sibling that it opened
+  with has changed.
 - No change brings in a return dated before its gift, a second family of the same name, or a number
   listed twice. A ledger with none of these reads back from its backup as it was, and a backup with
   any of them is refused.
 
+Where these say what a change leaves alone, that's proved of each single change to the ledger, such
+as settling a gift, and of a whole list. That a form or a button makes just the change that you
+asked for, and no other, is mostly only tested.
+
 One rule is checked each time that the page saves: the saved ledger has to be readable, unless you
-are restoring or erasing it. It's proved, in site/src/app.stet, that no handler skips that check.
+are restoring or erasing it. It's proved, in site/src/app.stet, that no other save skips that check.
 That the check notices a damaged ledger is only tested.
 
 The rest is only tested:
