@@ -85,3 +85,87 @@ Earlier tickets accept these limits. Each still happens, and could hurt.
 - The sample's backup with "reply" misspelled restores, and seven returns are owed in place of three.
 - After a failed save and then another tab's save, a tab saves nothing more. It warns each time, and
   a reload loses what was entered there.
+
+## 9 January 2027, at 6dea6a5
+
+The code is as it was above, so those bugs stand, and these are numbered on from them. I drove the
+released page in Chromium, with today as 1 March 2027, and looked where that review hadn't.
+
+These all held: typing through a Japanese input method, other time zones and languages, the ledger's
+filters and pages, 50 steps of Undo and Redo, a killed browser, a frozen tab, Back to a cached page,
+blocked storage, a cancelled file chooser, and double taps. 4,000 random lists caused no panic. With
+10,000 gifts from 2,000 families, no screen took two seconds. On random ledgers and numbers to
+avoid, 472 suggestions and 60 returns agreed with a separate model of README.md's rules.
+
+### Bugs, worst first
+
+**6. In full-width digits, an unquoted 10,000 comes in as ¥10, though its row is too long.** Paste
+this into an empty ledger.
+
+    Date,Family,Relation,Direction,Occasion,Amount,Note
+    2027-02-01,Aoki,Friend,Received,Birth,１０,０００,
+
+- Right: a problem at Amount, as there is for 10,000. README.md says that full-width characters
+  don't matter, and the accepted limit is only for a row that stops short.
+- Seen: no problem, and a gift of ¥10 with the note ０００. Returns says "Send your thanks" in place
+  of ¥5,000, and a birth in Aoki's family is advised ¥1,000 in place of ¥10,000.
+- With Return and Note as the last headings, `１２,５００,,` is a gift of ¥12 that's settled by ¥500.
+
+**7. An unquoted amount in a note can settle the gift with a return that was never sent.**
+
+    Date,Family,Relation,Direction,Occasion,Amount,Note,Return
+    2027-02-01,Aoki,Friend,Received,Birth,10000,Towels worth 2,500,
+
+- Right: a problem, as README.md promises for an amount "whose unquoted comma has made its row too
+  long". This row has nine cells under eight headings.
+- Seen: no problem. The note becomes "Towels worth 2", the gift is "Sent ¥500", and Returns says
+  "You owe nobody a return gift."
+- The preview does show "Sent ¥500", and README.md may mean only the Amount and Return cells. If so,
+  this belongs among its limits.
+
+**8. Correcting a gift's note can move the gift to another family.** In the sample, open Sota Mori's
+funeral gift and change its note. In a second tab, rename Sota Mori to "Sota Mori (Kobe)", and add a
+new family named Sota Mori. Go back to the first tab, where the form looks as you left it, and save.
+
+- Right: the gift stays with Sota Mori (Kobe), or the form is refused. Only the note was touched.
+- Seen: it's saved with no warning. The ¥10,000 is now from the newcomer, who is owed its return,
+  and Sota Mori (Kobe) is owed nothing. This is like bug 3, but here the ledger itself goes wrong.
+
+**9. A full-width space beside a quoted name makes a second family.** In the sample, bring in a row
+whose Family is `"Yuka Sato"`, quotes included, with a full-width space (U+3000) before it and
+Friend as its relation.
+
+- Right: it's Yuka Sato's gift, since README.md says that surrounding spaces and full-width
+  characters don't matter.
+- Seen: no problem, and a new family whose name has the quotes in it. A full-width space after the
+  closing quote keeps the quotes too.
+
+**10. On a small touch screen, the occasions stick out of their card.** Open Advice in Chromium as a
+phone with touch. This is only a matter of looks, and may depend on the font.
+
+- Right: the buttons stay inside the card.
+- Seen: at 360 pixels the right-hand buttons end 7 pixels outside it. At 320 the page is 351 wide.
+
+### For the owner to decide
+
+- **Should a list warn when one name has very different relations?** Two rows from "Sato" for one
+  funeral, an aunt's ¥100,000 and a neighbor's ¥3,000, make one family. A funeral at the neighbor's
+  is then advised ¥50,000. The preview doesn't show relations.
+- **Should two envelopes from one family on one day be added up?** They're averaged, so ¥10,000 and
+  ¥20,000 for one birth advise ¥15,000 in return, and not ¥30,000.
+- **Should a recorded return stop seats from being guessed?** A list's ¥30,000 wedding gift with a
+  Return of ¥10,000 is still guessed to have had a seat, so that return is never matched. The next
+  such gift's return is ¥15,000, or ¥10,000 if the first row had said 0 adults.
+- **Should "Empty it" ask again when another tab has saved?** Left open in the sample, it still says
+  "the 18 gifts here", and erases the ledger that the other tab has since begun. Undo brings that
+  back.
+
+README.md gives these rules and limits too. Each still happens, and could hurt.
+
+- In the sample, add Rin Mori, and name her as the sister in Sota Mori's form. Sota leaves Daiki and
+  Emi, and his wedding's ¥70,000 becomes ¥50,000. The form doesn't warn of it.
+- If a sister's first row in a list is a gift to her child, the family becomes a "Niece or nephew".
+  Mending that rewrites the child's gift too, so the next child's first day at school is advised
+  ¥10,000 in place of ¥30,000.
+- Fill in a return in the spreadsheet and bring the list in again, and that return is still owed.
+  Rename a family and bring it in again, and its gift is there twice, with two returns owed.
