@@ -154,6 +154,76 @@ test "any problem blocks the list, and the text stays to be mended" {
   expect totals(tab) == ["1", "¥10,000", "¥0"]
 }
 
+// Each row's number and what's wrong with it, for a list that can't come in.
+fn refusal_of(list: Str) -> List<Text> {
+  tab = open_empty_ledger()
+  preview_list(tab, list)
+  expect tab.is_disabled("Bring it in")
+  statuses(tab).filter(it => it.ends_with("Problem")) + tab.texts(css("dialog .problem"))
+}
+
+fn births_noted(notes: [Str]) -> Text {
+  """
+    Date,Family,Relation,Direction,Occasion,Amount,Note
+    2027-02-01,Aoki,Friend,Received,Birth,10000,{notes[0]}
+    2027-02-02,Baba,Friend,Received,Birth,10000,{notes[1]}
+    2027-02-03,Chiba,Friend,Received,Birth,30000,{notes[2]}
+    """
+}
+
+fn joined_rows(separators: Str) -> Text {
+  "Note: This cell has a line break and 4 or more {separators}, so a stray quote may have joined "
+    + "rows. Remove the quote, or the line break."
+}
+
+test "stray quotes that would join rows are a problem where the first one is" {
+  set_time_limit(120s)
+  (notes, row) = each((["Hana", `"`, `"`], 3), ([`"Best wishes`, "", `cake 5"`], 2))
+  (separator, separators) = each((",", "commas"), ("\t", "tabs"))
+  expect refusal_of(births_noted(notes).replace(",", separator))
+    == ["{row} Problem", joined_rows(separators)]
+}
+
+test "a Japanese ditto mark is only a note" {
+  tab = open_empty_ledger()
+  bring_in(tab, births_noted(["Hana", "\u{3003}", "\u{3003}"]))
+  expect totals(tab) == ["3", "¥50,000", "¥0"]
+  tab.click("Returns")
+  expect tab.texts(css(".cost")) == ["¥5,000", "¥5,000", "¥15,000"]
+}
+
+const long_notes = """
+  Date,Family,Relation,Direction,Occasion,Amount,Note
+  2027-02-01,Aoki,Friend,Received,Birth,10000,"Towels, soap, tea, cake
+  and a card"
+  2027-02-02,Baba,Friend,Received,Birth,10000,"Towels, soap, tea, cake, and a card"
+  """
+
+test "a note of two lines can have three of the list's separators, and not four" {
+  set_time_limit(120s)
+  with_four = long_notes.replace("cake\n", "cake,\n")
+  (list, note) = each(
+    (long_notes, "Towels, soap, tea, cake and a card"),
+    (
+      with_four.replace(",", "\t").replace("\t ", ", ").replace("\t\n", ",\n"),
+      "Towels, soap, tea, cake, and a card",
+    ),
+  )
+  expect refusal_of(with_four) == ["2 Problem", joined_rows("commas")]
+  tab = open_empty_ledger()
+  bring_in(tab, list)
+  expect tab.texts(css("tbody .occasion small")) == ["Towels, soap, tea, cake, and a card", note]
+}
+
+test "a stray quote that joins a row to the headings refuses the list" {
+  tab = open_empty_ledger()
+  preview_list(tab, births_noted([`"`, "", ""]).replace("Note", `"Note`))
+  expect tab.texts(css("dialog .alert")) == [
+    "A heading has a line break and 4 or more commas or tabs, so a stray quote may have joined rows.",
+  ]
+  expect tab.is_disabled("Bring it in")
+}
+
 test "seats and old returns are guessed, and a relation is for its own gift" {
   set_time_limit(120s)
   list = """
