@@ -60,6 +60,48 @@ test "any cells that a spreadsheet writes are read back" (names: List<Text>) {
   })
 }
 
+// What someone might type in a cell, with no thought for quoting.
+table Jotting | typed: Str {
+  blank       | ""
+  word        | "Hana"
+  ditto       | `"`
+  opening     | `"Best wishes`
+  closing     | `cake 5"`
+  spaced      | ` " `
+  quoted      | `"Hana"`
+  two_lines   | "\"two\nlines\""
+}
+
+// It's where the jottings go among the five cells that a gift needs.
+type Place = Int where 0 <= it <= 5
+
+test "whatever is jotted beside them, every gift has a row of its own or the list is stopped" (
+  heading: Jotting,
+  jottings: List<Jotting>,
+  place: Place,
+) {
+  separator = each(",", "\t")
+  var rows = List<Text>()
+  for at, jotting in [heading] + jottings {
+    var cells: List<Text> = ["Date", "Family", "Direction", "Occasion", "Amount"]
+    if at > 0 {
+      cells = ["2027-02-01", "Family {at}", "Given", "Birth", "10000"]
+    }
+
+    cells.insert(place, jotting.typed)
+    rows.push(cells.join(separator))
+  }
+
+  list = Sheet.read(rows.join("\n")) catch _ {
+    expect heading is (:ditto | :opening | :spaced | :two_lines)
+    return
+  }
+
+  if list.lines.any(line => not line.problems.is_empty()) { return }
+  expect list.lines.map(line => Text(line.cell(:family)))
+    == List.filled_by(jottings.size, at => "Family {at + 1}")
+}
+
 test "any jumble of quotes, commas and line ends is read or refused" (picks: List<u8>) {
   pieces = ["\"", "\"", ",", ",", "\n", "\r", "\t", " ", "1", "000", "万", "\u{feff}"]
   jumble = picks.map(pick => pieces[pick % 12]).join("")
