@@ -94,6 +94,17 @@ refuses the list. A row may stop short, but text beyond the last heading is a pr
 amount such as 10,000 whose unquoted comma has made its row too long. A line break in a quoted cell
 becomes a space. "Not needed" is kept for any gift, even one that wouldn't be owed.
 
+**A quoted cell is a problem if it holds both a line break and four or more of the list's
+separators,** since a stray quote, such as a ditto mark ("), may have joined rows. That goes for any
+column, even an ignored one, and among the headings it refuses the list. It's shown at the row where
+the cell opens. Until it's mended, the joined rows count as one in the numbers of those below.
+
+- It needlessly refuses a real note or address of several lines that has four commas, where commas
+  separate the cells. Put that on one line, or paste the rows with tabs.
+- It misses stray quotes that are on one line, or have fewer than four separators between them.
+  Ditto marks in two cells side by side become one cell, and the row's later cells move left. A row
+  that stops short of a whole gift can still vanish into a note. Write a ditto mark as 〃.
+
 A name finds its family as in the forms, counting those that earlier rows add. Failing that, spaces
 are ignored, and more than one match is a problem. Otherwise it's a new family without siblings, and
 its first row has to give its relation.
@@ -193,8 +204,7 @@ These are proved, for the functions in site/src/rules/.
 - **A list comes in whole or not at all.** That's proved of the rows as the page reads them. Either
   the ledger is as it was, or each row has a gift of its own there, with that row's family,
   direction, occasion, date and amount. Only the gifts that were lacking are added. Cutting the text
-  into rows, reading each cell and finding a name's family are only tested, and two stray quotes can
-  make several rows read as one (bug 1 in REVIEWS.md).
+  into rows, reading each cell and finding a name's family are only tested.
 - **Bringing in the same list twice adds nothing the second time,** on that day or any other, if the
   ledger hasn't been changed in between.
 - **A list never alters a gift or a family that's already there,** or your numbers to avoid.

@@ -29,24 +29,34 @@ pub data Sheet { ignored: List<Text>, lines: List<Line> }
 pub type Unreadable =
   | empty
   | bad_quote_in_headings
+  | joined_headings
   | bad_headings(missing: List<Column>, repeated: List<Column>)
 
+// `joined` has the positions of the cells that may have swallowed a row.
+data GridRow { number: Int, cells: List<Text>, joined: List<Int> }
+
 // `bad_quote` is the row and the position of the cell that stopped the reading.
-data Grid { rows: List<(Int, List<Text>)>, bad_quote: (Int, Int)? = none }
+data Grid { rows: List<GridRow>, bad_quote: (Int, Int)? = none }
+
+// A gift takes five cells, so a row that has one has at least this many separators.
+pub const separators_in_a_gift = 4
 
 // A spreadsheet's clipboard leaves the quotes in 5" pipe or "Chef" knife as they are.
 const leniency = csv.Leniency { quotes: :allow_stray, trim_around_quotes: true }
 
 pub fn Sheet.read(text: Str) -> Sheet {
   plain = with_plain_line_ends(text)
-  grid = cut(plain, if has_tabs(plain) { '\t' } else { ',' })
-  (_, headings) = grid.rows.first() else {
+  separator: csv.Separator = if has_tabs(plain) { '\t' } else { ',' }
+  grid = cut(plain, separator)
+  top = grid.rows.first() else {
     fail if grid.bad_quote is none { Unreadable.empty } else { Unreadable.bad_quote_in_headings }
   }
 
+  if not top.joined.is_empty() { fail Unreadable.joined_headings }
+  headings = top.cells
   columns = columns_under(headings)
   rows = grid.rows[1..]
-  var lines = rows.map(((number, cells)) => line_of(number, cells, columns))
+  var lines = rows.map(row => line_of(row, headings, columns, separator))
   if grid.bad_quote is some((number, at)) {
     problem = Problem {
       column: column_name(headings, at),
@@ -58,7 +68,7 @@ pub fn Sheet.read(text: Str) -> Sheet {
 
   var ignored = List<Text>()
   for at, heading in headings {
-    is_used = not heading.is_empty() or rows.any(((_, cells)) => is_filled(cells, at))
+    is_used = not heading.is_empty() or rows.any(row => is_filled(row.cells, at))
     if columns[at] is none and is_used { ignored.push(column_name(headings, at)) }
   }
 
@@ -93,7 +103,7 @@ fn has_tabs(text: Str) -> Bool {
 fn cut(text: Str, separator: csv.Separator) -> Grid {
   strict = csv.repair(text, separator, leniency)
   var reader = csv.reader(strict, separator)
-  var rows = List<(Int, List<Text>)>()
+  var rows = List<GridRow>()
   loop {
     has_row = reader.next() catch error {
       so_far = strict.split('\n').list()[reader.line - 1..error.line].join("\n")
@@ -102,10 +112,23 @@ fn cut(text: Str, separator: csv.Separator) -> Grid {
 
     if not has_row { return Grid { rows } }
 
+    var joined = List<Int>()
+    for at, cell in reader.row {
+      if may_hold_a_row(cell, separator) { joined.push(at) }
+    }
+
     // A name or a note is one line in the forms.
     cells = reader.row.map(cell => Text(unicode.trim(cell.replace("\n", " "))))
-    if cells.any(cell => not cell.is_empty()) { rows.push((reader.row_number, cells)) }
+    if cells.any(cell => not cell.is_empty()) or not joined.is_empty() {
+      rows.push(GridRow { number: reader.row_number, cells, joined })
+    }
   }
+}
+
+// Two stray quotes, such as ditto marks, make one cell of all that's between them. Only a quoted
+// cell can have a line break.
+fn may_hold_a_row(cell: Str, separator: csv.Separator) -> Bool {
+  cell.has('\n') and cell.bytes.count(it => it == separator) >= separators_in_a_gift
 }
 
 // The reader doesn't say which cell it stopped in. That's the last one that it can read up to.
@@ -127,10 +150,18 @@ fn columns_under(headings: [Text]) -> List<Column?> {
   fail Unreadable.bad_headings(missing, repeated)
 }
 
-fn line_of(number: Int, cells: [Text], columns: [Column?]) -> Line {
+fn line_of(row: GridRow, headings: [Text], columns: [Column?], separator: csv.Separator) -> Line {
+  GridRow { number, cells, joined } = row
   var line = Line { number, cells: Map(), problems: [] }
   for at, cell in cells {
     if columns.get(at) is some(some(column)) { line.cells[column] = cell }
+  }
+
+  for at in joined {
+    separators = if separator == ',' { "commas" } else { "tabs" }
+    message = "This cell has a line break and {separators_in_a_gift} or more {separators}, so a "
+      + "stray quote may have joined rows. Remove the quote, or the line break."
+    line.problems.push(Problem { column: column_name(headings, at), message })
   }
 
   if stray_comma(cells, columns) is some(column) {

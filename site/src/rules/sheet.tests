@@ -60,6 +60,21 @@ test "any cells that a spreadsheet writes are read back" (names: List<Text>) {
   })
 }
 
+test "a cell is a problem just when it has a line break and four of the list's separators" (
+  picks: List<u8>,
+) {
+  (separator, at) = (each<csv.Separator>(',', '\t'), each(0, 5, 6))
+  pieces = [",", ",", "\t", "\t", "\n", "\r\n", "\r", "\"", "a", "、", "\u{ff0c}"]
+  cell = picks.map(pick => pieces[pick % 11]).join("")
+  names = "{headings},Address".split(',').list().map(name => Text(name))
+  var cells = List.filled(7, Text(""))
+  cells[at] = cell
+  var writer = csv.Writer.for_programs(separator)
+  for row in [names, cells] { writer.write_row(row) }
+  is_joined = (cell.has('\n') or cell.has('\r')) and cell.split(separator).list().size > 4
+  expect problems(writer.take_text()) == if is_joined { [(2, names[at])] } else { [] }
+}
+
 // What someone might type in a cell, with no thought for quoting.
 table Jotting | typed: Str {
   blank       | ""
