@@ -224,6 +224,35 @@ test "a stray quote that joins a row to the headings refuses the list" {
   expect tab.is_disabled("Bring it in")
 }
 
+fn birth_ending(note_and_return: Str) -> Text {
+  """
+    Date,Family,Relation,Direction,Occasion,Amount,Note,Return
+    2027-02-01,Aoki,Friend,Received,Birth,10000,{note_and_return}
+    """
+}
+
+test "a comma that makes a row too long is a problem, even if the extra cell is empty" {
+  set_time_limit(120s)
+  expect refusal_of(birth_ending(each("Towels worth 2,500,", "Towels,,"))) == [
+    "2 Problem",
+    "Column 9: This row has more cells than there are headings. Put quotes around a cell that has "
+      + "a comma, or remove the spare comma.",
+  ]
+}
+
+test "a quoted comma, spare tabs and a row of only commas do no harm" {
+  set_time_limit(120s)
+  (list, note) = each<(Text, Text)>(
+    (birth_ending(`"Towels worth 2,500",`), "Towels worth 2,500"),
+    (birth_ending("Towels,,").replace(",", "\t"), "Towels"),
+    (birth_ending("Towels\n,,,,,,,,,,"), "Towels"),
+  )
+  tab = open_empty_ledger()
+  bring_in(tab, list)
+  expect tab.texts(css("tbody .occasion small")) == [note]
+  expect debts(tab) == ["Return owed to Aoki", "by Mar 3, 2027", "¥5,000", "Half of their gift"]
+}
+
 test "seats and old returns are guessed, and a relation is for its own gift" {
   set_time_limit(120s)
   list = """
