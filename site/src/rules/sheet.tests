@@ -117,6 +117,35 @@ test "whatever is jotted beside them, every gift has a row of its own or the lis
     == List.filled_by(jottings.size, at => "Family {at + 1}")
 }
 
+// Some have a comma, which is left unquoted.
+table Typed | cell: Str {
+  blank     | ""
+  word      | "Hana"
+  digits    | "5000"
+  in_man    | "1万"
+  thousands | "10,000"
+  wide      | "１０,０００"
+  priced    | "Towels worth 2,500"
+  trailing  | "Towels,"
+}
+
+type TypedRow = List<Typed> where it.size == 6
+
+test "a full row is read just as it was typed, or else a comma in it is a problem" (
+  order: List<u8>,
+  row: TypedRow,
+) {
+  var columns: List<Column> = [:date, :family, :direction, :occasion, :amount, :note, :return_gift]
+  for at, pick in order { columns.swap(at % 7, pick % 7) }
+  cells = ["1"] + row.map(it => Text(it.cell))
+  (separator, spare) = each((",", ""), ("\t", ""), ("\t", "\t\t"))
+  labels = columns.map(it => Text(it.label))
+  line = copy Sheet.read("{labels.join(separator)}\n{cells.join(separator)}{spare}").lines[0]
+  is_as_typed = columns.map(it => Text(line.cell(it))) == cells
+  expect is_as_typed or not line.problems.is_empty()
+  expect line.problems.is_empty() or (separator == "," and cells.any(it => it.has(',')))
+}
+
 test "any jumble of quotes, commas and line ends is read or refused" (picks: List<u8>) {
   pieces = ["\"", "\"", ",", ",", "\n", "\r", "\t", " ", "1", "000", "万", "\u{feff}"]
   jumble = picks.map(pick => pieces[pick % 12]).join("")
