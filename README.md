@@ -90,9 +90,8 @@ surrounding spaces don't matter.
 | Return date | | A date, only beside an amount and not before the gift. A blank means the gift's date |
 
 Other columns are ignored, and named. A required heading that's missing, or a known one twice,
-refuses the list. A row may stop short, but text beyond the last heading is a problem, and so is an
-amount such as 10,000 whose unquoted comma has made its row too long. A line break in a quoted cell
-becomes a space. "Not needed" is kept for any gift, even one that wouldn't be owed.
+refuses the list. A row may stop short. A line break in a quoted cell becomes a space. "Not needed"
+is kept for any gift, even one that wouldn't be owed.
 
 **A quoted cell is a problem if it holds both a line break and four or more of the list's
 separators,** since a stray quote, such as a ditto mark ("), may have joined rows. That goes for any
@@ -104,6 +103,16 @@ the cell opens. Until it's mended, the joined rows count as one in the numbers o
 - It misses stray quotes that are on one line, or have fewer than four separators between them.
   Ditto marks in two cells side by side become one cell, and the row's later cells move left. A row
   that stops short of a whole gift can still vanish into a note. Write a ditto mark as 〃.
+
+**Where commas separate the cells, a row with more cells than the heading row is a problem,** even
+if the extra ones are empty. Quote the cell that has a comma, or remove the spare comma. Where tabs
+separate them, only text beyond the heading row's last cell is a problem.
+
+- It needlessly refuses a good row that only ends in a spare comma.
+- It misses an unquoted comma in a row that also stops short, since the row is then not too long.
+  An amount of 10,000 becomes ¥10, with 000 under the next heading. Under Note and Return, a row
+  that ends `Towels worth 2,500` records a return of ¥500. The preview shows those figures but may
+  find no problem, so put such a cell in quotes.
 
 A name finds its family as in the forms, counting those that earlier rows add. Failing that, spaces
 are ignored, and more than one match is a problem. Otherwise it's a new family without siblings, and
@@ -126,9 +135,6 @@ Its limits:
   that gift's form.
 - **Old returns are guessed.** With Return blank, a gift that would be owed but is over 365 days old
   comes in as needing no return, even if you never sent one.
-- **An unquoted 10,000 may be read as two cells** if its row also stops short, since the row is then
-  not too long. The amount becomes ¥10, and 000 goes under the next heading. The preview shows ¥10
-  but may find no problem, so write "10,000" in quotes, or 10000.
 - A row that's already there changes nothing, even if you've since filled in its return or its
   seats.
 - If you correct a gift's family, direction, occasion, date or amount, or rename its family, do so

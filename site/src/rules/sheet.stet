@@ -164,31 +164,25 @@ fn line_of(row: GridRow, headings: [Text], columns: [Column?], separator: csv.Se
     line.problems.push(Problem { column: column_name(headings, at), message })
   }
 
-  if stray_comma(cells, columns) is some(column) {
-    message =
-      "This row has more cells than there are headings. Put quotes around a cell that has a comma."
-    line.problems.push(Problem { column, message })
-  }
-
+  if overflow(cells, headings.size, separator) is some(problem) { line.problems.push(problem) }
   line
 }
 
-// Without quotes, 10,000 would come in as ¥10. Empty cells at a row's end are otherwise harmless.
-fn stray_comma(cells: [Text], columns: [Column?]) -> Text? {
-  if cells.size <= columns.size { return none }
-  for at, found in columns {
-    next = cells[at + 1]
-    is_thousands = next.size >= 3 and next.bytes[..3].all(it => it.is_digit())
-    if found is some(column) and column is (:amount | :return_gift) and is_thousands {
-      if cells[at].bytes.count(it => it.is_digit()) is 1..=3 { return column.label }
-    }
+// An unquoted comma moves the cells after it along, and the one that's pushed out may be empty. A
+// tab isn't typed into a cell, so spare ones are harmless.
+fn overflow(cells: [Text], width: Int, separator: csv.Separator) -> Problem? {
+  if cells.size <= width { return none }
+  (extra, remedy) = if separator == ',' {
+    (0, "Put quotes around a cell that has a comma, or remove the spare comma.")
+  } else {
+    filled = try cells[width..].find_where(cell => not cell.is_empty())
+    (filled, "Give this column a heading, or remove its text.")
   }
 
-  for at in columns.size..cells.size {
-    if is_filled(cells, at) { return column_name([], at) }
+  Problem {
+    column: column_name([], width + extra),
+    message: "This row has more cells than there are headings. {remedy}",
   }
-
-  none
 }
 
 fn is_filled(cells: [Text], at: Int) -> Bool { at < cells.size and not cells[at].is_empty() }

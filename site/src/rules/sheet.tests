@@ -46,9 +46,25 @@ test "a quote that isn't closed is a problem in its row and column" {
 }
 
 test "a comma without quotes never cuts an amount or a note short unnoticed" {
-  expect problems("{headings}\n1,,,,{each("10,000", "¥1,000,000", "5,000円")},") == [(2, "Amount")]
-  expect problems("{headings}\n1,,,,10000,Hana, our first") == [(2, "Column 7")]
-  expect problems("{headings}\n1,,,,{each("10000,2015 trip", "500,Hana")},,").is_empty()
+  ending = each(
+    "10,000,",
+    "¥1,000,000,",
+    "5,000円,",
+    "１０,０００,",
+    "10000,Hana, our first",
+    "10000,2015 trip,,",
+    "500,Hana,,",
+  )
+  expect problems("{headings}\n1,,,,{ending}") == [(2, "Column 7")]
+}
+
+test "a row may be as long as the heading row, blank headings included, or stop short" {
+  expect problems("{headings},,\n1,,,,10000,Hana,,\n2,,,,10000\n,,,,,,,,,,").is_empty()
+}
+
+test "with tabs, only text beyond the headings is a problem" {
+  list = "{headings}\n1,,,,10,000,,\n2,,,,10000,Hana,,Kobe".replace(",", "\t")
+  expect problems(list) == [(3, "Column 8")]
 }
 
 test "any cells that a spreadsheet writes are read back" (names: List<Text>) {
