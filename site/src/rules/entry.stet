@@ -68,6 +68,11 @@ pub fn Entry.save(self, edit book: Ledger, today: Date) {
     }
   }
 
+  // No gift goes to any family but the one that was named, whatever they're all called by now.
+  claim if @who.named is some(named) and (old book).families.has(named) {
+    every id, gift in book.gifts { gift.family == named or (old book).gifts.get(id) == gift }
+  }
+
   var changed = copy book
   gift = @gift_with(@who.find_or_add(edit changed), @who.relation_in(book), today)
   if @unchanged_id(book) is some(id) { changed.correct(id, gift) } else { changed.record(gift) }
