@@ -2,7 +2,7 @@
 import unicode
 import ./customs { Occasion, Party, Relation }
 import ./gifts { FamilyId, Name }
-import ./ledger { Ledger, Refusal }
+import ./ledger { Ledger, Refusal, name_key }
 import ./precedents { Question }
 
 pub data Who {
@@ -31,15 +31,14 @@ pub fn Who.set_name(edit self, book: Ledger, name: Str) {
 pub fn Who.family_in(self, book: Ledger) -> FamilyId? {
   claim if result is some(id) { book.families.has(id) }
 
-  book.family_named(@name) else still_in(book, @named)
+  still_in(book, @named) else book.family_named(@name)
 }
 
+// The name stays as it was typed, unless its family has been renamed.
 pub fn Who.name_in(self, book: Ledger) -> Text {
-  if book.family_named(@name) is none and still_in(book, @named) is some(renamed) {
-    return book.family(renamed).name
-  }
-
-  @name
+  id = @family_in(book) else return @name
+  now = book.family(id).name
+  if name_key(now) == name_key(@name) { @name } else { now }
 }
 
 pub fn Who.sibling_in(self, book: Ledger) -> FamilyId? { still_in(book, @sibling) }
