@@ -81,3 +81,10 @@ pub fn preview_list(tab: BrowserTab, list: Str) {
 
 // How many gifts are new, how many of them are owed a return, and how many are already there.
 pub fn preview_counts(tab: BrowserTab) -> List<Text> { tab.texts(css(".preview .stats dd")) }
+
+pub fn restore(tab: BrowserTab, file: Str) {
+  tab.click("Settings")
+  tab.add_file("backup.json", "application/json", file.bytes)
+  tab.type(css("input[type=file]"), "backup.json")
+  tab.click("Restore")
+}

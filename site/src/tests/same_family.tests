@@ -1,10 +1,12 @@
 // A question or a form stays with its family, whatever becomes of the names.
 import test_tabs { BrowserTab, css }
-import ./helpers { open_screen }
+import ./helpers { amount, backup_of, begin_gift, open_empty_ledger, open_screen, restore, totals }
 
 with test_tabs
 
+const whose = "Whose occasion is it?"
 const related = "How are they related to you?"
+const sibling = "Their brother or sister"
 
 fn add_friend(tab: BrowserTab, name: Str) {
   tab.click("Families")
@@ -41,4 +43,76 @@ test "a corrected gift stays with its renamed family, though a newcomer has the 
     == ["Return owed to Sota Mori (Kobe)", "¥5,000"]
   expect tab.is_visible("¥10,000 on Jan 2, 2027 · By post")
   expect exchanged(tab, "Sota Mori") == ["¥0", "¥0"]
+}
+
+fn question(tab: BrowserTab) -> List<Text> {
+  tab.click("Advice")
+  [tab.value(whose), tab.value(related), amount(tab)]
+}
+
+test "after Undo, neither the question nor its relation goes to the next family that's added" {
+  set_time_limit(120s)
+  tab = open_screen("families")
+  add_friend(tab, "Aoki")
+  tab.click("Advice")
+  tab.type(whose, "Aoki")
+  tab.type(related, "Son or daughter")
+  tab.click("Undo")
+  add_friend(tab, "Baba")
+  expect question(tab) == ["Aoki", "child", "¥150,000"]
+  tab.type(whose, "Baba")
+  expect question(tab) == ["Baba", "friend", "¥50,000"]
+}
+
+test "nor to a stranger in a backup, whether it's restored elsewhere or undone here" {
+  set_time_limit(120s)
+  (tab, other) = (open_screen("advice"), open_screen("advice"))
+  restore(other, backup_of([]))
+  expect question(tab)[0] == "Sota Mori"
+  other.click("Advice")
+  other.type(whose, "Chiba")
+  other.click("Undo")
+  expect question(other)[0] == "Chiba" and question(tab) == ["Sota Mori", "cousin", "¥70,000"]
+}
+
+test "a new gift, and its family's sibling, don't go to the next family after another tab's Undo" {
+  set_time_limit(120s)
+  (tab, other) = (open_screen("ledger"), open_screen("families"))
+  add_friend(other, "Aoki")
+  giver = each("Aoki", "Doi")
+  begin_gift(tab, giver, "Birth", "3000")
+  if giver == "Doi" { tab.type(sibling, "Aoki") }
+  other.click("Undo")
+  add_friend(other, "Baba")
+  tab.click("Save")
+  expect exchanged(tab, giver) == ["¥3,000", "¥0"] and exchanged(tab, "Baba") == ["¥0", "¥0"]
+  expect tab.texts(css(".kin")) == ["3 siblings", "2 siblings"]
+}
+
+test "nor is that family taken for the sibling in a family's form" {
+  set_time_limit(120s)
+  (tab, other) = (open_screen("families"), open_screen("families"))
+  add_friend(other, "Aoki")
+  tab.click("Edit Yuka Sato")
+  tab.type(sibling, "Aoki")
+  other.click("Undo")
+  add_friend(other, "Baba")
+  tab.click("Save")
+  expect tab.texts(css("dialog .alert")) == ["That family is no longer in the ledger."]
+}
+
+test "nor is its equal gift taken for the one that's being corrected" {
+  set_time_limit(120s)
+  tab = open_empty_ledger()
+  other = open_screen("ledger")
+  begin_gift(other, "Aoki", "Birth", "3000")
+  other.click("Save")
+  tab.click("Correct Aoki, Birth, 2027-03-01")
+  other.click("Undo")
+  begin_gift(other, "Baba", "Birth", "3000")
+  other.click("Save")
+  tab.click(each("Save", "Remove this gift"))
+  expect tab.texts(css("dialog .alert"))
+    == ["Another tab has changed this since you opened it. Cancel, and look again."]
+  expect totals(other)[0] == "1" and exchanged(other, "Baba") == ["¥3,000", "¥0"]
 }
