@@ -1,0 +1,77 @@
+// A question is kept while the ledger changes under it, in any order.
+
+// Each family has a relation of its own, by which the test knows it under any name or id.
+table Person | name: Str | relation: Relation {
+  aoki       | "Aoki"    | :friend
+  baba       | "Baba"    | :cousin
+  chiba      | "Chiba"   | :neighbor
+}
+
+table Spelling | name: Str {
+  aoki         | "Aoki"
+  baba         | "Baba"
+  kobe         | "Aoki (Kobe)"
+}
+
+// Going back to any earlier ledger stands for Undo, Redo and Restore.
+type Change = add(Person) | rename(Person, Spelling) | remove(Person) | go_back(u8)
+type Step = change(Change) | ask(Spelling) | call_a_child | name_sibling(Person)
+
+fn id_of(book: Ledger, person: Person) -> FamilyId? {
+  book.families.keys().first_where(id => book.family(id).relation == person.relation)
+}
+
+fn person_at(book: Ledger, id: FamilyId?) -> Person? {
+  relation = book.family(try id).relation
+  Person.all.first_where(it => it.relation == relation)
+}
+
+fn after(change: Change, versions: [Ledger]) -> Ledger {
+  var book = copy versions[versions.size - 1]
+  {
+    match change {
+      :add(person) => if id_of(book, person) is none {
+        _ = book.add_family(person.name, person.relation)
+      }
+      :rename(person, to) => if id_of(book, person) is some(id) {
+        book.edit_family(id, to.name, person.relation, none)
+      }
+      :remove(person) => if id_of(book, person) is some(id) { book.remove_family(id) }
+      :go_back(pick) => book = versions[pick % versions.size]
+    }
+  } catch :name_taken {}
+
+  book
+}
+
+test "a question, its relation and its sibling only ever go to a family that was named" (
+  steps: List<Step>,
+) {
+  var versions: List<Ledger> = [Ledger()], book = Ledger(), who = Who {}
+  var typed = "", asked: Person? = none, child: Person? = none, sibling: Person? = none
+  for step in steps {
+    match step {
+      :change(change) => {
+        book = after(change, versions)
+        versions.push(book)
+      }
+      :ask(spelling) => {
+        who.set_name(book, spelling.name)
+        (typed, asked) = (spelling.name, person_at(book, book.family_named(spelling.name)))
+      }
+      :call_a_child => {
+        who.choose(book, :child)
+        child = person_at(book, who.family_in(book))
+      }
+      :name_sibling(person) => {
+        who.sibling = id_of(book, person)
+        sibling = person
+      }
+    }
+
+    if person_at(book, who.sibling_in(book)) is some(person) { expect person == sibling }
+    person = person_at(book, who.family_in(book)) else continue
+    expect person == asked or who.name_in(book) == typed
+    expect who.relation_in(book) == person.relation or person == child
+  }
+}
