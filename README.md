@@ -26,6 +26,9 @@ The first visit has a sample household to try. "Start my own ledger" empties it.
 A name that's in the ledger brings that family's relation, unless you choose another for it. The
 question stays with the family if it's renamed.
 
+After Undo or Restore, a family is known by its place in the ledger and the name that it was added
+under. So the ledger and its backups keep that first name for a family that has been renamed.
+
 A wedding's question has a box, "Keep the notes odd", which other occasions hide and ignore. It
 stays as you left it while you change the question or visit other screens. It isn't saved, so a
 reload unticks it, and it's no step for Undo. You can still record whatever you really gave.

@@ -2,6 +2,7 @@
 import time { Date }
 import unicode
 import ./amounts { read_yen }
+import ./bookmarks { Bookmark, SeenGift }
 import ./customs { Occasion, Party, Relation }
 import ./form_dates { adds_no_far_date, checked_date, is_within_a_year }
 import ./gifts { Direction, FamilyId, Gift, GiftId, Reply }
@@ -10,7 +11,7 @@ import ./who { Who }
 
 pub data Entry {
   // This is the gift that's being corrected, if there is one, as it was when the form opened.
-  original: (GiftId, Gift)? = none,
+  original: SeenGift? = none,
   who: Who = Who {},
   direction: Direction = :received,
   occasion: Occasion = :wedding,
@@ -24,12 +25,11 @@ pub data Entry {
 
 pub fn Entry.of(book: Ledger, id: GiftId, gift: Gift) -> Entry {
   Entry {
-    original: (id, gift),
+    original: SeenGift.of(book, id, gift),
     who: Who {
-      name: book.family(gift.family).name,
-      named: gift.family,
+      ..Who.naming(book, gift.family),
       relation: gift.relation,
-      chosen_for: gift.family,
+      chosen_for: Bookmark.of(book, gift.family),
     },
     direction: gift.direction,
     occasion: gift.occasion,
@@ -60,7 +60,7 @@ pub fn Entry.save(self, edit book: Ledger, today: Date) {
 
   claim if succeeds {
     any id, gift in book.gifts {
-      (if @original is some((opened, _)) { id == opened } else { not (old book).gifts.has(id) })
+      (if @original is some(seen) { id == seen.id } else { not (old book).gifts.has(id) })
         and (gift.direction, gift.occasion) == (@direction, @occasion)
         and gift.date == @date
         and gift.amount == read_yen(@amount)
@@ -69,33 +69,31 @@ pub fn Entry.save(self, edit book: Ledger, today: Date) {
   }
 
   // No gift goes to any family but the one that was named, whatever they're all called by now.
-  claim if @who.named is some(named) and (old book).families.has(named) {
+  claim if @who.named?.find_in(old book) is some(named) {
     every id, gift in book.gifts { gift.family == named or (old book).gifts.get(id) == gift }
   }
 
   var changed = copy book
   gift = @gift_with(@who.find_or_add(edit changed), @who.relation_in(book), today)
-  if @unchanged_id(book) is some(id) { changed.correct(id, gift) } else { changed.record(gift) }
+  if @original is some(seen) {
+    changed.correct(seen.unchanged_id(book), gift)
+  } else {
+    changed.record(gift)
+  }
+
   book = changed
 }
 
 pub fn Entry.remove(self, edit book: Ledger) {
   claim every id, gift in (old book).gifts { book.gifts.get(id) == gift or @shows(id, gift) }
 
-  book.remove_gift(@unchanged_id(book) else fail Refusal.no_such_gift)
+  seen = @original else fail Refusal.no_such_gift
+  book.remove_gift(seen.unchanged_id(book))
 }
 
 // Whether the form was opened on this very gift. It doesn't show the return, so that may differ.
 pub spec fn Entry.shows(self, id: GiftId, gift: Gift) -> Bool {
-  @original is some((opened, seen)) and opened == id and gift == Gift { ..seen, reply: gift.reply }
-}
-
-// The original's id. It's refused if the form would undo what another tab has done to that gift.
-fn Entry.unchanged_id(self, book: Ledger) -> GiftId? {
-  (id, seen) = try @original
-  now = book.gifts.get(id) else fail Refusal.no_such_gift
-  if Gift { ..now, reply: seen.reply } != seen { fail Refusal.changed_elsewhere }
-  id
+  @original is some(seen) and seen.id == id and gift == Gift { ..seen.gift, reply: gift.reply }
 }
 
 fn Entry.gift_with(self, family: FamilyId, relation: Relation, today: Date) -> Gift {

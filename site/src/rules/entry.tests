@@ -54,7 +54,10 @@ test "a gift that is opened and saved again is as it was" {
 test "a new family joins the sibling that was named" {
   var book = Ledger()
   elder = book.add_family("Ichiro", :cousin)
-  Entry { ..filled(), who: Who { name: "Jiro", sibling: elder } }.save(edit book, today)
+  Entry { ..filled(), who: Who { name: "Jiro", sibling: Bookmark.of(book, elder) } }.save(
+    edit book,
+    today,
+  )
   expect book.siblings_of(elder).size == 2
 }
 

@@ -15,10 +15,13 @@ pub fn FamilyEntry.save(self, edit book: Ledger) {
   claim if succeeds and @original is some((id, seen)) { Who.of(old book, id) == seen }
 
   name = @who.checked_name()
-  if @unchanged_id(book) is some(id) {
-    book.edit_family(id, name, @who.relation, @who.sibling)
+  edited = @unchanged_id(book)
+  sibling = @who.sibling_in(book)
+  if sibling is none and @who.sibling is not none { fail Refusal.no_such_family }
+  if edited is some(id) {
+    book.edit_family(id, name, @who.relation, sibling)
   } else {
-    _ = book.add_family(name, @who.relation, sibling: @who.sibling)
+    _ = book.add_family(name, @who.relation, sibling: sibling)
   }
 }
 

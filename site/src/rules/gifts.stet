@@ -11,7 +11,15 @@ pub type SiblingGroup = distinct Int
 
 pub type Name = Text where not it.is_blank(), "Enter a name."
 
-pub data Family { name: Name, relation: Relation, siblings: SiblingGroup }
+pub data Family {
+  name: Name,
+  relation: Relation,
+  siblings: SiblingGroup,
+  // This is the name that it was added under, while it has another.
+  renamed_from: Name? = none,
+}
+
+pub fn Family.first_known_as(self) -> Name { @renamed_from else @name }
 
 pub table Direction | label: Str {
   received          | "Received"

@@ -1,5 +1,6 @@
 // A family as someone has named it in a form. It may not be in the ledger yet.
 import unicode
+import ./bookmarks { Bookmark }
 import ./customs { Occasion, Party, Relation }
 import ./gifts { FamilyId, Name }
 import ./ledger { Ledger, Refusal, name_key }
@@ -8,30 +9,35 @@ import ./precedents { Question }
 pub data Who {
   name: Text = "",
   // This is the family that had the name when it was typed, which may have been renamed since.
-  named: FamilyId? = none,
+  named: Bookmark? = none,
   relation: Relation = :friend,
   // A family in the ledger goes by its own relation, unless `relation` was chosen for that family.
-  chosen_for: FamilyId? = none,
+  chosen_for: Bookmark? = none,
   // This is any one of the family's brothers and sisters, and stands for them all.
-  sibling: FamilyId? = none,
+  sibling: Bookmark? = none,
 }
 
 pub fn Who.of(book: Ledger, id: FamilyId) -> Who? {
-  family = try book.families.get(id)
+  if not book.families.has(id) { return none }
   sibling = book.siblings_of(id).first_where(other => other != id)
-  Who { name: family.name, relation: family.relation, sibling }
+  Who { ..Who.naming(book, id), sibling: Bookmark.of(book, sibling) }
+}
+
+pub fn Who.naming(book: Ledger, id: FamilyId) -> Who {
+  family = book.family(id)
+  Who { name: family.name, named: Bookmark.of(book, id), relation: family.relation }
 }
 
 pub fn Who.is_blank(self) -> Bool { unicode.trim(@name).is_empty() }
 
 pub fn Who.set_name(edit self, book: Ledger, name: Str) {
-  (@name, @named) = (name, book.family_named(name))
+  (@name, @named) = (name, Bookmark.of(book, book.family_named(name)))
 }
 
 pub fn Who.family_in(self, book: Ledger) -> FamilyId? {
   claim if result is some(id) { book.families.has(id) }
 
-  still_in(book, @named) else book.family_named(@name)
+  @named?.find_in(book) else book.family_named(@name)
 }
 
 // The name stays as it was typed, unless its family has been renamed.
@@ -41,26 +47,26 @@ pub fn Who.name_in(self, book: Ledger) -> Text {
   if name_key(now) == name_key(@name) { @name } else { now }
 }
 
-pub fn Who.sibling_in(self, book: Ledger) -> FamilyId? { still_in(book, @sibling) }
+pub fn Who.sibling_in(self, book: Ledger) -> FamilyId? { @sibling?.find_in(book) }
 
-fn still_in(book: Ledger, family: FamilyId?) -> FamilyId? {
-  if family is some(id) and book.families.has(id) { id } else { none }
+pub fn Who.set_sibling(edit self, book: Ledger, sibling: FamilyId?) {
+  @sibling = Bookmark.of(book, sibling)
 }
 
 pub fn Who.relation_in(self, book: Ledger) -> Relation {
   id = @family_in(book) else return @relation
-  if id == @chosen_for { @relation } else { book.family(id).relation }
+  if id == @chosen_for?.find_in(book) { @relation } else { book.family(id).relation }
 }
 
 pub fn Who.choose(edit self, book: Ledger, relation: Relation) {
   claim @relation_in(book) == relation
 
-  (@relation, @chosen_for) = (relation, @family_in(book))
+  (@relation, @chosen_for) = (relation, Bookmark.of(book, @family_in(book)))
 }
 
 pub fn Who.question(self, book: Ledger, occasion: Occasion, party: Party) -> Question {
   family = @family_in(book)
-  siblings = if (family else @sibling) is some(id) { book.siblings_of(id) } else { [] }
+  siblings = if (family else @sibling_in(book)) is some(id) { book.siblings_of(id) } else { [] }
   Question { family, siblings, relation: @relation_in(book), occasion, party }
 }
 

@@ -64,7 +64,7 @@ test "a question, its relation and its sibling only ever go to a family that was
         child = person_at(book, who.family_in(book))
       }
       :name_sibling(person) => {
-        who.sibling = id_of(book, person)
+        who.set_sibling(book, id_of(book, person))
         sibling = person
       }
     }

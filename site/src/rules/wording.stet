@@ -71,8 +71,9 @@ pub fn unreadable(why: Unreadable) -> Text {
   match why {
     :empty => "There are no rows in that."
     :bad_quote_in_headings => "A quote among the headings isn't closed at its cell's end."
-    :joined_headings => "A heading has a line break and {sheet.separators_in_a_gift} or more commas "
-      + "or tabs, so a stray quote may have joined rows."
+    :joined_headings =>
+      "A heading has a line break and {sheet.separators_in_a_gift} or more commas "
+        + "or tabs, so a stray quote may have joined rows."
     :bad_headings(missing, repeated) => {
       var said = List<Text>()
       if not missing.is_empty() {

@@ -99,6 +99,9 @@ test "nor is that family taken for the sibling in a family's form" {
   add_friend(other, "Baba")
   tab.click("Save")
   expect tab.texts(css("dialog .alert")) == ["That family is no longer in the ledger."]
+  expect tab.value(sibling) == ""
+  tab.click("Save")
+  expect tab.count(css("dialog")) == 0 and tab.texts(css(".kin")) == ["3 siblings", "2 siblings"]
 }
 
 test "nor is its equal gift taken for the one that's being corrected" {
@@ -115,4 +118,17 @@ test "nor is its equal gift taken for the one that's being corrected" {
   expect tab.texts(css("dialog .alert"))
     == ["Another tab has changed this since you opened it. Cancel, and look again."]
   expect totals(other)[0] == "1" and exchanged(other, "Baba") == ["¥3,000", "¥0"]
+}
+
+test "the question knows its family in a backup from before or after a rename" {
+  set_time_limit(120s)
+  (tab, other) = (open_screen("advice"), open_screen("settings"))
+  other.click("Download a backup")
+  rename(other, "Sota Mori", "Souta Mori")
+  other.click("Settings")
+  other.click("Download a backup")
+  for at, name in ["Sota Mori", "Souta Mori"] {
+    restore(other, other.downloads()[at].text())
+    expect question(tab) == [name, "cousin", "¥70,000"] and tab.is_visible("Return owed to {name}")
+  }
 }

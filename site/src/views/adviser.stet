@@ -3,6 +3,7 @@ import router
 import ../household
 import ../rules/advice { Advice, Lean, advise }
 import ../rules/amounts { Yen, yen }
+import ../rules/bookmarks { Bookmark }
 import ../rules/customs { Occasion, Party }
 import ../rules/entry { Entry }
 import ../rules/etiquette
@@ -19,7 +20,7 @@ import ./returns_screen { OwedCard }
 var asked = if household.is_sample {
   Who {
     name: sample.bridegroom,
-    named: household.book.family_named(sample.bridegroom),
+    named: Bookmark.of(household.book, household.book.family_named(sample.bridegroom)),
     relation: :cousin,
   }
 } else {

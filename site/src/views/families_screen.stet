@@ -54,7 +54,7 @@ view FamilyRow(account: Account, on.edit) {
   live family = account.family
 
   fn prepare() {
-    adviser.ask_about(Who { name: @family.name, named: account.id, relation: @family.relation })
+    adviser.ask_about(Who.naming(household.book, account.id))
     router.push("?screen=advice")
   }
 
@@ -95,8 +95,17 @@ view FamilyForm(start: FamilyEntry, on.close) {
   var draft = start
   var problem: Text? = none
 
+  live sibling = @draft.who.sibling_in(household.book)
+
   fn save() {
-    household.save_family(@draft)
+    household.save_family(@draft) catch refusal {
+      @problem = refusal.message
+
+      // A sibling who has gone shows as nobody, and now that she's been told, that can be saved.
+      @draft.who.set_sibling(household.book, @sibling)
+      return
+    }
+
     on.close()
   }
 
@@ -108,7 +117,7 @@ view FamilyForm(start: FamilyEntry, on.close) {
   <FormDialog
     title={if start.original is none { "Add a family" } else { "Edit a family" }}
     problem={@problem}
-    on.submit={save() catch refusal { @problem = refusal.message }}
+    on.submit={save()}
     on.close={on.close()}
   >
     view fields() {
@@ -116,8 +125,8 @@ view FamilyForm(start: FamilyEntry, on.close) {
       <div class="pairs">
         <RelationField relation={@draft.who.relation} on.choose={@draft.who.relation = value}/>
         <SiblingField
-          sibling={@draft.who.sibling}
-          on.choose={@draft.who.sibling = value}
+          sibling={@sibling}
+          on.choose={@draft.who.set_sibling(household.book, value)}
           except={start.original?.0}
         />
       </div>

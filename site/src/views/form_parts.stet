@@ -48,7 +48,10 @@ pub view WhoFields(label: Str, edit who: Who) {
   if @known is some(id) {
     <SiblingNames id={id}/>
   } else if not household.book.families.is_empty() {
-    <SiblingField sibling={@who.sibling_in(household.book)} on.choose={@who.sibling = value}/>
+    <SiblingField
+      sibling={@who.sibling_in(household.book)}
+      on.choose={@who.set_sibling(household.book, value)}
+    />
   }
 }
 

@@ -1,0 +1,45 @@
+// How a question or an open form keeps hold of a family or a gift while the ledger changes. An id
+// won't do, since after Undo or Restore it can belong to another.
+import ./gifts { Family, FamilyId, Gift, GiftId, Name }
+import ./ledger { Ledger, Refusal }
+
+// A name won't do either, since another family can take it. The one that it was added under stays.
+pub data Bookmark { id: FamilyId, added_as: Name }
+
+pub fn Bookmark.of(book: Ledger, family: FamilyId?) -> Bookmark? {
+  id = try family
+  Bookmark { id, added_as: (try book.families.get(id)).first_known_as() }
+}
+
+pub fn Bookmark.find_in(self, book: Ledger) -> FamilyId? {
+  if Bookmark.of(book, @id) == self { @id } else { none }
+}
+
+// A gift and its family, as they were when a form opened.
+pub data SeenGift { id: GiftId, gift: Gift, family: Family }
+
+pub fn SeenGift.of(book: Ledger, id: GiftId, gift: Gift) -> SeenGift {
+  SeenGift { id, gift, family: book.family(gift.family) }
+}
+
+// Whether that's still this very gift. Its return may differ, and its family's name.
+pub spec fn SeenGift.is_unchanged_in(self, book: Ledger) -> Bool {
+  book.gifts.get(@id) is some(now)
+    and now == Gift { ..@gift, reply: now.reply }
+    and book.families.get(now.family) is some(family)
+    and family.first_known_as() == @family.first_known_as()
+}
+
+// It's refused if another tab has changed the gift, since the form doesn't show that.
+pub fn SeenGift.unchanged_id(self, book: Ledger) -> GiftId {
+  claim succeeds == @is_unchanged_in(book)
+  claim if succeeds { result == @id }
+
+  now = book.gifts.get(@id) else fail Refusal.no_such_gift
+  is_same_family = book.family(now.family).first_known_as() == @family.first_known_as()
+  if Gift { ..now, reply: @gift.reply } != @gift or not is_same_family {
+    fail Refusal.changed_elsewhere
+  }
+
+  @id
+}
