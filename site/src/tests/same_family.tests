@@ -132,3 +132,65 @@ test "the question knows its family in a backup from before or after a rename" {
     expect question(tab) == [name, "cousin", "¥70,000"] and tab.is_visible("Return owed to {name}")
   }
 }
+
+fn record_wedding_gift(tab: BrowserTab, from: Str) {
+  tab.click("Ledger")
+  begin_gift(tab, from, "Wedding", "50000")
+  tab.click("Save")
+}
+
+test "the question stays with a family that was added after it was asked, and then renamed" {
+  set_time_limit(120s)
+  tab = open_screen("advice")
+  keeper = if each(true, false) { tab } else { open_screen("ledger") }
+  tab.type(whose, "Aoky")
+  record_wedding_gift(keeper, "Aoky")
+  if keeper == tab { expect question(tab) == ["Aoky", "friend", "¥100,000"] }
+  rename(keeper, "Aoky", "Aoki")
+  expect question(tab) == ["Aoki", "friend", "¥100,000"]
+  expect tab.texts(css(".from-them .who")) == ["From Aoki"]
+}
+
+test "so does a form for a new gift" {
+  set_time_limit(120s)
+  (tab, other) = (open_screen("ledger"), open_screen("families"))
+  begin_gift(tab, "Aoky", "Birth", "3000")
+  add_friend(other, "Aoky")
+  rename(other, "Aoky", "Aoki")
+  add_friend(other, "Aoky")
+  tab.click("Save")
+  expect exchanged(tab, "Aoki") == ["¥3,000", "¥0"] and exchanged(tab, "Aoky") == ["¥0", "¥0"]
+}
+
+test "a newcomer with a renamed family's old name is asked about only once that's typed" {
+  set_time_limit(120s)
+  tab = open_screen("families")
+  rename(tab, "Sota Mori", "Sota Mori (Kobe)")
+  add_friend(tab, "Sota Mori")
+  expect question(tab) == ["Sota Mori (Kobe)", "cousin", "¥70,000"]
+  tab.type(whose, "Sota Mori")
+  expect question(tab) == ["Sota Mori", "friend", "¥50,000"]
+
+  // Undo takes the newcomer away and gives the name back, and Redo does the opposite.
+  for button in ["Undo", "Undo", "Redo", "Redo"] {
+    tab.click(button)
+    expect tab.value(whose) == "Sota Mori" and tab.count(css(".owed")) == 0
+  }
+
+  expect question(tab) == ["Sota Mori", "friend", "¥50,000"]
+}
+
+test "a question whose family is removed keeps its last name, and finds it if it's added again" {
+  set_time_limit(120s)
+  tab = open_screen("families")
+  add_friend(tab, "Aoki")
+  tab.click("Prepare an envelope for Aoki")
+  rename(tab, "Aoki", "Aoki (Kobe)")
+  record_wedding_gift(tab, "Aoki")
+  tab.click("Families")
+  tab.click("Edit Aoki (Kobe)")
+  tab.click("Remove this family")
+  expect question(tab)[0] == "Aoki (Kobe)" and tab.count(css(".from-them .who")) == 0
+  record_wedding_gift(tab, "Aoki (Kobe)")
+  expect question(tab) == ["Aoki (Kobe)", "friend", "¥100,000"]
+}
