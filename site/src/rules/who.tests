@@ -75,3 +75,39 @@ test "a question, its relation and its sibling only ever go to a family that was
     expect who.relation_in(book) == person.relation or person == child
   }
 }
+
+test "no change to the ledger takes a question from its family, or gives it to one beside it" (
+  steps: List<Step>,
+) {
+  var versions: List<Ledger> = [Ledger()], book = Ledger(), who = Who {}
+  var has_had_a_family = false
+  for step in steps {
+    if step is :ask(spelling) {
+      who.set_name(book, spelling.name)
+      expect who.family_in(book) == book.family_named(spelling.name)
+      has_had_a_family = false
+    }
+
+    :change(change) = step else continue
+    before = copy book
+    (was, shown) = (who.family_in(before), who.name_in(before))
+    if was is not none { has_had_a_family = true }
+    book = after(change, versions)
+    versions.push(book)
+
+    if was is some(id) and is_in_both(id, before, book) {
+      expect who.family_in(book) == id and who.name_in(book) == book.family(id).name
+    } else if who.family_in(book) is some(id) {
+      expect not has_had_a_family or not is_in_both(id, before, book)
+    } else {
+      expect who.name_in(book) == shown
+      if book.family_named(shown) is some(id) {
+        expect has_had_a_family and is_in_both(id, before, book)
+      }
+    }
+  }
+}
+
+fn is_in_both(id: FamilyId, before: Ledger, book: Ledger) -> Bool {
+  before.families.get(id) is some(family) and book.families.get(id)?.relation == family.relation
+}
