@@ -23,8 +23,13 @@ The first visit has a sample household to try. "Start my own ledger" empties it.
 - **Families** says who is whose brother or sister.
 - **Settings** has your numbers to avoid, the going rates, and backups.
 
-A name that's in the ledger brings that family's relation, unless you choose another for it. The
-question stays with the family if it's renamed.
+A name that's in the ledger brings that family's relation, unless you choose another for it.
+
+The question and a gift's form stay with their family if it's renamed, in any tab, even if another
+then takes its old name. A name that isn't in the ledger yet goes to the first family to have it. If
+their family is removed, or goes with Undo or Restore, they keep its last name, and take up a family
+that then comes into the ledger under that name. One that was there already, and only takes over the
+name, has to be typed or picked. Until then a gift is refused, since another family has that name.
 
 After Undo or Restore, a family is known by its place in the ledger and the name that it was added
 under. So the ledger and its backups keep that first name for a family that has been renamed.

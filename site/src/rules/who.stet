@@ -8,7 +8,7 @@ import ./precedents { Question }
 
 pub data Who {
   name: Text = "",
-  // This is the family that had the name when it was typed, which may have been renamed since.
+  // This is the family that the name has stood for since it was typed, even if that has gone.
   named: Bookmark? = none,
   relation: Relation = :friend,
   // A family in the ledger goes by its own relation, unless `relation` was chosen for that family.
@@ -36,8 +36,26 @@ pub fn Who.set_name(edit self, book: Ledger, name: Str) {
 
 pub fn Who.family_in(self, book: Ledger) -> FamilyId? {
   claim if result is some(id) { book.families.has(id) }
+  claim if @named is some(named) and result is not none { Bookmark.of(book, result) == named }
 
-  @named?.find_in(book) else book.family_named(@name)
+  if @named is some(named) { named.find_in(book) } else { book.family_named(@name) }
+}
+
+// Call this when the ledger changes, so that a family is held on to from when it has the name.
+pub fn Who.follow(edit self, before: Ledger, book: Ledger) {
+  claim if (old self).family_in(book) is some(id) { @named == Bookmark.of(book, id) }
+
+  // Once it has had a family, it never passes to another that was already in the ledger.
+  claim if (old @named) is some(held) and @named is some(now) and now != held {
+    held.find_in(book) is none and now.find_in(before) is none
+  }
+
+  @name = @name_in(book)
+  if @family_in(book) is some(id) {
+    @named = Bookmark.of(book, id)
+  } else if Bookmark.of(book, book.family_named(@name)) is some(namesake) {
+    if namesake.find_in(before) is none { @named = namesake }
+  }
 }
 
 // The name stays as it was typed, unless its family has been renamed.

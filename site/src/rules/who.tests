@@ -48,16 +48,19 @@ test "a question, its relation and its sibling only ever go to a family that was
   steps: List<Step>,
 ) {
   var versions: List<Ledger> = [Ledger()], book = Ledger(), who = Who {}
-  var typed = "", asked: Person? = none, child: Person? = none, sibling: Person? = none
+  var asked: Person? = none, child: Person? = none, sibling: Person? = none
   for step in steps {
     match step {
       :change(change) => {
+        shown = who.name_in(book)
         book = after(change, versions)
+        who.follow(versions[versions.size - 1], book)
         versions.push(book)
+        if who.name_in(book) == shown { asked = person_at(book, who.family_in(book)) else asked }
       }
       :ask(spelling) => {
         who.set_name(book, spelling.name)
-        (typed, asked) = (spelling.name, person_at(book, book.family_named(spelling.name)))
+        asked = person_at(book, book.family_named(spelling.name))
       }
       :call_a_child => {
         who.choose(book, :child)
@@ -71,7 +74,7 @@ test "a question, its relation and its sibling only ever go to a family that was
 
     if person_at(book, who.sibling_in(book)) is some(person) { expect person == sibling }
     person = person_at(book, who.family_in(book)) else continue
-    expect person == asked or who.name_in(book) == typed
+    expect person == asked
     expect who.relation_in(book) == person.relation or person == child
   }
 }
@@ -93,6 +96,7 @@ test "no change to the ledger takes a question from its family, or gives it to o
     (was, shown) = (who.family_in(before), who.name_in(before))
     if was is not none { has_had_a_family = true }
     book = after(change, versions)
+    who.follow(before, book)
     versions.push(book)
 
     if was is some(id) and is_in_both(id, before, book) {

@@ -27,6 +27,15 @@ var asked = if household.is_sample {
   Who {}
 }
 
+var followed = household.book
+
+task follow_the_family {
+  restart on household.book.families
+
+  @asked.follow(@followed, household.book)
+  @followed = household.book
+}
+
 var occasion = Occasion.wedding
 var guests = Party { adults: 2 }
 var lean = Lean.halfway

@@ -7,9 +7,17 @@ import ./form_parts { AmountField, DateField, FormDialog, PartyFields, WhoFields
 
 pub view GiftForm(start: Entry, on.close, on.saved) {
   var draft = start
+  var followed = household.book
   var problem: Text? = none
 
   live is_received = @draft.direction == :received
+
+  task follow_the_family {
+    restart on household.book.families
+
+    @draft.who.follow(@followed, household.book)
+    @followed = household.book
+  }
 
   fn save() {
     household.save_gift(@draft) catch refusal {
