@@ -1,5 +1,5 @@
 // What's typed into a form isn't lost unasked, and doesn't undo anything else.
-import test_tabs { css, open_tab }
+import test_tabs { css, open_tab, wait }
 import ./helpers { begin_gift, open_ledger_of, open_screen, totals }
 
 with test_tabs
@@ -66,6 +66,17 @@ test "nor does a family's" {
   first.click(each("Save", "Remove this family"))
   expect second.is_visible("Edit Emi Mori")
   expect first.texts(css("dialog .alert")) == [changed_elsewhere]
+}
+
+test "a form on the untouched sample can be saved after midnight" {
+  set_time_limit(120s)
+  (screen, opener) =
+    each(("ledger", "Correct Sota Mori, Funeral, 2027-01-02"), ("returns", "Settle with Sota Mori"))
+  tab = open_screen(screen)
+  tab.click(opener)
+  wait(24h)
+  tab.click("Save")
+  expect tab.texts(css("dialog .alert")) == [] and not tab.is_disabled("Undo")
 }
 
 test "a gift's amount and a return's can be in 万 and 千" {
