@@ -1,4 +1,4 @@
-import test_tabs { BrowserTab, css, open_tab }
+import test_tabs { BrowserTab, css, open_tab, wait }
 import ./helpers { amount, begin_gift, open_screen, totals }
 
 with test_tabs
@@ -32,6 +32,16 @@ test "a backup brings back an erased ledger" {
   tab.click("Restore")
   tab.click("Ledger")
   expect totals(tab) == ["18", "¥410,000", "¥185,000"] and tab.texts(css(".count")) == ["3"]
+}
+
+test "time alone changes nothing in the ledger, whether or not it has ever been saved" {
+  set_time_limit(120s)
+  tab = open_screen("settings")
+  if each(false, true) { tab.click("Stop avoiding 6") }
+  tab.click("Download a backup")
+  wait(24h)
+  tab.click("Download a backup")
+  expect tab.downloads()[1].text() == tab.downloads()[0].text()
 }
 
 test "a backup can be the first thing opened on another device" {
