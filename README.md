@@ -13,7 +13,8 @@ It's written in Stet, whose pages are experimental and have been tried mostly in
 
 ## Using it
 
-The first visit has a sample household to try. "Start my own ledger" empties it.
+The first visit has a sample household to try, whose dates count back from the day that the page was
+opened. "Start my own ledger" empties it.
 
 - **Advice** asks whose occasion it is, how they're related and who will attend. It shows the
   amount, the notes to use, and the envelope as it should be tied and inscribed.

@@ -32,6 +32,9 @@ var last_done = ""
 
 pub var today = current_date()
 
+// The sample's dates don't follow `today`, or its gifts would change under an open form.
+var opened_on = current_date()
+
 const storage_key = "envelope-ledger"
 
 // The area is the one that outlasts a browser's crash.
@@ -39,7 +42,7 @@ const storage_area: page.StorageArea = :unsent
 
 live store = storage.slot(
   storage_key,
-  Saved { book: sample.household(@today), is_sample: true },
+  Saved { book: sample.household(@opened_on), is_sample: true },
   area: storage_area,
   on.outside_change: @history.clear(),
 )
