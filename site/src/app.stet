@@ -6,6 +6,7 @@ import widgets/dialog
 import widgets/toasts
 import widgets/tooltips
 import ./household
+import ./rules/bookmarks { SeenGift }
 import ./rules/entry { Entry }
 import ./rules/form_dates { checked_date }
 import ./rules/gift_list
@@ -34,6 +35,15 @@ claim before Ledger.settle(_, _, reply) {
   if reply is :returned(sent) {
     any checked_date(_, _) returned date { date == sent.date }
   }
+}
+
+// A return is recorded, waived or taken back only for a gift that's still as its dialog showed it.
+claim before Ledger.settle(_, id, _) {
+  any SeenGift.unchanged_id(_, _) returned checked { checked == id }
+}
+
+claim before Ledger.reopen(_, id) {
+  any SeenGift.unchanged_id(_, _) returned checked { checked == id }
 }
 
 const config = site.Config { base: "./" }
