@@ -57,8 +57,10 @@ can be taken back. Until then the date counts as it's written, and a gift that's
 other correction.
 
 Undo takes back your last 50 changes, until you reload or another tab saves. A form for a gift or a
-family is refused if another tab has changed that one since it opened. Back and a reload ask before
-they lose what's typed in a form, but Cancel and Escape don't.
+family is refused if another tab has changed that one since it opened. A return's dialog goes on
+showing its gift as it was, and if another tab has changed or removed that gift, it refuses Save,
+"No return is needed" and "Take it back". A new name for the family is no change to the gift. Back
+and a reload ask before they lose what's typed in a form, but Cancel and Escape don't.
 
 If the browser won't save a change, the page says so, keeps it on the screen and in a backup, and
 asks at each link and reload. The next save includes it, unless another tab has saved meanwhile.

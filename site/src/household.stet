@@ -8,10 +8,10 @@ import time { Date }
 import extra/undo
 import widgets/toasts
 import ./rules/amounts { Yen }
+import ./rules/bookmarks { SeenGift }
 import ./rules/entry { Entry }
 import ./rules/family_entry { FamilyEntry }
 import ./rules/gift_list
-import ./rules/gifts { GiftId }
 import ./rules/ledger { Ledger, Refusal }
 import ./rules/return_entry { ReturnEntry }
 import ./rules/returns
@@ -79,9 +79,13 @@ pub fn record_return(filled: ReturnEntry) {
   change("Recorded a return gift", it => filled.save(edit it, saved_on))
 }
 
-pub fn waive_return(id: GiftId) { change("Waived a return gift", it => it.settle(id, :waived)) }
+pub fn waive_return(seen: SeenGift) {
+  change("Waived a return gift", it => it.settle(seen.unchanged_id(it), :waived))
+}
 
-pub fn reopen(id: GiftId) { change("Took back a return", it => it.reopen(id)) }
+pub fn reopen(seen: SeenGift) {
+  change("Took back a return", it => it.reopen(seen.unchanged_id(it)))
+}
 
 pub fn save_family(filled: FamilyEntry) {
   change(

@@ -43,3 +43,12 @@ pub fn SeenGift.unchanged_id(self, book: Ledger) -> GiftId {
 
   @id
 }
+
+// Takes in a new return or a new name, unless the gift itself has changed.
+pub fn SeenGift.follow(edit self, book: Ledger) {
+  claim @id == old @id and @gift == Gift { ..old @gift, reply: @gift.reply }
+  claim @family.first_known_as() == (old @family).first_known_as()
+
+  id = @unchanged_id(book) catch _ { return }
+  if book.gifts.get(id) is some(now) { self = SeenGift.of(book, id, now) }
+}

@@ -2,11 +2,12 @@
 import time { Date }
 import unicode
 import ./amounts { read_yen }
+import ./bookmarks { SeenGift }
 import ./form_dates { adds_no_far_date, checked_date, is_within_a_year }
-import ./gifts { GiftId, ReturnGift }
+import ./gifts { ReturnGift }
 import ./ledger { Ledger, Refusal }
 
-pub data ReturnEntry { answers: GiftId, date: Date?, cost: Text, item: Text = "" }
+pub data ReturnEntry { answers: SeenGift, date: Date?, cost: Text, item: Text = "" }
 
 pub fn ReturnEntry.save(self, edit book: Ledger, today: Date) {
   claim adds_no_far_date(old book, book, today)
@@ -15,20 +16,22 @@ pub fn ReturnEntry.save(self, edit book: Ledger, today: Date) {
     == (read_yen(@cost) is not none
       and @date is some(date)
       and is_within_a_year(date, today)
-      and (old book).gifts.get(@answers) is some(gift)
+      and @answers.is_unchanged_in(old book)
+      and (old book).gifts.get(@answers.id) is some(gift)
       and gift.reply is :open
       and date >= gift.date)
   claim if succeeds {
-    book.gifts.get(@answers)?.reply is some(:returned(sent))
+    book.gifts.get(@answers.id)?.reply is some(:returned(sent))
       and sent.date == @date
       and sent.amount == read_yen(@cost)
   }
 
+  id = @answers.unchanged_id(book)
   sent = ReturnGift {
     amount: read_yen(@cost) else fail Refusal.bad_amount,
     date: checked_date(@date, today),
     item: unicode.trim(@item),
   }
 
-  book.settle(@answers, :returned(sent))
+  book.settle(id, :returned(sent))
 }

@@ -14,7 +14,7 @@ import ./envelope { Envelope }
 import ./evidence { Precedents }
 import ./form_parts { OccasionIcon, PartyFields, WhoFields }
 import ./gift_form { GiftForm }
-import ./returns_screen { OwedCard }
+import ./returns_screen { OwedCards }
 
 // The question is kept here, so that it's still there after a look at another screen.
 var asked = if household.is_sample {
@@ -62,7 +62,7 @@ pub view Adviser() {
         <Envelope occasion={@occasion} amount={@answer.amount}/>
         <div class="verdict-words"><Amount/></div>
       </section>
-      for owed in household.owed if owed.gift.family == @question.family { <OwedCard owed={owed}/> }
+      <OwedCards debts={household.owed.filter(it => it.gift.family == @question.family)}/>
       <Precedents answer={@answer} question={@question} lean={edit @lean}/>
     </div>
   </div>

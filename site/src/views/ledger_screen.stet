@@ -5,6 +5,7 @@ import time { Date }
 import extra/data_table { DataTable, column }
 import ../household
 import ../rules/amounts { yen }
+import ../rules/bookmarks { SeenGift }
 import ../rules/customs { Occasion }
 import ../rules/entry { Entry }
 import ../rules/gifts { Direction, GiftId }
@@ -45,7 +46,7 @@ live rows = household.book.gifts.map((id, gift) => Row {
 
 pub view LedgerScreen() {
   var editing: Entry? = none
-  var settling: GiftId? = none
+  var settling: SeenGift? = none
   var is_bringing_in = false
 
   live columns = [
@@ -98,7 +99,7 @@ pub view LedgerScreen() {
             "reply" => <button
               class="link reply"
               class.muted={not gift.is_owed()}
-              on.click={@settling = GiftId(row.id)}
+              on.click={@settling = SeenGift.of(household.book, GiftId(row.id), gift)}
             >
               {row.reply}
             </button>
@@ -114,7 +115,9 @@ pub view LedgerScreen() {
         }
       </DataTable>
     </div>
-    if @settling is some(id) { <ReturnDialog id={id} on.close={@settling = none}/> }
+    if @settling is some(seen) {
+      <ReturnDialog opened={seen} on.close={@settling = none}/>
+    }
     if @is_bringing_in { <ListForm on.close={@is_bringing_in = false}/> }
     if @editing is some(start) {
       <GiftForm start={start} on.close={@editing = none} on.saved={@editing = none}/>

@@ -4,25 +4,33 @@ import time { Date }
 import widgets/dialog
 import ../household
 import ../rules/amounts { yen }
-import ../rules/gifts { Gift, GiftId }
+import ../rules/bookmarks { SeenGift }
 import ../rules/return_entry { ReturnEntry }
 import ../rules/returns
 import ./form_parts { AmountField, DateField, FormDialog }
 
-pub view ReturnDialog(id: GiftId, on.close) {
-  gift = household.book.gifts.get(id) else return
+// It goes on showing the gift as it was opened, whatever another tab does to that.
+pub view ReturnDialog(opened: SeenGift, on.close, closes_once_settled: Bool = false) {
+  var seen = opened
 
-  if gift.reply is :open {
-    <ReturnForm id={id} gift={gift} on.close={on.close()}/>
+  task follow_the_return {
+    restart on household.book
+
+    @seen.follow(household.book)
+    if closes_once_settled and @seen.gift.reply is not :open { on.close() }
+  }
+
+  if @seen.gift.reply is :open {
+    <ReturnForm seen={@seen} on.close={on.close()}/>
   } else {
-    <Settled id={id} gift={gift} on.close={on.close()}/>
+    <Settled seen={@seen} on.close={on.close()}/>
   }
 }
 
-view ReturnForm(id: GiftId, gift: Gift, on.close) {
-  var date: Date? = if gift.date > household.today { gift.date } else { household.today }
-  var cost = if gift.is_owed() {
-    returns.suggest(household.book, gift).amount?.with_commas() else ""
+view ReturnForm(seen: SeenGift, on.close) {
+  var date: Date? = if seen.gift.date > household.today { seen.gift.date } else { household.today }
+  var cost = if seen.gift.is_owed() {
+    returns.suggest(household.book, seen.gift).amount?.with_commas() else ""
   } else {
     ""
   }
@@ -31,23 +39,23 @@ view ReturnForm(id: GiftId, gift: Gift, on.close) {
   var problem: Text? = none
 
   fn record() {
-    household.record_return(ReturnEntry { answers: id, date: @date, cost: @cost, item: @item })
+    household.record_return(ReturnEntry { answers: seen, date: @date, cost: @cost, item: @item })
     on.close()
   }
 
   fn waive() {
-    household.waive_return(id)
+    household.waive_return(seen)
     on.close()
   }
 
   <FormDialog
-    title={if gift.direction == :received { "Your return gift" } else { "Their return gift" }}
+    title={if seen.gift.direction == :received { "Your return gift" } else { "Their return gift" }}
     problem={@problem}
     on.submit={record() catch refusal { @problem = refusal.message }}
     on.close={on.close()}
   >
     view fields() {
-      <Answers gift={gift}/>
+      <Answers seen={seen}/>
       <div class="pairs">
         <AmountField label="Its value" text={edit @cost}/>
         <DateField date={edit @date} problem={edit @problem}/>
@@ -55,7 +63,7 @@ view ReturnForm(id: GiftId, gift: Gift, on.close) {
       <label>"What was it?" <input value={edit @item}/></label>
     }
     view buttons() {
-      if gift.is_owed() {
+      if seen.gift.is_owed() {
         <button
           type="button"
           class="ghost"
@@ -68,11 +76,11 @@ view ReturnForm(id: GiftId, gift: Gift, on.close) {
   </FormDialog>
 }
 
-view Settled(id: GiftId, gift: Gift, on.close) {
+view Settled(seen: SeenGift, on.close) {
   var problem: Text? = none
 
   fn reopen() {
-    household.reopen(id) catch refusal {
+    household.reopen(seen) catch refusal {
       @problem = refusal.message
       return
     }
@@ -83,9 +91,9 @@ view Settled(id: GiftId, gift: Gift, on.close) {
   <dialog.Dialog aria-label="Settled" on.close={on.close()}>
     <form on.submit={on.close()}>
       <h2>"Settled"</h2>
-      <Answers gift={gift}/>
+      <Answers seen={seen}/>
       <p class="settled">
-        if gift.reply is :returned(sent) {
+        if seen.gift.reply is :returned(sent) {
           "{if sent.item.is_empty() { "A return gift" } else { sent.item }}, worth {yen(sent.amount)}, on {locale.date(sent.date)}."
         } else {
           "No return is outstanding."
@@ -100,11 +108,12 @@ view Settled(id: GiftId, gift: Gift, on.close) {
   </dialog.Dialog>
 }
 
-view Answers(gift: Gift) {
-  live way = if gift.direction == :received { "from" } else { "to" }
+view Answers(seen: SeenGift) {
+  gift = seen.gift
+  way = if gift.direction == :received { "from" } else { "to" }
 
   <p class="hint">
-    "For {yen(gift.amount)} {@way} {household.book.family(gift.family).name} "
+    "For {yen(gift.amount)} {way} {seen.family.name} "
     "({gift.occasion.label}, {locale.date(gift.date)})"
   </p>
 }

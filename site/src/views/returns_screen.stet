@@ -4,6 +4,7 @@ import locale
 import time
 import ../household
 import ../rules/amounts { yen }
+import ../rules/bookmarks { SeenGift }
 import ../rules/etiquette
 import ../rules/returns { Owed }
 import ../rules/wording
@@ -33,7 +34,7 @@ pub view ReturnsScreen() {
         <p>"You owe nobody a return gift."</p>
       </div>
     }
-    for owed in household.owed { <OwedCard owed={owed}/> }
+    <OwedCards debts={household.owed}/>
     <p class="hint">
       "Guests at a meal get their return at the table, and a gift for starting school or coming of "
       "age needs only thanks. When someone sends you a return, note it beside your gift in the "
@@ -42,9 +43,19 @@ pub view ReturnsScreen() {
   </div>
 }
 
-pub view OwedCard(owed: Owed) {
-  var is_settling = false
+// The form is outside the cards, since another tab's correction can take its card away.
+pub view OwedCards(debts: [Owed]) {
+  var settling: SeenGift? = none
 
+  for owed in debts {
+    <OwedCard owed={owed} on.settle={@settling = SeenGift.of(household.book, owed.id, owed.gift)}/>
+  }
+  if @settling is some(seen) {
+    <ReturnDialog opened={seen} closes_once_settled={true} on.close={@settling = none}/>
+  }
+}
+
+view OwedCard(owed: Owed, on.settle) {
   live gift = owed.gift
   live name = household.book.family(@gift.family).name
   live days_left = time.days_between(household.today, owed.due)
@@ -72,9 +83,6 @@ pub view OwedCard(owed: Owed) {
         <p class="basis">"No amount below their gift is one that you allow. Send your thanks."</p>
       }
     </div>
-    <button aria-label="Settle with {@name}" on.click={@is_settling = true}>"Settle"</button>
-    if @is_settling {
-      <ReturnDialog id={owed.id} on.close={@is_settling = false}/>
-    }
+    <button aria-label="Settle with {@name}" on.click={on.settle()}>"Settle"</button>
   </article>
 }
