@@ -62,6 +62,8 @@ showing its gift as it was, and if another tab has changed or removed that gift,
 "No return is needed" and "Take it back". A new name for the family is no change to the gift. Back
 and a reload ask before they lose what's typed in a form, but Cancel and Escape don't.
 
+While a dialog is open, only the newest message shows, in a strip below it.
+
 If the browser won't save a change, the page says so, keeps it on the screen and in a backup, and
 asks at each link and reload. The next save includes it, unless another tab has saved meanwhile.
 Then this tab saves nothing more until it's reloaded, so as not to erase that tab's work.

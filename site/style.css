@@ -37,8 +37,16 @@ p { margin: 0 }
 .pairs { display: grid; grid-template-columns: repeat(auto-fit, minmax(12rem, 1fr)); gap: 1rem; align-items: start }
 .hint { color: var(--muted-foreground); font-size: .875rem }
 
-/* A toast would cover the buttons of a dialog that fills the window. */
-.wide-form .toasts { --toasts-inset: auto 1rem 6rem auto }
+/* A dialog leaves a strip at the window's foot, and while it's open the newest message keeps to that.
+   The strip is there even when it's empty, so that no button moves as a message goes. */
+@media screen {
+  dialog:modal { inset-block-end: 3.5rem; max-height: calc(100dvh - 5.5rem) }
+}
+
+dialog .toasts { --toasts-inset: auto 1rem .25rem auto }
+dialog #notices { inset-block-end: .25rem }
+dialog .toast ~ .toast { display: none }
+dialog .toast, dialog #notices > * { max-height: 4rem; padding-block: .35rem; overflow-y: auto; font-size: .75rem }
 
 /* On a tablet, the bar has room for the screens but not for the page's name too. */
 @media (48rem < width < 64rem) {
