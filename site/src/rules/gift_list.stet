@@ -37,6 +37,10 @@ pub fn Preview.of(book: Ledger, list: Sheet, today: Date) -> Preview {
       and every line in list.lines { mark_written(line, result.book.families) is not none }
   }
 
+  claim if succeeds and not result.is_blocked() {
+    every line in list.lines { line.problems.is_empty() }
+  }
+
   // Of each kind of envelope, it adds just as many as the ledger lacks.
   claim if succeeds and not result.is_blocked() {
     every wanted: Mark {
@@ -83,7 +87,12 @@ pub fn bring_in(edit book: Ledger, list: Sheet, today: Date) {
   // It comes in whole or not at all.
   claim if fails { identical(book, old book) } else { has_every_row(book, list) }
 
-  // So a second time, on whatever day, it adds nothing.
+  // A row that may have been cut wrongly stops it.
+  claim if succeeds {
+    every line in list.lines { line.problems.is_empty() }
+  }
+
+  // A second time, on whatever day, it adds nothing.
   claim if has_every_row(old book, list) { identical(book, old book) }
 
   // A gift is only ever added for a row that the ledger's own don't account for.
@@ -107,6 +116,7 @@ pub fn bring_in(edit book: Ledger, list: Sheet, today: Date) {
   var changed = copy preview.book
   record_new(edit changed, preview.verdicts)
   prove identical(changed.families, preview.book.families)
+  prove every line in list.lines { mark_written(line, changed.families) is not none }
   prove every wanted: Mark {
     rows_with(wanted, list, changed.families) <= gifts_with(wanted, changed)
   }
