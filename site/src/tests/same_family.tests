@@ -144,9 +144,11 @@ test "the question stays with a family that was added after it was asked, and th
   tab = open_screen("advice")
   keeper = if each(true, false) { tab } else { open_screen("ledger") }
   tab.type(whose, "Aoky")
+  if keeper != tab { tab.hide() }
   record_wedding_gift(keeper, "Aoky")
   if keeper == tab { expect question(tab) == ["Aoky", "friend", "¥100,000"] }
   rename(keeper, "Aoky", "Aoki")
+  tab.show()
   expect question(tab) == ["Aoki", "friend", "¥100,000"]
   expect tab.texts(css(".from-them .who")) == ["From Aoki"]
 }
