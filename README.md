@@ -14,7 +14,8 @@ It's written in Stet, whose pages are experimental and have been tried mostly in
 ## Using it
 
 The first visit has a sample household to try, whose dates count back from the day that the page was
-opened. "Start my own ledger" empties it.
+opened. "Start my own ledger" empties it. "Empty it" doesn't ask again if another tab has saved
+since its question opened, so it erases that work too, which Undo brings back.
 
 - **Advice** asks whose occasion it is, how they're related and who will attend. It shows the
   amount, the notes to use, and the envelope as it should be tied and inscribed.
@@ -24,7 +25,8 @@ opened. "Start my own ledger" empties it.
 - **Families** says who is whose brother or sister.
 - **Settings** has your numbers to avoid, the going rates, and backups.
 
-A name that's in the ledger brings that family's relation, unless you choose another for it.
+A name that's in the ledger brings that family's relation, unless you choose another for it. In the
+forms and the question, a name without its space is another family, so 山田太郎 isn't 山田 太郎.
 
 The question and a gift's form stay with their family if it's renamed, in any tab, even if another
 then takes its old name. A name that isn't in the ledger yet goes to the first family to have it. If
@@ -33,7 +35,8 @@ that then comes into the ledger under that name. One that was there already, and
 name, has to be typed or picked. Until then a gift is refused, since another family has that name.
 
 After Undo or Restore, a family is known by its place in the ledger and the name that it was added
-under. So the ledger and its backups keep that first name for a family that has been renamed.
+under, so two that share both are taken for one. The ledger and its backups keep that first name for
+a family that has been renamed.
 
 A wedding's question has a box, "Keep the notes odd", which other occasions hide and ignore. It
 stays as you left it while you change the question or visit other screens. It isn't saved, so a
@@ -45,7 +48,8 @@ leaves its former brothers and sisters.
 
 While a gift has a recorded return, a correction that changes its direction is refused whole, so
 take the return back first. That goes by the ledger as it is when you save. A gift that's only
-marked as needing no return can change direction.
+marked as needing no return can change direction. If you correct a gift to another family, its
+return follows it, with no warning.
 
 In the forms for a gift and for a return, an amount may be whole 万, 千 or both, as in 3万, 5千円 or
 1万5千. Fractions and other mixtures, such as 1.5万 or 1万5000, are refused.
@@ -145,7 +149,10 @@ Its limits:
   one adult if the amount is more than an adult's seat (¥20,000 at a wedding, ¥5,000 at a service),
   and otherwise nobody. So a couple is taken for one guest. Guessed seats count like any others, in
   the advice and in whether a return is owed. The ledger and the precedents mark them until you save
-  that gift's form.
+  that gift's form. They're guessed even beside a recorded return, which then isn't matched by later
+  ones, so write 0 under Adults for someone who didn't come.
+- **One name is one family, whatever its relations.** An aunt and a neighbor who are both "Sato"
+  become one, with no warning, so give them different names.
 - **Old returns are guessed.** With Return blank, a gift that would be owed but is over 365 days old
   comes in as needing no return, even if you never sent one.
 - A row that's already there changes nothing, even if you've since filled in its return or its
@@ -161,7 +168,8 @@ Its limits:
    differs, since it's one household repaying another.
 2. Each side is the average of its latest three gifts at the same kind of occasion. If it has none,
    other occasions in the same mood stand in, scaled by the going rates. The moods are celebration,
-   condolence and get-well.
+   condolence and get-well. Of one day's gifts, the first three entered count. Two envelopes from a
+   family on one day are averaged like any others, and not added.
 3. At a wedding or a memorial service, each gift is adjusted for the seats taken then and now.
    However little that leaves, it counts for at least a third of itself. A gift from another
    occasion has its seats taken out first, down to a third at most, then is scaled, and then has
@@ -216,14 +224,22 @@ These are proved, for the functions in site/src/rules/.
   sends you, noted beside your own gift, owes nothing either.
 - **Your return is never matched to one that cost less than a quarter of its gift.** For any gift
   above ¥1 it aims at a quarter or more. The shop's prices and your list can still move it lower.
+- **A return is recorded, waived or taken back only for a gift that's unchanged,** apart from its
+  return, since it was seen. No handler skips that check. That the dialog holds on to the gift as it
+  first showed it is only tested.
+- **A gift's form saves to no family but the one that it holds,** while that's in the ledger, under
+  whatever name. A question or a form that holds a family never passes, by a change to the ledger,
+  to another that was there already, and a rename never loses it. That they hold the family that you
+  named, and hear of each change, is only tested.
 - **No correction turns a return that you got into one that you sent,** or the other way round. A
   gift can still be corrected to another family, and its return goes with it.
 - **No form or list brings in a date later than the same day next year,** and no date up to that day
   is refused as too far ahead. Restore and Undo can bring back a later one.
 - **A list comes in whole or not at all.** That's proved of the rows as the page reads them. Either
   the ledger is as it was, or each row has a gift of its own there, with that row's family,
-  direction, occasion, date and amount. Only the gifts that were lacking are added. Cutting the text
-  into rows, reading each cell and finding a name's family are only tested.
+  direction, occasion, date and amount. Only the gifts that were lacking are added, and none if a
+  row was marked as joined or too long. Cutting the text into rows, marking those, reading each cell
+  and finding a name's family are only tested.
 - **Bringing in the same list twice adds nothing the second time,** on that day or any other, if the
   ledger hasn't been changed in between.
 - **A list never alters a gift or a family that's already there,** or your numbers to avoid.
@@ -272,12 +288,12 @@ The rest is only tested:
   one day is matched.
 - Which spellings are the same name, which family, relation and siblings a question or a form stands
   for, that a good form for a gift or a family is accepted, reading a typed amount, and the formal
-  numerals.
-- That a good list is accepted, which problems are found, that any of them blocks it, the preview,
+  numerals. A question's family, relation and sibling are tried on generated histories of a ledger.
+- That a good list is accepted, which problems are found, that each kind blocks it, the preview,
   and the relation, seats, note and return that a row's gift is saved with. Which family a row goes
   to, and which rows are new, are compared with a plain model that takes one row at a time.
-- That a ledger or a backup from before seats were guessed still opens. The compiler also checks the
-  saved types against those in saved/.
+- That a ledger or a backup from before seats were guessed, or first names kept, still opens. The
+  compiler also checks the saved types against those in saved/.
 - Saving, Undo, two tabs at once, and everything on the screen. That includes that it hands the
   rules the right ledger, list and date, which figures it rounds, that a saved ledger with a far-off
   date opens, that Restore goes through the check on backups, and that Undo and Restore bring back

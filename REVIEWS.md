@@ -1,5 +1,7 @@
 # Reviews
 
+Bugs 1 to 8 have since been mended, and README.md gives the owner's answers. Bugs 9 and 10 are open.
+
 ## 8 January 2027, at 67405d3
 
 I read the rules and the screens, and drove the page in Chromium, with today as 1 March 2027. I
