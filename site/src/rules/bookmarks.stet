@@ -12,6 +12,9 @@ pub fn Bookmark.of(book: Ledger, family: FamilyId?) -> Bookmark? {
 }
 
 pub fn Bookmark.find_in(self, book: Ledger) -> FamilyId? {
+  claim (result is not none) == (book.families.get(@id)?.first_known_as() == @added_as)
+  claim if result is some(id) { id == @id }
+
   if Bookmark.of(book, @id) == self { @id } else { none }
 }
 

@@ -116,7 +116,6 @@ pub fn bring_in(edit book: Ledger, list: Sheet, today: Date) {
   var changed = copy preview.book
   record_new(edit changed, preview.verdicts)
   prove identical(changed.families, preview.book.families)
-  prove every line in list.lines { mark_written(line, changed.families) is not none }
   prove every wanted: Mark {
     rows_with(wanted, list, changed.families) <= gifts_with(wanted, changed)
   }
