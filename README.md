@@ -160,6 +160,7 @@ Its limits:
 - If you correct a gift's family, direction, occasion, date or amount, or rename its family, do so
   in the spreadsheet too. Otherwise its row comes in again as new, as does that of a gift you
   removed.
+- A full-width space beside a quoted name keeps the quotes, and makes a second family. That's a bug.
 
 ## How an amount is found
 
@@ -202,7 +203,8 @@ guests who came to the meal, or for starting school or coming of age.
 
 The going rates, seat costs and due dates are this page's own rough figures. Custom varies by region
 and religion, the condolence inscriptions are the Buddhist ones, and old gifts aren't adjusted for
-inflation. The page is in English only.
+inflation. The page is in English only. With touch, at 360 pixels or less, the occasions stick out of
+their card, which is a bug.
 
 ## The rules that it keeps
 
