@@ -1,6 +1,8 @@
 import test_tabs { css, open_tab }
 import ../rules/gifts { Gift }
-import ./helpers { amount, aoki, begin_gift, birth, open_ledger_of, open_screen }
+import ./helpers {
+  amount, aoki, begin_gift, birth, open_ledger_of, open_screen, related, sibling, whose,
+}
 
 with test_tabs
 
@@ -18,19 +20,19 @@ test "the first visit advises on a cousin's wedding, and follows who attends" {
 
 test "a known name brings its relation, and an occasion with no meal ignores the guests" {
   tab = open_tab("/")
-  tab.type("Whose occasion is it?", "yuka sato")
-  expect tab.value("How are they related to you?") == "friend"
+  tab.type(whose, "yuka sato")
+  expect tab.value(related) == "friend"
   tab.click("Birth")
   expect amount(tab) == "¥5,000" and not tab.is_visible("One adult more")
 }
 
 test "a new family is advised by its relation, and then by its siblings" {
   tab = open_tab("/")
-  tab.type("Whose occasion is it?", "Rin Mori")
-  tab.type("How are they related to you?", "Colleague")
+  tab.type(whose, "Rin Mori")
+  tab.type(related, "Colleague")
   expect amount(tab) == "¥50,000"
-  tab.type("How are they related to you?", "Cousin")
-  tab.type("Their brother or sister", "Emi Kondo")
+  tab.type(related, "Cousin")
+  tab.type(sibling, "Emi Kondo")
   expect amount(tab) == "¥70,000"
 }
 
@@ -89,7 +91,7 @@ test "the envelope is dressed for the occasion, and holds the amount" {
 
 test "a child's seat is counted apart from an adult's" {
   tab = open_tab("/")
-  tab.type("Whose occasion is it?", "Yuka Sato")
+  tab.type(whose, "Yuka Sato")
   tab.click("One adult fewer")
   tab.click("One child more")
   expect tab.texts(css(".worth")) == ["Counts as ¥35,000 for 1 adult and 1 child"]
@@ -98,12 +100,12 @@ test "a child's seat is counted apart from an adult's" {
 test "with nothing closer, a gift from another colleague is shown as the precedent" {
   tab = open_screen("ledger")
   begin_gift(tab, "Kenji Abe", "Birth", "7000")
-  tab.type("How are they related to you?", "Colleague")
+  tab.type(related, "Colleague")
   tab.type("Date", "2019-04-23")
   tab.click("Save")
   tab.click("Advice")
-  tab.type("Whose occasion is it?", "Mika Ueda")
-  tab.type("How are they related to you?", "Colleague")
+  tab.type(whose, "Mika Ueda")
+  tab.type(related, "Colleague")
   tab.click("Birth")
   expect tab.texts(css(".with-others :is(.who, small, strong)"))
     == ["From Kenji Abe", "Birth, Apr 2019", "¥7,000"]
@@ -112,7 +114,7 @@ test "with nothing closer, a gift from another colleague is shown as the precede
 
 test "a figure that's worked out is shown to the nearest ¥100" {
   tab = open_tab("/")
-  tab.type("Whose occasion is it?", "Naoko Ishii")
+  tab.type(whose, "Naoko Ishii")
   tab.click("Birth")
   expect tab.texts(css(".reasons")) == [
     "What they gave you points to ¥30,000, and what you gave them before to about ¥33,300. "
@@ -132,7 +134,7 @@ test "a recorded amount is shown exactly, and nowhere but beside its gift" {
     each((12_345, "12,345", "12,300"), (99_999_949, "99,999,949", "99,999,900"))
   tab = open_ledger_of([Gift { ..birth(aoki, "2027-01-05", :waived), amount: gave }])
   tab.click("Advice")
-  tab.type("Whose occasion is it?", "Aoki")
+  tab.type(whose, "Aoki")
   tab.click("Birth")
   expect tab.texts(css(".from-them strong")) == ["¥{exact}"]
   expect tab.texts(css(".pin")) == ["To repay about ¥{rough}"]

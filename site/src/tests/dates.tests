@@ -2,7 +2,8 @@
 // The page's clock starts on 1 March 2027.
 import test_tabs { BrowserTab, css }
 import ./helpers {
-  aoki, baba, backup_of, begin_gift, birth, debts, open_ledger_of, open_screen, returned, totals,
+  aoki, baba, backup_of, begin_gift, birth, debts, open_ledger_of, open_screen, restore, returned,
+  totals,
 }
 
 with test_tabs
@@ -60,9 +61,7 @@ test "a gift that's moved past its return by a slip in the year is refused for t
 test "a backup with such a date is restored, and its gift can be given a good one" {
   set_time_limit(120s)
   tab = open_screen("settings")
-  tab.add_file("backup.json", "application/json", backup_of([birth(aoki, "2072-02-10")]).bytes)
-  tab.type(css("input[type=file]"), "backup.json")
-  tab.click("Restore")
+  restore(tab, backup_of([birth(aoki, "2072-02-10")]))
   tab.reload()
   tab.click("Ledger")
   tab.click("Correct Aoki, Birth, 2072-02-10")

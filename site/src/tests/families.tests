@@ -1,5 +1,5 @@
 import test_tabs { BrowserTab, css, wait }
-import ./helpers { amount, open_screen }
+import ./helpers { amount, open_screen, rename, sibling }
 
 with test_tabs
 
@@ -19,7 +19,7 @@ test "siblings are shown together, with what has passed each way" {
 test "a family that leaves its siblings is no longer balanced against them" {
   tab = open_screen("families")
   tab.click("Edit Sota Mori")
-  tab.type("Their brother or sister", "Nobody in the ledger")
+  tab.type(sibling, "Nobody in the ledger")
   tab.click("Save")
   expect circle_sizes(tab) == ["2 siblings", "2 siblings"]
   tab.click("Prepare an envelope for Sota Mori")
@@ -28,9 +28,7 @@ test "a family that leaves its siblings is no longer balanced against them" {
 
 test "a new name keeps the siblings, and can't be another family's" {
   tab = open_screen("families")
-  tab.click("Edit Emi Kondo")
-  tab.type("Name", "daiki mori")
-  tab.click("Save")
+  rename(tab, "Emi Kondo", "daiki mori")
   expect tab.has_text(css("dialog .alert"), "Another family has that name.")
   tab.type("Name", "Emi Mori")
   tab.click("Save")
@@ -41,7 +39,7 @@ test "only a family with no gifts can be removed" {
   tab = open_screen("families")
   tab.click("Add a family")
   tab.type("Name", "Rin Mori")
-  tab.type("Their brother or sister", "Sota Mori")
+  tab.type(sibling, "Sota Mori")
   tab.click("Save")
   expect circle_sizes(tab)[0] == "4 siblings"
   tab.click("Edit Rin Mori")

@@ -1,6 +1,6 @@
 // What's typed into a form isn't lost unasked, and doesn't undo anything else.
 import test_tabs { css, open_tab, wait }
-import ./helpers { begin_gift, open_ledger_of, open_screen, totals }
+import ./helpers { begin_gift, changed_elsewhere, open_ledger_of, open_screen, related, totals }
 
 with test_tabs
 
@@ -41,9 +41,6 @@ test "every form asks before a reload, just while it holds something that was ty
   expect tab.browser_messages() == ["Leave site?"]
 }
 
-const changed_elsewhere =
-  "Another tab has changed this since you opened it. Cancel, and look again."
-
 test "a gift's form doesn't undo what another tab has corrected since it opened" {
   set_time_limit(120s)
   (first, second) = (open_screen("ledger"), open_screen("ledger"))
@@ -62,7 +59,7 @@ test "nor does a family's" {
   for tab in [first, second] { tab.click("Edit Emi Kondo") }
   second.type("Name", "Emi Mori")
   second.click("Save")
-  first.type("How are they related to you?", "Friend")
+  first.type(related, "Friend")
   first.click(each("Save", "Remove this family"))
   expect second.is_visible("Edit Emi Mori")
   expect first.texts(css("dialog .alert")) == [changed_elsewhere]

@@ -2,7 +2,7 @@
 import test_tabs { BrowserTab, css }
 import ../rules/customs { Guests, Party }
 import ../rules/gifts { Gift }
-import ./helpers { amount, aoki, birth, open_ledger_of, open_screen }
+import ./helpers { amount, aoki, birth, open_ledger_of, open_screen, whose }
 
 with test_tabs
 
@@ -19,7 +19,7 @@ test "the ledger and the precedents mark guessed seats, which count like any oth
   tab.type(css("input[type=search]"), "guessed")
   expect occasions(tab) == ["Wedding, {seats} (guessed)"]
   tab.click("Advice")
-  tab.type("Whose occasion is it?", "Aoki")
+  tab.type(whose, "Aoki")
   expect tab.texts(css(".from-them small"))[0] == "Wedding, Feb 2027 · {seats} (guessed)"
   expect amount(tab) == advised
 }

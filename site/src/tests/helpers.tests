@@ -6,6 +6,14 @@ import ../rules/gifts { Direction, FamilyId, Gift, Reply, ReturnGift }
 import ../rules/helpers { day, received }
 import ../rules/ledger { Ledger }
 
+// The labels of the fields that name a family.
+pub const whose = "Whose occasion is it?"
+pub const related = "How are they related to you?"
+pub const sibling = "Their brother or sister"
+
+pub const changed_elsewhere =
+  "Another tab has changed this since you opened it. Cancel, and look again."
+
 pub fn open_screen(name: Str) -> BrowserTab { open_tab("/?screen={name}") }
 
 pub fn amount(tab: BrowserTab) -> Text { tab.texts(css(".amount")).join(" ") }
@@ -18,6 +26,27 @@ pub fn begin_gift(tab: BrowserTab, from: Str, occasion: Str, sum: Str) {
   tab.type("From", from)
   tab.type("Occasion", occasion)
   tab.type("Amount", sum)
+}
+
+pub fn add_friend(tab: BrowserTab, name: Str) {
+  tab.click("Families")
+  tab.click("Add a family")
+  tab.type("Name", name)
+  tab.type(related, "Friend")
+  tab.click("Save")
+}
+
+pub fn rename(tab: BrowserTab, from: Str, to: Str) {
+  tab.click("Families")
+  tab.click("Edit {from}")
+  tab.type("Name", to)
+  tab.click("Save")
+}
+
+// What has been received from the family, and given to it.
+pub fn exchanged(tab: BrowserTab, name: Str) -> List<Text> {
+  tab.click("Families")
+  tab.texts(css("article:has([aria-label='Edit {name}']) b"))
 }
 
 pub const aoki = FamilyId(1)
@@ -79,12 +108,22 @@ pub fn preview_list(tab: BrowserTab, list: Str) {
   tab.paste("Your rows", list)
 }
 
+pub fn bring_in(tab: BrowserTab, list: Str) {
+  preview_list(tab, list)
+  tab.click("Bring it in")
+}
+
 // How many gifts are new, how many of them are owed a return, and how many are already there.
 pub fn preview_counts(tab: BrowserTab) -> List<Text> { tab.texts(css(".preview .stats dd")) }
 
+// Picks a file in Settings, and leaves the page's question or refusal showing.
+pub fn choose_backup(tab: BrowserTab, file: Str, name: Str = "backup.json") {
+  tab.add_file(name, "application/json", file.bytes)
+  tab.type(css("input[type=file]"), name)
+}
+
 pub fn restore(tab: BrowserTab, file: Str) {
   tab.click("Settings")
-  tab.add_file("backup.json", "application/json", file.bytes)
-  tab.type(css("input[type=file]"), "backup.json")
+  choose_backup(tab, file)
   tab.click("Restore")
 }

@@ -1,5 +1,5 @@
 import test_tabs { BrowserTab, css, open_tab, wait }
-import ./helpers { amount, begin_gift, open_screen, totals }
+import ./helpers { amount, begin_gift, choose_backup, open_screen, rename, restore, totals, whose }
 
 with test_tabs
 
@@ -17,7 +17,7 @@ test "her own ledger starts empty once she says yes, and every screen copes" {
   tab.click("Families")
   expect tab.is_visible("Nobody yet. A family is added when you record its first gift.")
   tab.click("Advice")
-  expect tab.value("Whose occasion is it?") == "" and amount(tab) == "¥50,000"
+  expect tab.value(whose) == "" and amount(tab) == "¥50,000"
 }
 
 test "a backup brings back an erased ledger" {
@@ -26,8 +26,7 @@ test "a backup brings back an erased ledger" {
   tab.click("Erase the ledger")
   tab.click("Empty it")
   tab.click("Settings")
-  tab.add_file("backup.json", "application/json", tab.downloads()[0].body)
-  tab.type(css("input[type=file]"), "backup.json")
+  choose_backup(tab, tab.downloads()[0].text())
   expect tab.is_visible("The backup has 18 gifts, and takes the place of the 0 gifts here.")
   tab.click("Restore")
   tab.click("Ledger")
@@ -49,16 +48,13 @@ test "a backup can be the first thing opened on another device" {
   home.click("Stop avoiding 6")
   home.click("Download a backup")
   phone = open_tab("/?screen=settings", browser: "phone")
-  phone.add_file("backup.json", "application/json", home.downloads()[0].body)
-  phone.type(css("input[type=file]"), "backup.json")
-  phone.click("Restore")
+  restore(phone, home.downloads()[0].text())
   expect phone.count(css(".effect")) == 2 and not phone.is_visible("Start my own ledger")
 }
 
 test "a file that isn't a backup changes nothing" {
   tab = open_screen("settings")
-  tab.add_file("other.json", "application/json", each("\{}", "not json").bytes)
-  tab.type(css("input[type=file]"), "other.json")
+  choose_backup(tab, each("\{}", "not json"), name: "other.json")
   expect tab.is_visible("That file isn't a backup from this page, so nothing was changed.")
   expect tab.is_disabled("Undo")
 }
@@ -80,8 +76,7 @@ test "a backup that the forms would have refused changes nothing, and the page s
     ),
   )
   tab = open_screen("settings")
-  tab.add_file("backup.json", "application/json", edited_backup(tab, from, to).bytes)
-  tab.type(css("input[type=file]"), "backup.json")
+  choose_backup(tab, edited_backup(tab, from, to))
   expect tab.texts(css("main .alert")) == ["That backup has {flaw}, so nothing was changed."]
   expect tab.count(css("dialog")) == 0 and tab.is_disabled("Undo")
 }
@@ -94,10 +89,7 @@ test "a ledger that came from such a backup still opens, and can be mended" {
   expect tab.texts(css("main .alert")) == [
     "Your ledger has two families named daiki mori. Mend that first, or its backup can't be restored.",
   ]
-  tab.click("Families")
-  tab.click("Edit daiki mori")
-  tab.type("Name", "Emi Kondo")
-  tab.click("Save")
+  rename(tab, "daiki mori", "Emi Kondo")
   tab.click("Settings")
   expect tab.texts(css("main .alert")) == []
 }
@@ -117,9 +109,7 @@ test "a change that the browser had no room for is reported, and saved with the 
 test "a backup whose ids have been edited to run out says so at the next gift" {
   tab = open_screen("settings")
   text = edited_backup(tab, `"next_id":27`, `"next_id":9223372036854775807`)
-  tab.add_file("backup.json", "application/json", text.bytes)
-  tab.type(css("input[type=file]"), "backup.json")
-  tab.click("Restore")
+  restore(tab, text)
   tab.click("Ledger")
   begin_gift(tab, "Yuka Sato", "Birth", "3000")
   tab.click("Save")

@@ -1,5 +1,5 @@
 import test_tabs { css, open_tab }
-import ./helpers { amount, begin_gift, open_screen, totals }
+import ./helpers { amount, begin_gift, open_screen, totals, whose }
 
 with test_tabs
 
@@ -29,7 +29,7 @@ test "a recorded gift survives a reload, and guides the next advice" {
   tab.reload()
   expect totals(tab) == ["19", "¥430,000", "¥185,000"]
   tab.click("Advice")
-  tab.type("Whose occasion is it?", "Kenji Abe")
+  tab.type(whose, "Kenji Abe")
   tab.click("New home")
   expect amount(tab) == "¥20,000"
 }

@@ -3,19 +3,14 @@ import test_tabs { BrowserTab, css, wait }
 import ../rules/backup
 import ../rules/ledger { Ledger }
 import ./helpers {
-  amount, debts, list_a, open_empty_ledger, open_saved, open_screen, preview_counts, preview_list,
-  totals,
+  amount, bring_in, debts, list_a, open_empty_ledger, open_saved, open_screen, preview_counts,
+  preview_list, related, restore, totals, whose,
 }
 
 with test_tabs
 
 fn cells(tab: BrowserTab, column: Int) -> List<Text> {
   tab.texts(css("tbody td:nth-child({column})"))
-}
-
-fn bring_in(tab: BrowserTab, list: Str) {
-  preview_list(tab, list)
-  tab.click("Bring it in")
 }
 
 // Each row's number and status, as the preview lists them.
@@ -36,8 +31,7 @@ test "a list is previewed, comes in whole, and goes with one Undo" {
   tab.click("Cancel")
   expect totals(tab) == ["0", "¥0", "¥0"] and tab.is_disabled("Undo")
 
-  preview_list(tab, list_a)
-  tab.click("Bring it in")
+  bring_in(tab, list_a)
   expect totals(tab) == ["5", "¥55,000", "¥10,000"] and tab.is_visible("Brought in 5 gifts.")
   expect cells(tab, 2) == ["Baba", "Chiba", "Baba", "山田 太郎", "山田 太郎"]
   expect tab.texts(css("tbody .occasion small")) == ["Hana, our first", "Our wedding"]
@@ -69,13 +63,10 @@ test "a guessed seat guides the advice, and is marked until it's corrected" {
   tab.click("Download a backup")
   tab.click("Erase the ledger")
   tab.click("Empty it")
-  tab.click("Settings")
-  tab.add_file("backup.json", "application/json", tab.downloads()[0].body)
-  tab.type(css("input[type=file]"), "backup.json")
-  tab.click("Restore")
+  restore(tab, tab.downloads()[0].text())
 
   tab.click("Advice")
-  tab.paste("Whose occasion is it?", "山田 太郎")
+  tab.paste(whose, "山田 太郎")
   expect tab.texts(css(".from-them small"))[0] == "Wedding, Jun 2015 · 1 adult (guessed)"
   expect amount(tab) == "¥50,000"
   tab.click("One adult fewer")
@@ -276,7 +267,7 @@ test "seats and old returns are guessed, and a relation is for its own gift" {
   ]
   expect cells(tab, 6) == ["Owed", "Owed", "At the meal", "Owed", "Not needed"]
   tab.click("Correct Aoki, Memorial service, 2027-02-01")
-  expect tab.value("How are they related to you?") == "cousin"
+  expect tab.value(related) == "cousin"
   tab.click("Cancel")
   tab.click("Returns")
   expect tab.texts(css(".due small, .cost"))
@@ -295,7 +286,7 @@ test "rows with tabs find a family in the sample, and an unknown column is named
   tab.click("Bring it in")
   expect totals(tab) == ["19", "¥410,000", "¥200,000"]
   tab.click("Correct Yuka Sato, New home, 2027-02-20")
-  expect tab.value("How are they related to you?") == "friend"
+  expect tab.value(related) == "friend"
 }
 
 test "a heading that's missing or repeated is named, and refuses the list" {

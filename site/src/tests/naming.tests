@@ -1,12 +1,10 @@
 // The name, the relation and the sibling, which the question and the form for a gift share.
 import test_tabs { BrowserTab, css, open_tab }
-import ./helpers { amount, begin_gift, open_screen, totals }
+import ./helpers {
+  add_friend, amount, begin_gift, open_screen, related, rename, sibling, totals, whose,
+}
 
 with test_tabs
-
-const whose = "Whose occasion is it?"
-const related = "How are they related to you?"
-const sibling = "Their brother or sister"
 
 test "a new name that begins with a known one keeps its own relation and sibling" {
   set_time_limit(120s)
@@ -63,10 +61,7 @@ test "names are offered until one is whole, and then nothing covers the next fie
 
 test "the question stays with a family whose name is mended" {
   tab = open_tab("/")
-  tab.click("Families")
-  tab.click("Edit Sota Mori")
-  tab.type("Name", "Souta Mori")
-  tab.click("Save")
+  rename(tab, "Sota Mori", "Souta Mori")
   tab.click("Advice")
   expect tab.texts(css(".from-them .who")) == ["From Souta Mori"]
   expect tab.value(whose) == "Souta Mori" and tab.is_visible("Return owed to Souta Mori")
@@ -74,9 +69,7 @@ test "the question stays with a family whose name is mended" {
 
 test "a sibling who has been removed doesn't stop a gift from being recorded" {
   tab = open_screen("families")
-  tab.click("Add a family")
-  tab.type("Name", "Rin Abe")
-  tab.click("Save")
+  add_friend(tab, "Rin Abe")
   tab.click("Advice")
   tab.type(whose, "Kenji Abe")
   tab.type(sibling, "Rin Abe")

@@ -1,6 +1,6 @@
 // The box that keeps a wedding's notes odd.
 import test_tabs { BrowserTab, css, open_tab }
-import ./helpers { amount, debts, open_empty_ledger, preview_list }
+import ./helpers { amount, bring_in, debts, open_empty_ledger, whose }
 
 with test_tabs
 
@@ -16,14 +16,13 @@ fn open_staying_away() -> BrowserTab {
 
 fn open_advice_on(rows: Str) -> BrowserTab {
   tab = open_empty_ledger()
-  preview_list(tab, "Date,Family,Relation,Direction,Occasion,Amount,Adults\n{rows}")
-  tab.click("Bring it in")
+  bring_in(tab, "Date,Family,Relation,Direction,Occasion,Amount,Adults\n{rows}")
   tab.click("Advice")
   tab
 }
 
 fn amount_for(tab: BrowserTab, name: Str) -> Text {
-  tab.type("Whose occasion is it?", name)
+  tab.type(whose, name)
   amount(tab)
 }
 

@@ -1,14 +1,11 @@
 // A return is recorded only for the gift as its form first showed it.
 import test_tabs { BrowserTab, css }
 import ./helpers {
-  baba, backup_of, begin_gift, birth, chiba, open_empty_ledger, open_ledger_of, open_screen,
-  restore, returned,
+  baba, backup_of, begin_gift, birth, changed_elsewhere, chiba, open_empty_ledger, open_ledger_of,
+  open_screen, rename, restore, returned, whose,
 }
 
 with test_tabs
-
-const changed_elsewhere =
-  "Another tab has changed this since you opened it. Cancel, and look again."
 
 const correct_baba = "Correct Baba, Birth, 2027-02-10"
 const babas_gift = "For ¥10,000 from Baba (Birth, Feb 10, 2027)"
@@ -19,7 +16,7 @@ type Screen = ledger | returns | advice
 fn open_form(screen: Screen) -> (BrowserTab, BrowserTab) {
   other = open_ledger_of([birth(baba, "2027-02-10")])
   tab = open_screen(screen.name)
-  if screen == :advice { tab.type("Whose occasion is it?", "Baba") }
+  if screen == :advice { tab.type(whose, "Baba") }
   tab.click(if screen == :ledger { "Owed" } else { "Settle with Baba" })
   (tab, other)
 }
@@ -73,10 +70,7 @@ test "another family's gift, or a new name for this one, doesn't stop it" {
     begin_gift(other, "Chiba", "Starting school", "3000")
     other.click("Save")
   } else {
-    other.click("Families")
-    other.click("Edit Baba")
-    other.type("Name", "Banba")
-    other.click("Save")
+    rename(other, "Baba", "Banba")
     expect tab.texts(css("dialog .hint")) == [babas_gift.replace("Baba", "Banba")]
   }
 

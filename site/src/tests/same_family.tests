@@ -1,33 +1,11 @@
 // A question or a form stays with its family, whatever becomes of the names.
 import test_tabs { BrowserTab, css }
-import ./helpers { amount, backup_of, begin_gift, open_empty_ledger, open_screen, restore, totals }
+import ./helpers {
+  add_friend, amount, backup_of, begin_gift, changed_elsewhere, exchanged, open_empty_ledger,
+  open_screen, related, rename, restore, sibling, totals, whose,
+}
 
 with test_tabs
-
-const whose = "Whose occasion is it?"
-const related = "How are they related to you?"
-const sibling = "Their brother or sister"
-
-fn add_friend(tab: BrowserTab, name: Str) {
-  tab.click("Families")
-  tab.click("Add a family")
-  tab.type("Name", name)
-  tab.type(related, "Friend")
-  tab.click("Save")
-}
-
-fn rename(tab: BrowserTab, from: Str, to: Str) {
-  tab.click("Families")
-  tab.click("Edit {from}")
-  tab.type("Name", to)
-  tab.click("Save")
-}
-
-// What has been received from the family, and given to it.
-fn exchanged(tab: BrowserTab, name: Str) -> List<Text> {
-  tab.click("Families")
-  tab.texts(css("article:has([aria-label='Edit {name}']) b"))
-}
 
 test "a corrected gift stays with its renamed family, though a newcomer has the old name" {
   set_time_limit(120s)
@@ -115,8 +93,7 @@ test "nor is its equal gift taken for the one that's being corrected" {
   begin_gift(other, "Baba", "Birth", "3000")
   other.click("Save")
   tab.click(each("Save", "Remove this gift"))
-  expect tab.texts(css("dialog .alert"))
-    == ["Another tab has changed this since you opened it. Cancel, and look again."]
+  expect tab.texts(css("dialog .alert")) == [changed_elsewhere]
   expect totals(other)[0] == "1" and exchanged(other, "Baba") == ["¥3,000", "¥0"]
 }
 

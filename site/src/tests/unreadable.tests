@@ -1,5 +1,5 @@
 import test_tabs { BrowserTab, css, open_tab }
-import ./helpers { begin_gift, list_a, open_screen, preview_list, totals }
+import ./helpers { begin_gift, bring_in, choose_backup, list_a, open_screen, totals }
 
 with test_tabs
 
@@ -34,8 +34,7 @@ test "nor does a list, whose refusal is in sight and whose text stays" {
   set_time_limit(120s)
   tab = open_damaged("ledger")
   tab.resize(360, 740)
-  preview_list(tab, list_a)
-  tab.click("Bring it in")
+  bring_in(tab, list_a)
   expect tab.texts(css("dialog .alert")) == [refusal] and tab.value("Your rows") == list_a
   alert = tab.bounding_box(css("dialog .alert"))
   expect alert.y > 0.0 and alert.y + alert.height <= tab.bounding_box("Cancel").y
@@ -86,8 +85,7 @@ test "a backup replaces a damaged ledger once she says so, and Undo can't bring 
   tab.click("Stop avoiding 6")
   tab.click("Download a backup")
   damage(tab)
-  tab.add_file("backup.json", "application/json", tab.downloads()[0].body)
-  tab.type(css("input[type=file]"), "backup.json")
+  choose_backup(tab, tab.downloads()[0].text())
   expect tab.is_visible(
     "The backup has 18 gifts, and takes the place of the saved ledger that couldn't be read."
   )
@@ -117,8 +115,7 @@ test "what was saved can be restored once it has been mended" {
   tab.store(:unsent, "envelope-ledger", (saved(tab) else "").replace("[4,9]", "[4,9,]"))
   tab.click("Download what was saved")
   file = tab.downloads()[0]
-  tab.add_file(file.name, "application/json", file.body.utf8_lossy().replace("9,]", "9]").bytes)
-  tab.type(css("input[type=file]"), file.name)
+  choose_backup(tab, file.body.utf8_lossy().replace("9,]", "9]"), name: file.name)
   expect tab.texts(css(".card .alert")) == []
 
   // The browser's picker offers only files of this type.

@@ -1,6 +1,6 @@
 import test_tabs { css, open_tab, wait }
 import ../rules/gifts { Gift }
-import ./helpers { aoki, birth, list_a, open_ledger_of, open_screen }
+import ./helpers { aoki, birth, list_a, open_ledger_of, open_screen, whose }
 
 with test_tabs
 
@@ -24,7 +24,7 @@ test "a rounded figure at either end of the number line fits a phone" {
   ])
   tab.resize(360, 740)
   tab.click("Advice")
-  tab.type("Whose occasion is it?", "Aoki")
+  tab.type(whose, "Aoki")
   tab.click("Birth")
   wait(1s)
   pins = tab.bounding_boxes(css(".pin"))
