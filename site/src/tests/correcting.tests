@@ -1,18 +1,10 @@
 // A correction mends a slip in a gift, and leaves its return meaning what it did.
-import test_tabs { BrowserTab, css, in_row }
-import ./helpers { aoki, baba, birth, chiba, debts, open_ledger_of, open_screen, returned }
+import test_tabs { css }
+import ./helpers { aoki, baba, birth, chiba, debts, has_return, open_ledger_of, returned, row_of }
 
 with test_tabs
 
-const has_return =
-  "This gift has a return. To change its direction, cancel and take the return back first."
-
 const correct_aoki = "Correct Aoki, Birth, 2027-01-05"
-
-// The direction, amount and return of a family's one gift.
-fn row_of(tab: BrowserTab, name: Str) -> List<Text> {
-  tab.texts(in_row(name, css(".direction, strong, .reply")))
-}
 
 test "a gift's direction can't be corrected until the return that she got is taken back" {
   set_time_limit(120s)
@@ -41,7 +33,7 @@ test "a gift's direction can't be corrected until the return that she got is tak
     == ["Return owed to Aoki", "by Feb 4, 2027", "¥10,000", "Half of their gift"]
 }
 
-test "nor with a return that she sent, though its note can be, and a waived gift's direction" {
+test "a return that she sent fixes its gift's direction but not its note, and a waiver neither" {
   set_time_limit(120s)
   tab = open_ledger_of([
     birth(aoki, "2027-01-05", returned(5_000, "2027-02-01")),
@@ -61,25 +53,4 @@ test "nor with a return that she sent, though its note can be, and a waived gift
   tab.click("We gave")
   tab.click("Save")
   expect row_of(tab, "Chiba") == ["Given", "¥10,000", "Not needed"]
-}
-
-test "a change of direction goes by the return that's there at Save, whichever tab changed it" {
-  set_time_limit(120s)
-  first = open_ledger_of([birth(aoki, "2027-01-05")])
-  second = open_screen("ledger")
-  first.click(correct_aoki)
-  first.click("We gave")
-  second.click("Owed")
-  second.click("Save")
-  first.click("Save")
-  expect first.texts(css("dialog .alert")) == [has_return]
-  expect row_of(second, "Aoki") == ["Received", "¥10,000", "Sent ¥5,000"]
-
-  first.click("Cancel")
-  first.click(correct_aoki)
-  first.click("We gave")
-  second.click("Sent ¥5,000")
-  second.click("Take it back")
-  first.click("Save")
-  expect row_of(second, "Aoki") == ["Given", "¥10,000", "None noted"]
 }

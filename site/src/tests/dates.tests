@@ -58,7 +58,7 @@ test "a gift that's moved past its return by a slip in the year is refused for t
   expect asks_about_the_year(tab)
 }
 
-test "a backup with such a date is restored, and its gift can be given a good one" {
+test "a backup with a far-off date is restored, and its gift can be given a good one" {
   set_time_limit(120s)
   tab = open_screen("settings")
   restore(tab, backup_of([birth(aoki, "2072-02-10")]))
@@ -72,7 +72,7 @@ test "a backup with such a date is restored, and its gift can be given a good on
   expect debts(tab) == ["Return owed to Aoki", "by Mar 12, 2027", "¥5,000", "Half of their gift"]
 }
 
-test "such a gift's return can be taken back, and the gift can be waived and removed" {
+test "a far-off gift's return can be taken back, and the gift can be waived and removed" {
   tab = open_ledger_of([birth(aoki, "2072-02-10", returned(5_000, "2072-03-01"))])
   tab.click("Sent ¥5,000")
   tab.click("Take it back")
@@ -84,7 +84,7 @@ test "such a gift's return can be taken back, and the gift can be waived and rem
   expect totals(tab)[0] == "0"
 }
 
-test "a return with such a date doesn't stop its gift from being corrected" {
+test "a return with a far-off date doesn't stop its gift from being corrected" {
   tab = open_ledger_of([birth(aoki, "2027-01-05", returned(5_000, "2072-02-01"))])
   tab.click("Correct Aoki, Birth, 2027-01-05")
   save_dated(tab, "2027-01-06")

@@ -1,6 +1,6 @@
-// What's typed into a form isn't lost unasked, and doesn't undo anything else.
+// What's typed into a form is read as it was meant, and isn't lost unasked.
 import test_tabs { css, open_tab, wait }
-import ./helpers { begin_gift, changed_elsewhere, open_ledger_of, open_screen, related, totals }
+import ./helpers { begin_gift, open_ledger_of, open_screen, totals }
 
 with test_tabs
 
@@ -39,30 +39,6 @@ test "every form asks before a reload, just while it holds something that was ty
   }
 
   expect tab.browser_messages() == ["Leave site?"]
-}
-
-test "a gift's form doesn't undo what another tab has corrected since it opened" {
-  set_time_limit(120s)
-  (first, second) = (open_screen("ledger"), open_screen("ledger"))
-  for tab in [first, second] { tab.click("Correct Sota Mori, Funeral, 2027-01-02") }
-  second.type("Amount", "30000")
-  second.click("Save")
-  first.type("Note", "Brought by hand")
-  first.click(each("Save", "Remove this gift"))
-  expect totals(second) == ["18", "¥430,000", "¥185,000"]
-  expect first.texts(css("dialog .alert")) == [changed_elsewhere]
-  expect first.value("Note") == "Brought by hand"
-}
-
-test "nor does a family's" {
-  (first, second) = (open_screen("families"), open_screen("families"))
-  for tab in [first, second] { tab.click("Edit Emi Kondo") }
-  second.type("Name", "Emi Mori")
-  second.click("Save")
-  first.type(related, "Friend")
-  first.click(each("Save", "Remove this family"))
-  expect second.is_visible("Edit Emi Mori")
-  expect first.texts(css("dialog .alert")) == [changed_elsewhere]
 }
 
 test "a form on the untouched sample can be saved after midnight" {

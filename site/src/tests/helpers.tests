@@ -1,4 +1,4 @@
-import test_tabs { BrowserTab, css, open_tab }
+import test_tabs { BrowserTab, css, in_row, open_tab }
 import ../app
 import ../rules/amounts { Yen }
 import ../rules/backup
@@ -14,11 +14,19 @@ pub const sibling = "Their brother or sister"
 pub const changed_elsewhere =
   "Another tab has changed this since you opened it. Cancel, and look again."
 
+pub const has_return =
+  "This gift has a return. To change its direction, cancel and take the return back first."
+
 pub fn open_screen(name: Str) -> BrowserTab { open_tab("/?screen={name}") }
 
 pub fn amount(tab: BrowserTab) -> Text { tab.texts(css(".amount")).join(" ") }
 
 pub fn totals(tab: BrowserTab) -> List<Text> { tab.texts(css(".stats dd")) }
+
+// The direction, amount and return of a family's one gift.
+pub fn row_of(tab: BrowserTab, name: Str) -> List<Text> {
+  tab.texts(in_row(name, css(".direction, strong, .reply")))
+}
 
 // Fills in the form for a received gift, and leaves it open.
 pub fn begin_gift(tab: BrowserTab, from: Str, occasion: Str, sum: Str) {

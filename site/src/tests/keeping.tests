@@ -81,7 +81,7 @@ test "a backup that the forms would have refused changes nothing, and the page s
   expect tab.count(css("dialog")) == 0 and tab.is_disabled("Undo")
 }
 
-test "a ledger that came from such a backup still opens, and can be mended" {
+test "a ledger that came from a flawed backup still opens, and can be mended" {
   tab = open_screen("settings")
   book = edited_backup(tab, "Emi Kondo", "daiki mori")
   tab.store(:unsent, "envelope-ledger", `{"is_sample":false,"book":` + book + `}`)

@@ -69,16 +69,6 @@ test "advice is recorded as given, and a double click records it once" {
   expect tab.texts(css("tbody .occasion"))[0] == "Wedding, 2 adults"
 }
 
-test "two tabs with forms open at once both keep their gifts" {
-  set_time_limit(120s)
-  (first, second) = (open_screen("ledger"), open_screen("ledger"))
-  begin_gift(first, "Kenji Abe", "Birth", "3000")
-  begin_gift(second, "Kenji Abe", "Funeral", "5000")
-  first.click("Save")
-  second.click("Save")
-  expect totals(first) == ["20", "¥418,000", "¥185,000"] and totals(second) == totals(first)
-}
-
 test "a change can be undone and redone, until another tab saves" {
   set_time_limit(120s)
   tab = open_screen("ledger")

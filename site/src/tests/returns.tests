@@ -64,16 +64,6 @@ test "an old gift can be entered as already dealt with" {
   expect totals(tab)[0] == "19" and tab.texts(css(".count")) == ["3"]
 }
 
-test "a gift that another tab settles can't be settled again" {
-  set_time_limit(120s)
-  (first, second) = (open_screen("ledger"), open_screen("returns"))
-  first.type(css("input[type=search]"), "Takumi")
-  first.click(css("tbody .reply"))
-  second.click("Settle with Takumi Hayashi")
-  second.click("Save")
-  expect first.is_visible("Take it back") and not first.is_visible("Save")
-}
-
 test "a funeral's return is due a month after the 49 days, and is kept as it was entered" {
   tab = open_screen("ledger")
   begin_gift(tab, "Kenji Abe", "Funeral", "3000")

@@ -1,27 +1,10 @@
-// A question or a form stays with its family, whatever becomes of the names.
+// The question stays with its family, whatever becomes of the names.
 import test_tabs { BrowserTab, css }
 import ./helpers {
-  add_friend, amount, backup_of, begin_gift, changed_elsewhere, exchanged, open_empty_ledger,
-  open_screen, related, rename, restore, sibling, totals, whose,
+  add_friend, amount, backup_of, begin_gift, open_screen, related, rename, restore, whose,
 }
 
 with test_tabs
-
-test "a corrected gift stays with its renamed family, though a newcomer has the old name" {
-  set_time_limit(120s)
-  (tab, other) = (open_screen("ledger"), open_screen("families"))
-  tab.click("Correct Sota Mori, Funeral, 2027-01-02")
-  tab.type("Note", "By post")
-  rename(other, "Sota Mori", "Sota Mori (Kobe)")
-  add_friend(other, "Sota Mori")
-  expect tab.value("From") == "Sota Mori (Kobe)"
-  tab.click("Save")
-  tab.click("Returns")
-  expect tab.texts(css(".owed:last-of-type > div > h2, .owed:last-of-type .cost"))
-    == ["Return owed to Sota Mori (Kobe)", "¥5,000"]
-  expect tab.is_visible("¥10,000 on Jan 2, 2027 · By post")
-  expect exchanged(tab, "Sota Mori") == ["¥0", "¥0"]
-}
 
 fn question(tab: BrowserTab) -> List<Text> {
   tab.click("Advice")
@@ -42,7 +25,7 @@ test "after Undo, neither the question nor its relation goes to the next family 
   expect question(tab) == ["Baba", "friend", "¥50,000"]
 }
 
-test "nor to a stranger in a backup, whether it's restored elsewhere or undone here" {
+test "the question doesn't go to a stranger in a backup, restored elsewhere or undone here" {
   set_time_limit(120s)
   (tab, other) = (open_screen("advice"), open_screen("advice"))
   restore(other, backup_of([]))
@@ -51,50 +34,6 @@ test "nor to a stranger in a backup, whether it's restored elsewhere or undone h
   other.type(whose, "Chiba")
   other.click("Undo")
   expect question(other)[0] == "Chiba" and question(tab) == ["Sota Mori", "cousin", "¥70,000"]
-}
-
-test "a new gift, and its family's sibling, don't go to the next family after another tab's Undo" {
-  set_time_limit(120s)
-  (tab, other) = (open_screen("ledger"), open_screen("families"))
-  add_friend(other, "Aoki")
-  giver = each("Aoki", "Doi")
-  begin_gift(tab, giver, "Birth", "3000")
-  if giver == "Doi" { tab.type(sibling, "Aoki") }
-  other.click("Undo")
-  add_friend(other, "Baba")
-  tab.click("Save")
-  expect exchanged(tab, giver) == ["¥3,000", "¥0"] and exchanged(tab, "Baba") == ["¥0", "¥0"]
-  expect tab.texts(css(".kin")) == ["3 siblings", "2 siblings"]
-}
-
-test "nor is that family taken for the sibling in a family's form" {
-  set_time_limit(120s)
-  (tab, other) = (open_screen("families"), open_screen("families"))
-  add_friend(other, "Aoki")
-  tab.click("Edit Yuka Sato")
-  tab.type(sibling, "Aoki")
-  other.click("Undo")
-  add_friend(other, "Baba")
-  tab.click("Save")
-  expect tab.texts(css("dialog .alert")) == ["That family is no longer in the ledger."]
-  expect tab.value(sibling) == ""
-  tab.click("Save")
-  expect tab.count(css("dialog")) == 0 and tab.texts(css(".kin")) == ["3 siblings", "2 siblings"]
-}
-
-test "nor is its equal gift taken for the one that's being corrected" {
-  set_time_limit(120s)
-  tab = open_empty_ledger()
-  other = open_screen("ledger")
-  begin_gift(other, "Aoki", "Birth", "3000")
-  other.click("Save")
-  tab.click("Correct Aoki, Birth, 2027-03-01")
-  other.click("Undo")
-  begin_gift(other, "Baba", "Birth", "3000")
-  other.click("Save")
-  tab.click(each("Save", "Remove this gift"))
-  expect tab.texts(css("dialog .alert")) == [changed_elsewhere]
-  expect totals(other)[0] == "1" and exchanged(other, "Baba") == ["¥3,000", "¥0"]
 }
 
 test "the question knows its family in a backup from before or after a rename" {
@@ -128,17 +67,6 @@ test "the question stays with a family that was added after it was asked, and th
   tab.show()
   expect question(tab) == ["Aoki", "friend", "¥100,000"]
   expect tab.texts(css(".from-them .who")) == ["From Aoki"]
-}
-
-test "so does a form for a new gift" {
-  set_time_limit(120s)
-  (tab, other) = (open_screen("ledger"), open_screen("families"))
-  begin_gift(tab, "Aoky", "Birth", "3000")
-  add_friend(other, "Aoky")
-  rename(other, "Aoky", "Aoki")
-  add_friend(other, "Aoky")
-  tab.click("Save")
-  expect exchanged(tab, "Aoki") == ["¥3,000", "¥0"] and exchanged(tab, "Aoky") == ["¥0", "¥0"]
 }
 
 test "a newcomer with a renamed family's old name is asked about only once that's typed" {

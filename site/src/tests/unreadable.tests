@@ -30,7 +30,7 @@ test "a new gift doesn't put the sample in a damaged ledger's place" {
   expect saved(tab) == "damaged"
 }
 
-test "nor does a list, whose refusal is in sight and whose text stays" {
+test "a list doesn't replace a damaged ledger, and its refusal is in sight and its text stays" {
   set_time_limit(120s)
   tab = open_damaged("ledger")
   tab.resize(360, 740)
@@ -41,7 +41,7 @@ test "nor does a list, whose refusal is in sight and whose text stays" {
   expect saved(tab) == "damaged"
 }
 
-test "nor does any other change" {
+test "no form or button puts the sample in a damaged ledger's place" {
   (screen, clicks) = each<(Text, List<Text>)>(
     ("returns", ["Settle with Sota Mori", "Save"]),
     ("returns", ["Settle with Sota Mori", "No return is needed"]),

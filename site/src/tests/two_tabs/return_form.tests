@@ -1,6 +1,6 @@
-// A return is recorded only for the gift as its form first showed it.
+// A return's dialog is open while another tab changes the ledger.
 import test_tabs { BrowserTab, css }
-import ./helpers {
+import ../helpers {
   baba, backup_of, begin_gift, birth, changed_elsewhere, chiba, open_empty_ledger, open_ledger_of,
   open_screen, rename, restore, returned, whose,
 }
@@ -41,7 +41,7 @@ test "her return isn't recorded as theirs, if another tab turns the gift around"
   expect replies(other) == ["None noted"]
 }
 
-test "nor is it recorded or waived after any other correction" {
+test "a return isn't recorded or waived once another tab has corrected its gift" {
   set_time_limit(120s)
   (field, text) = each(
     ("Amount", "20000"),
@@ -63,7 +63,7 @@ test "nor is it recorded or waived after any other correction" {
   expect replies(other) == ["Not needed"]
 }
 
-test "another family's gift, or a new name for this one, doesn't stop it" {
+test "another family's gift, or a new name for its own family, doesn't stop a return" {
   set_time_limit(120s)
   (tab, other) = open_form(:ledger)
   if each(true, false) {
@@ -84,7 +84,7 @@ fn record_birth_gift(tab: BrowserTab, from: Str) {
   tab.click("Save")
 }
 
-test "after another tab's Undo, it doesn't pass to an equal gift from the next family" {
+test "after another tab's Undo, a return doesn't pass to an equal gift from the next family" {
   set_time_limit(120s)
   other = open_empty_ledger()
   record_birth_gift(other, "Baba")
@@ -97,7 +97,7 @@ test "after another tab's Undo, it doesn't pass to an equal gift from the next f
   expect replies(other) == ["Owed"]
 }
 
-test "nor is a return taken back from another gift that a backup has in its place" {
+test "a return isn't taken back from another gift that a backup has in its gift's place" {
   set_time_limit(120s)
   sent = returned(5_000, "2027-02-20")
   tab = open_ledger_of([birth(baba, "2027-02-10", sent)])
@@ -116,4 +116,14 @@ test "a form for a return that's owed closes once another tab has sent it" {
   expect tab.count(css("dialog")) == 0
   other.click("Undo")
   expect tab.count(css("dialog")) == 0 and tab.is_visible("Settle with Baba")
+}
+
+test "a gift that another tab settles can't be settled again" {
+  set_time_limit(120s)
+  (first, second) = (open_screen("ledger"), open_screen("returns"))
+  first.type(css("input[type=search]"), "Takumi")
+  first.click(css("tbody .reply"))
+  second.click("Settle with Takumi Hayashi")
+  second.click("Save")
+  expect first.is_visible("Take it back") and not first.is_visible("Save")
 }
