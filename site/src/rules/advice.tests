@@ -1,10 +1,5 @@
-import ./customs { Occasion, Party }
-import ./gifts { FamilyId }
-import ./helpers { given, received }
-
-const mori = FamilyId(1)
-const brother = FamilyId(2)
-const stranger = FamilyId(3)
+import ./customs { Occasion }
+import ./helpers { asking, brother, given, mori, received, stranger }
 
 fn advice_for(
   entries: [Gift],
@@ -14,16 +9,7 @@ fn advice_for(
   avoided: List<Yen> = [4, 6, 9],
   keeps_notes_odd: Bool = false,
 ) -> Advice {
-  party = Party { adults }
-  question = Question {
-    family: mori,
-    siblings: [mori, brother],
-    relation: :cousin,
-    occasion,
-    party,
-  }
-
-  advise(entries, avoided, question, lean, keeps_notes_odd)
+  advise(entries, avoided, asking(occasion, adults), lean, keeps_notes_odd)
 }
 
 test "an empty ledger gets the going rate" {

@@ -1,18 +1,4 @@
-import ./helpers { given, received }
-
-const mori = FamilyId(1)
-const brother = FamilyId(2)
-const stranger = FamilyId(3)
-
-fn asking(occasion: Occasion, adults: customs.Guests = 0) -> Question {
-  Question {
-    family: mori,
-    siblings: [mori, brother],
-    relation: :cousin,
-    occasion,
-    party: Party { adults },
-  }
-}
+import ./helpers { asking, brother, given, mori, received, stranger }
 
 fn amounts_found(entries: [Gift], occasion: Occasion, source: Source) -> List<Int> {
   find(entries, asking(occasion), source).map(it => Int(it.gift.amount))

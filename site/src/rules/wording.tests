@@ -1,8 +1,4 @@
-import ./gifts { FamilyId, Gift }
-import ./helpers { given, received }
-
-const mori = FamilyId(1)
-const brother = FamilyId(2)
+import ./helpers { asking, brother, given, mori, received, stranger }
 
 fn said(
   entries: [Gift],
@@ -10,14 +6,7 @@ fn said(
   avoided: List<Yen> = [4],
   keeps_notes_odd: Bool = false,
 ) -> Text {
-  question = Question {
-    family: mori,
-    siblings: [mori, brother],
-    relation: :cousin,
-    occasion: :wedding,
-    party: Party { adults },
-  }
-
+  question = asking(:wedding, adults)
   answer = advice.advise(entries, avoided, question, :halfway, keeps_notes_odd)
   reasons(answer, question, :halfway, avoided)
 }
@@ -30,7 +19,7 @@ test "each kind of evidence has its sentence" {
   expect said([given(mori, :wedding, 10_000)]) == "What you gave them before points to ¥30,000."
   expect said([theirs, given(brother, :wedding, 10_000)])
     == "What they gave you and what you gave their siblings both point to ¥30,000."
-  expect said([given(FamilyId(3), :wedding, 10_000)])
+  expect said([given(stranger, :wedding, 10_000)])
     == "Gifts with others who are related in the same way point to ¥30,000."
 }
 
