@@ -140,3 +140,27 @@ test "a recorded amount is shown exactly, and nowhere but beside its gift" {
   expect tab.texts(css(".pin")) == ["To repay about ¥{rough}"]
   expect not tab.has_text(css(".reasons, .number-line"), exact)
 }
+
+test "a hospital stay gets the going rate, since no other kind of gift guides it" {
+  tab = open_tab("/")
+  tab.type(whose, "Daiki Mori")
+  tab.click("Hospital stay")
+  expect amount(tab) == "¥5,000"
+  expect tab.texts(css(".reasons"))
+    == ["Nothing in your ledger compares. The going rate is ¥5,000."]
+  expect tab.texts(css(".etiquette dd")) == [
+    "1 × ¥5,000, clean but not new",
+    "Red and white, knotted for good, so it happens once",
+    "omimai above the cord, and your name below it",
+  ]
+  expect tab.is_visible("5 gifts left out, since only get-well gifts guide a get-well gift")
+}
+
+test "the side that she matches outlasts another screen, but not a new envelope" {
+  tab = open_tab("/")
+  for button in ["Match their gift", "Ledger", "Advice"] { tab.click(button) }
+  expect amount(tab) == "¥50,000"
+  tab.click("Families")
+  tab.click("Prepare an envelope for Sota Mori")
+  expect amount(tab) == "¥70,000" and tab.attribute("Halfway", "aria-pressed") == "true"
+}

@@ -1,5 +1,5 @@
 import test_tabs { BrowserTab, css, wait }
-import ./helpers { amount, open_screen, rename, sibling }
+import ./helpers { amount, open_screen, related, rename, sibling }
 
 with test_tabs
 
@@ -59,4 +59,14 @@ test "the keyboard finds out what a family's buttons do" {
     wait(1s)
     expect tab.texts(css("[role=tooltip]")) == [tip]
   }
+}
+
+test "a family's form warns that its gifts will change, just while the relation differs" {
+  tab = open_screen("families")
+  tab.click("Edit Emi Kondo")
+  tab.type(related, "Friend")
+  expect tab.texts(css("dialog .hint"))
+    == ["Their gifts that were entered under “Cousin” will change too."]
+  tab.type(related, "Cousin")
+  expect tab.texts(css("dialog .hint")) == []
 }

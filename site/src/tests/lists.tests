@@ -162,6 +162,9 @@ fn births_noted(notes: [Str]) -> Text {
     """
 }
 
+const too_long = "This row has more cells than there are headings. Put quotes around a cell that "
+  + "has a comma, or remove the spare comma."
+
 fn joined_rows(separators: Str) -> Text {
   "Note: This cell has a line break and 4 or more {separators}, so a stray quote may have joined "
     + "rows. Remove the quote, or the line break."
@@ -215,6 +218,34 @@ test "a stray quote that joins a row to the headings refuses the list" {
   expect tab.is_disabled("Bring it in")
 }
 
+test "each way that a row was badly cut is given, in order, and an open quote ends the list" {
+  set_time_limit(120s)
+  list = """
+    Date,Family,Relation,Direction,Occasion,Amount,Note
+    2027-02-30,Aoki,Friend,Received,Birth,10000,"a, b, c, d,
+    e",
+    2027-02-02,Baba,Friend,Received,Birth,10000,Hana
+    2027-02-03,Chiba,Friend,Received,Birth,30000,"By post
+    2027-02-04,Doi,Friend,Received,Birth,5000,
+    """
+  tab = open_screen("ledger")
+  preview_list(tab, list)
+  expect statuses(tab) == ["2 Problem", "4 Problem", "3 New"]
+  expect tab.texts(css(".preview td:nth-child(4)")) == ["Aoki", "", "Baba"]
+  expect tab.texts(css("dialog .problem")) == [
+    joined_rows("commas"),
+    "Column 8: {too_long}",
+    "Date: Enter a real date, such as 2015-06-07, 2015/6/7 or 2015年6月7日.",
+    "Note: A quote here isn't closed at the cell's end, so the rest can't be read.",
+  ]
+  expect tab.is_visible("This list has 4 problems to mend before any of it can come in.")
+  expect tab.is_disabled("Bring it in") and not tab.has_text(css(".preview"), "Doi")
+}
+
+test "a row that stops before the first known heading blocks the list, with no reason given" {
+  expect refusal_of("Address,Date,Family,Direction,Occasion,Amount\nKobe") == ["2 Problem"]
+}
+
 fn birth_ending(note_and_return: Str) -> Text {
   """
     Date,Family,Relation,Direction,Occasion,Amount,Note,Return
@@ -224,11 +255,8 @@ fn birth_ending(note_and_return: Str) -> Text {
 
 test "a comma that makes a row too long is a problem, even if the extra cell is empty" {
   set_time_limit(120s)
-  expect refusal_of(birth_ending(each("Towels worth 2,500,", "Towels,,"))) == [
-    "2 Problem",
-    "Column 9: This row has more cells than there are headings. Put quotes around a cell that has "
-      + "a comma, or remove the spare comma.",
-  ]
+  expect refusal_of(birth_ending(each("Towels worth 2,500,", "Towels,,")))
+    == ["2 Problem", "Column 9: {too_long}"]
 }
 
 test "a quoted comma, spare tabs and a row of only commas do no harm" {

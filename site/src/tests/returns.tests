@@ -127,3 +127,29 @@ test "a matched return's figure is given exactly, when the list moves it" {
   expect debts(tab)[2..]
     == ["¥3,000", "What you sent Aoki for the same gift, moved from ¥3,240 to a fitting amount"]
 }
+
+test "a return for a gift that's dated ahead starts on that day, and a waiver can be taken back" {
+  set_time_limit(120s)
+  tab = open_screen("ledger")
+  begin_gift(tab, "Aoki", "Birth", "10000")
+  tab.type("Date", "2027-04-10")
+  tab.click("Save")
+  tab.click("Returns")
+  tab.click("Settle with Aoki")
+  expect tab.value("Its value") == "5,000" and tab.value("Date") == "2027-04-10"
+  tab.click("No return is needed")
+  tab.click("Ledger")
+  tab.click("Not needed")
+  expect tab.texts(css("dialog h2, .settled")) == ["Settled", "No return is outstanding."]
+  tab.click("Take it back")
+  expect debts(tab)[12..15] == ["Return owed to Aoki", "by May 10, 2027", "¥5,000"]
+}
+
+test "a get-well gift's return is due in 60 days, and is something that gets used up" {
+  tab = open_screen("ledger")
+  begin_gift(tab, "Aoki", "Hospital stay", "10000")
+  tab.click("Save")
+  expect debts(tab)[12..15] == ["Return owed to Aoki", "by Apr 30, 2027", "¥5,000"]
+  expect tab.texts(css(".owed .hint")).last()
+    == "Soap or sweets would suit, since they get used up."
+}

@@ -101,3 +101,10 @@ test "a question whose family is removed keeps its last name, and finds it if it
   record_wedding_gift(tab, "Aoki (Kobe)")
   expect question(tab) == ["Aoki (Kobe)", "friend", "¥100,000"]
 }
+
+test "the sample opens on a cousin named Sota Mori, even once he has been renamed" {
+  tab = open_screen("families")
+  rename(tab, "Sota Mori", "Souta Mori")
+  tab.reload()
+  expect question(tab)[..2] == ["Sota Mori", "cousin"] and tab.count(css(".from-them .who")) == 0
+}

@@ -27,6 +27,7 @@ test "a new gift doesn't put the sample in a damaged ledger's place" {
   begin_gift(tab, "Kenji Abe", "Birth", "3000")
   tab.click("Save")
   expect tab.texts(css("dialog .alert")) == [refusal] and tab.value("Amount") == "3000"
+  expect tab.is_focused("Save")
   expect saved(tab) == "damaged"
 }
 
@@ -37,6 +38,7 @@ test "a list doesn't replace a damaged ledger, and its refusal is in sight and i
   bring_in(tab, list_a)
   expect tab.texts(css("dialog .alert")) == [refusal] and tab.value("Your rows") == list_a
   alert = tab.bounding_box(css("dialog .alert"))
+  expect tab.is_focused(css("dialog .alert"))
   expect alert.y > 0.0 and alert.y + alert.height <= tab.bounding_box("Cancel").y
   expect saved(tab) == "damaged"
 }

@@ -7,10 +7,12 @@ import ../helpers {
 
 with test_tabs
 
+const correct_sota = "Correct Sota Mori, Funeral, 2027-01-02"
+
 test "a gift's form doesn't undo what another tab has corrected since it opened" {
   set_time_limit(120s)
   (first, second) = (open_screen("ledger"), open_screen("ledger"))
-  for tab in [first, second] { tab.click("Correct Sota Mori, Funeral, 2027-01-02") }
+  for tab in [first, second] { tab.click(correct_sota) }
   second.type("Amount", "30000")
   second.click("Save")
   first.type("Note", "Brought by hand")
@@ -59,7 +61,7 @@ test "after another tab's Undo, a form doesn't take the next family's equal gift
 test "a corrected gift stays with its renamed family, though a newcomer has the old name" {
   set_time_limit(120s)
   (tab, other) = (open_screen("ledger"), open_screen("families"))
-  tab.click("Correct Sota Mori, Funeral, 2027-01-02")
+  tab.click(correct_sota)
   tab.type("Note", "By post")
   rename(other, "Sota Mori", "Sota Mori (Kobe)")
   add_friend(other, "Sota Mori")
@@ -105,4 +107,43 @@ test "two tabs with forms open at once both keep their gifts" {
   first.click("Save")
   second.click("Save")
   expect totals(first) == ["20", "¥418,000", "¥185,000"] and totals(second) == totals(first)
+}
+
+test "a form whose gift another tab has removed is refused, and keeps what was typed" {
+  set_time_limit(120s)
+  (tab, other) = (open_screen("ledger"), open_screen("ledger"))
+  tab.click(correct_sota)
+  tab.type("Note", "By post")
+  other.click(correct_sota)
+  other.click("Remove this gift")
+  tab.click(each("Save", "Remove this gift"))
+  expect tab.texts(css("dialog .alert")) == ["That gift is no longer in the ledger."]
+  expect tab.value("Note") == "By post"
+}
+
+test "a correction keeps the return that another tab has recorded meanwhile" {
+  set_time_limit(120s)
+  (tab, other) = (open_screen("ledger"), open_screen("returns"))
+  tab.click(correct_sota)
+  tab.type("Note", "By post")
+  other.click("Settle with Sota Mori")
+  other.click("Save")
+  tab.click("Save")
+  expect row_of(tab, "By post") == ["Received", "¥10,000", "Sent ¥5,000"]
+}
+
+test "a family that takes over a removed one's name gets its gift only once that's typed again" {
+  set_time_limit(120s)
+  (tab, other) = (open_screen("ledger"), open_screen("families"))
+  add_friend(other, "Aoki")
+  begin_gift(tab, "Aoki", "Birth", "3000")
+  other.click("Edit Aoki")
+  other.click("Remove this family")
+  rename(other, "Yuka Sato", "Aoki")
+  tab.click("Save")
+  expect tab.texts(css("dialog .alert"))
+    == ["Another family has that name. Add a first name or a town to tell them apart."]
+  for name in ["Aok", "Aoki"] { tab.type("From", name) }
+  tab.click("Save")
+  expect exchanged(tab, "Aoki") == ["¥38,000", "¥0"]
 }

@@ -1,5 +1,5 @@
 // A return's dialog is open while another tab changes the ledger.
-import test_tabs { BrowserTab, css }
+import test_tabs { BrowserTab, css, in_row }
 import ../helpers {
   baba, backup_of, begin_gift, birth, changed_elsewhere, chiba, open_empty_ledger, open_ledger_of,
   open_screen, rename, restore, returned, whose,
@@ -126,4 +126,15 @@ test "a gift that another tab settles can't be settled again" {
   second.click("Settle with Takumi Hayashi")
   second.click("Save")
   expect first.is_visible("Take it back") and not first.is_visible("Save")
+}
+
+test "the Ledger's dialog stays open, and follows a return that another tab waives and undoes" {
+  set_time_limit(120s)
+  (tab, other) = (open_screen("ledger"), open_screen("returns"))
+  tab.click(in_row("Takumi Hayashi", "Owed"))
+  other.click("Settle with Takumi Hayashi")
+  other.click("No return is needed")
+  expect tab.texts(css("dialog h2")) == ["Settled"]
+  other.click("Undo")
+  expect tab.texts(css("dialog h2")) == ["Your return gift"] and tab.value("Its value") == "10,000"
 }
