@@ -1,5 +1,6 @@
 // How a question or an open form keeps hold of a family or a gift while the ledger changes. An id
 // won't do, since after Undo or Restore it can belong to another.
+import ./customs { Relation }
 import ./gifts { Family, FamilyId, Gift, GiftId, Name }
 import ./ledger { Ledger, Refusal }
 
@@ -54,4 +55,33 @@ pub fn SeenGift.follow(edit self, book: Ledger) {
 
   id = @unchanged_id(book) catch _ { return }
   if book.gifts.get(id) is some(now) { self = SeenGift.of(book, id, now) }
+}
+
+// A family as it was when its form opened. `sibling` is the first of its brothers and sisters.
+pub data SeenFamily { bookmark: Bookmark, name: Name, relation: Relation, sibling: Bookmark? }
+
+pub fn SeenFamily.of(book: Ledger, id: FamilyId) -> SeenFamily? {
+  bookmark = try Bookmark.of(book, id)
+  family = book.family(id)
+  sibling = Bookmark.of(book, book.siblings_of(id).first_where(other => other != id))
+  SeenFamily { bookmark, name: family.name, relation: family.relation, sibling }
+}
+
+// Whether that's still this very family, with all that its form showed. Its gifts may differ.
+pub spec fn SeenFamily.is_unchanged_in(self, book: Ledger) -> Bool {
+  @bookmark.find_in(book) is some(id)
+    and book.families.get(id) is some(now)
+    and (now.name, now.relation) == (@name, @relation)
+    and Bookmark.of(book, book.siblings_of(id).first_where(other => other != id)) == @sibling
+}
+
+// It's refused if another tab has changed the family, or has given its id to another, which would
+// have a different bookmark.
+pub fn SeenFamily.unchanged_id(self, book: Ledger) -> FamilyId {
+  claim succeeds == @is_unchanged_in(book)
+  claim if succeeds { result == @bookmark.id }
+
+  now = SeenFamily.of(book, @bookmark.id) else fail Refusal.no_such_family
+  if now != self { fail Refusal.changed_elsewhere }
+  @bookmark.id
 }

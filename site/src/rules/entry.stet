@@ -48,10 +48,13 @@ pub fn Entry.would_be_owed(self) -> Bool {
 pub fn Entry.save(self, edit book: Ledger, today: Date) {
   claim if fails { identical(book, old book) }
   claim identical(book.avoided, (old book).avoided)
-  claim every id, gift in (old book).gifts { book.gifts.get(id) == gift or @shows(id, gift) }
   claim keeps_who_sent_each_return(old book, book)
   claim adds_no_far_date(old book, book, today)
   claim if succeeds { @date is some(date) and is_within_a_year(date, today) }
+
+  // It writes over no gift but the one that it opened on, and only if that's still as it was.
+  claim every id, gift in (old book).gifts { book.gifts.get(id) == gift or @original?.id == id }
+  claim if succeeds and @original is some(seen) { seen.is_unchanged_in(old book) }
 
   // One gift is added or corrected, and it says what the form does.
   claim if succeeds {
@@ -85,15 +88,12 @@ pub fn Entry.save(self, edit book: Ledger, today: Date) {
 }
 
 pub fn Entry.remove(self, edit book: Ledger) {
-  claim every id, gift in (old book).gifts { book.gifts.get(id) == gift or @shows(id, gift) }
+  claim succeeds == (@original is some(seen) and seen.is_unchanged_in(old book))
+  claim if fails { identical(book, old book) }
+  claim every id, gift in (old book).gifts { book.gifts.get(id) == gift or @original?.id == id }
 
   seen = @original else fail Refusal.no_such_gift
   book.remove_gift(seen.unchanged_id(book))
-}
-
-// Whether the form was opened on this very gift. It doesn't show the return, so that may differ.
-pub spec fn Entry.shows(self, id: GiftId, gift: Gift) -> Bool {
-  @original is some(seen) and seen.id == id and gift == Gift { ..seen.gift, reply: gift.reply }
 }
 
 fn Entry.gift_with(self, family: FamilyId, relation: Relation, today: Date) -> Gift {

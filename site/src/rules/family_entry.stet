@@ -1,40 +1,40 @@
 // A family as it stands in the form, which may be half filled.
+import ./bookmarks { Bookmark, SeenFamily }
+import ./customs { Relation }
 import ./gifts { FamilyId }
-import ./ledger { Ledger, Refusal }
-import ./who { Who }
+import ./ledger { Ledger, Refusal, checked_name }
 
-// `original` is the family that's being edited, if there is one, as it was when the form opened.
-pub data FamilyEntry { original: (FamilyId, Who)? = none, who: Who = Who {} }
+pub data FamilyEntry {
+  // This is the family that's being edited, if there is one, as it was when the form opened.
+  original: SeenFamily? = none,
+  name: Text = "",
+  relation: Relation = :friend,
+  // This is any one of the family's brothers and sisters, and stands for them all.
+  sibling: Bookmark? = none,
+}
 
 pub fn FamilyEntry.of(book: Ledger, id: FamilyId) -> FamilyEntry? {
-  who = try Who.of(book, id)
-  FamilyEntry { original: (id, who), who }
+  seen = try SeenFamily.of(book, id)
+  FamilyEntry { original: seen, name: seen.name, relation: seen.relation, sibling: seen.sibling }
 }
 
 pub fn FamilyEntry.save(self, edit book: Ledger) {
-  claim if succeeds and @original is some((id, seen)) { Who.of(old book, id) == seen }
+  claim if succeeds and @original is some(seen) { seen.is_unchanged_in(old book) }
 
-  name = @who.checked_name()
-  edited = @unchanged_id(book)
-  sibling = @who.sibling_in(book)
-  if sibling is none and @who.sibling is not none { fail Refusal.no_such_family }
+  name = checked_name(@name)
+  edited = @original.map(seen => seen.unchanged_id(book))
+  sibling = @sibling?.find_in(book)
+  if sibling is none and @sibling is not none { fail Refusal.no_such_family }
   if edited is some(id) {
-    book.edit_family(id, name, @who.relation, sibling)
+    book.edit_family(id, name, @relation, sibling)
   } else {
-    _ = book.add_family(name, @who.relation, sibling: sibling)
+    _ = book.add_family(name, @relation, sibling: sibling)
   }
 }
 
 pub fn FamilyEntry.remove(self, edit book: Ledger) {
-  claim if succeeds and @original is some((id, seen)) { Who.of(old book, id) == seen }
+  claim if succeeds { @original is some(seen) and seen.is_unchanged_in(old book) }
 
-  book.remove_family(@unchanged_id(book) else fail Refusal.no_such_family)
-}
-
-// The original's id. It's refused if the form would undo what another tab has done to that family.
-fn FamilyEntry.unchanged_id(self, book: Ledger) -> FamilyId? {
-  (id, seen) = try @original
-  now = Who.of(book, id) else fail Refusal.no_such_family
-  if now != seen { fail Refusal.changed_elsewhere }
-  id
+  seen = @original else fail Refusal.no_such_family
+  book.remove_family(seen.unchanged_id(book))
 }

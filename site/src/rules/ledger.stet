@@ -95,6 +95,8 @@ pub fn Ledger.family(self, id: FamilyId) -> read Family {
   @families.get(id) else panic("every gift's family is in the ledger")
 }
 
+pub fn checked_name(typed: Str) -> Name { Name.of(unicode.trim(typed)) else fail Refusal.no_name }
+
 // A Japanese keyboard can type the same letters at full or half width.
 pub fn name_key(name: Str) -> Text { unicode.name_key(unicode.nfkc(name)) }
 

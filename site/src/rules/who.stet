@@ -2,8 +2,8 @@
 import unicode
 import ./bookmarks { Bookmark }
 import ./customs { Occasion, Party, Relation }
-import ./gifts { FamilyId, Name }
-import ./ledger { Ledger, Refusal, name_key }
+import ./gifts { FamilyId }
+import ./ledger { Ledger, checked_name, name_key }
 import ./precedents { Question }
 
 pub data Who {
@@ -15,12 +15,6 @@ pub data Who {
   chosen_for: Bookmark? = none,
   // This is any one of the family's brothers and sisters, and stands for them all.
   sibling: Bookmark? = none,
-}
-
-pub fn Who.of(book: Ledger, id: FamilyId) -> Who? {
-  if not book.families.has(id) { return none }
-  sibling = book.siblings_of(id).first_where(other => other != id)
-  Who { ..Who.naming(book, id), sibling: Bookmark.of(book, sibling) }
 }
 
 pub fn Who.naming(book: Ledger, id: FamilyId) -> Who {
@@ -88,9 +82,7 @@ pub fn Who.question(self, book: Ledger, occasion: Occasion, party: Party) -> Que
   Question { family, siblings, relation: @relation_in(book), occasion, party }
 }
 
-pub fn Who.checked_name(self) -> Name { Name.of(unicode.trim(@name)) else fail Refusal.no_name }
-
 pub fn Who.find_or_add(self, edit book: Ledger) -> FamilyId {
-  name = @checked_name()
+  name = checked_name(@name)
   @family_in(book) else book.add_family(name, @relation, sibling: @sibling_in(book))
 }

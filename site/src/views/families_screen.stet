@@ -3,9 +3,10 @@ import icons { Icon }
 import router
 import ../household
 import ../rules/amounts { yen }
+import ../rules/bookmarks { Bookmark }
 import ../rules/circles { Account, circles }
 import ../rules/family_entry { FamilyEntry }
-import ../rules/gifts { Direction }
+import ../rules/gifts { Direction, FamilyId }
 import ../rules/who { Who }
 import ./adviser
 import ./form_parts { FormDialog, RelationField, SiblingField }
@@ -95,14 +96,16 @@ view FamilyForm(start: FamilyEntry, on.close) {
   var draft = start
   var problem: Text? = none
 
-  live sibling = @draft.who.sibling_in(household.book)
+  live sibling = @draft.sibling?.find_in(household.book)
+
+  fn choose_sibling(id: FamilyId?) { @draft.sibling = Bookmark.of(household.book, id) }
 
   fn save() {
     household.save_family(@draft) catch refusal {
       @problem = refusal.message
 
       // A sibling who has gone shows as nobody, and now that she's been told, that can be saved.
-      @draft.who.set_sibling(household.book, @sibling)
+      choose_sibling(@sibling)
       return
     }
 
@@ -121,18 +124,18 @@ view FamilyForm(start: FamilyEntry, on.close) {
     on.close={on.close()}
   >
     view fields() {
-      <label>"Name" <input value={edit @draft.who.name}/></label>
+      <label>"Name" <input value={edit @draft.name}/></label>
       <div class="pairs">
-        <RelationField relation={@draft.who.relation} on.choose={@draft.who.relation = value}/>
+        <RelationField relation={@draft.relation} on.choose={@draft.relation = value}/>
         <SiblingField
           sibling={@sibling}
-          on.choose={@draft.who.set_sibling(household.book, value)}
-          except={start.original?.0}
+          on.choose={choose_sibling(value)}
+          except={start.original?.bookmark.id}
         />
       </div>
-      if start.original is not none and @draft.who.relation != start.who.relation {
+      if start.original is some(seen) and @draft.relation != seen.relation {
         <p class="hint">
-          "Their gifts that were entered under “{start.who.relation.label}” will change too."
+          "Their gifts that were entered under “{seen.relation.label}” will change too."
         </p>
       }
     }
