@@ -9,11 +9,11 @@ pub data Bookmark { id: FamilyId, added_as: Name }
 
 pub fn Bookmark.of(book: Ledger, family: FamilyId?) -> Bookmark? {
   id = try family
-  Bookmark { id, added_as: (try book.families.get(id)).first_known_as() }
+  Bookmark { id, added_as: (try book.families.get(id)).added_as() }
 }
 
 pub fn Bookmark.find_in(self, book: Ledger) -> FamilyId? {
-  claim (result is not none) == (book.families.get(@id)?.first_known_as() == @added_as)
+  claim (result is not none) == (book.families.get(@id)?.added_as() == @added_as)
   claim if result is some(id) { id == @id }
 
   if Bookmark.of(book, @id) == self { @id } else { none }
@@ -31,7 +31,7 @@ pub spec fn SeenGift.is_unchanged_in(self, book: Ledger) -> Bool {
   book.gifts.get(@id) is some(now)
     and now == Gift { ..@gift, reply: now.reply }
     and book.families.get(now.family) is some(family)
-    and family.first_known_as() == @family.first_known_as()
+    and family.added_as() == @family.added_as()
 }
 
 // It's refused if another tab has changed the gift, since the form doesn't show that.
@@ -40,7 +40,7 @@ pub fn SeenGift.unchanged_id(self, book: Ledger) -> GiftId {
   claim if succeeds { result == @id }
 
   now = book.gifts.get(@id) else fail Refusal.no_such_gift
-  is_same_family = book.family(now.family).first_known_as() == @family.first_known_as()
+  is_same_family = book.family(now.family).added_as() == @family.added_as()
   if Gift { ..now, reply: @gift.reply } != @gift or not is_same_family {
     fail Refusal.changed_elsewhere
   }
@@ -51,7 +51,7 @@ pub fn SeenGift.unchanged_id(self, book: Ledger) -> GiftId {
 // Takes in a new return or a new name, unless the gift itself has changed.
 pub fn SeenGift.follow(edit self, book: Ledger) {
   claim @id == old @id and @gift == Gift { ..old @gift, reply: @gift.reply }
-  claim @family.first_known_as() == (old @family).first_known_as()
+  claim @family.added_as() == (old @family).added_as()
 
   id = @unchanged_id(book) catch _ { return }
   if book.gifts.get(id) is some(now) { self = SeenGift.of(book, id, now) }

@@ -2,7 +2,7 @@
 import time { Date }
 import unicode
 import ./amounts { read_yen }
-import ./bookmarks { Bookmark, SeenGift }
+import ./bookmarks { SeenGift }
 import ./customs { Occasion, Party, Relation }
 import ./form_dates { adds_no_far_date, checked_date, is_within_a_year }
 import ./gifts { Direction, FamilyId, Gift, GiftId, Reply }
@@ -12,7 +12,7 @@ import ./who { Who }
 pub data Entry {
   // This is the gift that's being corrected, if there is one, as it was when the form opened.
   original: SeenGift? = none,
-  who: Who = Who {},
+  who: Who = Who(),
   direction: Direction = :received,
   occasion: Occasion = :wedding,
   date: Date?,
@@ -24,13 +24,11 @@ pub data Entry {
 }
 
 pub fn Entry.of(book: Ledger, id: GiftId, gift: Gift) -> Entry {
+  var who = Who.naming(book, gift.family)
+  who.choose(book, gift.relation)
   Entry {
     original: SeenGift.of(book, id, gift),
-    who: Who {
-      ..Who.naming(book, gift.family),
-      relation: gift.relation,
-      chosen_for: Bookmark.of(book, gift.family),
-    },
+    who,
     direction: gift.direction,
     occasion: gift.occasion,
     date: gift.date,

@@ -3,8 +3,10 @@ import ./sample
 
 const today = day("2027-01-08")
 
+fn newcomer(name: Str) -> Who { Who.typed(Ledger(), name, :friend) }
+
 fn filled() -> Entry {
-  Entry { who: Who { name: " Mori\u{3000}" }, date: day("2020-06-01"), amount: "30,000" }
+  Entry { who: newcomer(" Mori\u{3000}"), date: day("2020-06-01"), amount: "30,000" }
 }
 
 test "a new name makes a family, once" {
@@ -19,7 +21,7 @@ test "a half-filled entry adds nothing, not even its family" {
   var book = Ledger()
   expect Entry { ..filled(), amount: "" }.save(edit book, today) fails Refusal.bad_amount
   expect Entry { ..filled(), date: none }.save(edit book, today) fails Refusal.no_date
-  expect Entry { ..filled(), who: Who { name: "\u{3000}" } }.save(
+  expect Entry { ..filled(), who: newcomer("\u{3000}") }.save(
     edit book,
     today,
   ) fails Refusal.no_name
@@ -54,10 +56,9 @@ test "a gift that is opened and saved again is as it was" {
 test "a new family joins the sibling that was named" {
   var book = Ledger()
   elder = book.add_family("Ichiro", :cousin)
-  Entry { ..filled(), who: Who { name: "Jiro", sibling: Bookmark.of(book, elder) } }.save(
-    edit book,
-    today,
-  )
+  var who = newcomer("Jiro")
+  who.set_sibling(book, elder)
+  Entry { ..filled(), who }.save(edit book, today)
   expect book.siblings_of(elder).size == 2
 }
 

@@ -15,11 +15,16 @@ pub data Family {
   name: Name,
   relation: Relation,
   siblings: SiblingGroup,
-  // This is the name that it was added under, while it has another.
+  // This is how `added_as` is saved, while it differs from `name`. Only this file uses it.
   renamed_from: Name? = none,
 }
 
-pub fn Family.first_known_as(self) -> Name { @renamed_from else @name }
+// The name that the family was added under, which no rename changes.
+pub fn Family.added_as(self) -> Name { @renamed_from else @name }
+
+pub fn Family.renamed(self, name: Name) -> Family {
+  Family { ..self, name, renamed_from: if name == @added_as() { none } else { some(@added_as()) } }
+}
 
 pub table Direction | label: Str {
   received          | "Received"

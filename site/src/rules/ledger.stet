@@ -188,15 +188,13 @@ pub fn Ledger.edit_family(
   }
 
   // Whatever kept hold of the family still finds it.
-  claim @families.get(id)?.first_known_as() == (old @families).get(id)?.first_known_as()
+  claim @families.get(id)?.added_as() == (old @families).get(id)?.added_as()
 
   old_relation = @families.get(id)?.relation else fail Refusal.no_such_family
   if @family_named(name) is some(other) and other != id { fail Refusal.name_taken }
   siblings = @group_beside(sibling)
-  added_as = @family(id).first_known_as()
-  renamed_from = if name == added_as { none } else { some(added_as) }
   @next_id = id_after(@next_id)
-  @families[id] = Family { name, relation, siblings, renamed_from }
+  @families[id] = Family { ..@family(id).renamed(name), relation, siblings }
   for _, edit gift in @gifts {
     if gift.family == id and gift.relation == old_relation { gift.relation = relation }
   }

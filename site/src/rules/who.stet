@@ -6,15 +6,25 @@ import ./gifts { FamilyId }
 import ./ledger { Ledger, checked_name, name_key }
 import ./precedents { Question }
 
-pub data Who {
+// Its bookmarks have to agree with its name and relation, so only this file can set them.
+pub type Who {
   name: Text = "",
   // This is the family that the name has stood for since it was typed, even if that has gone.
-  named: Bookmark? = none,
+  pub readonly named: Bookmark? = none,
   relation: Relation = :friend,
   // A family in the ledger goes by its own relation, unless `relation` was chosen for that family.
   chosen_for: Bookmark? = none,
   // This is any one of the family's brothers and sisters, and stands for them all.
   sibling: Bookmark? = none,
+}
+
+pub fn Who.new() -> Who { Who {} }
+
+// `relation` is only used while no family in the ledger has the name.
+pub fn Who.typed(book: Ledger, name: Str, relation: Relation) -> Who {
+  var who = Who { relation }
+  who.set_name(book, name)
+  who
 }
 
 pub fn Who.naming(book: Ledger, id: FamilyId) -> Who {

@@ -3,7 +3,6 @@ import router
 import ../household
 import ../rules/advice { Advice, Lean, advise }
 import ../rules/amounts { Yen, yen }
-import ../rules/bookmarks { Bookmark }
 import ../rules/customs { Occasion, Party }
 import ../rules/entry { Entry }
 import ../rules/etiquette
@@ -18,13 +17,9 @@ import ./returns_screen { OwedCards }
 
 // The question is kept here, so that it's still there after a look at another screen.
 var asked = if household.is_sample {
-  Who {
-    name: sample.bridegroom,
-    named: Bookmark.of(household.book, household.book.family_named(sample.bridegroom)),
-    relation: :cousin,
-  }
+  Who.typed(household.book, sample.bridegroom, :cousin)
 } else {
-  Who {}
+  Who()
 }
 
 var followed = household.book
@@ -157,7 +152,7 @@ view RecordButton(amount: Yen) {
 
   fn finish() {
     @recording = none
-    ask_about(Who {})
+    ask_about(Who())
     router.push("?screen=ledger")
   }
 

@@ -91,7 +91,7 @@ pub view Backups() {
 view RestoreQuestion(book: Ledger, on.close) {
   fn restore() {
     household.replace_with("Restored a backup", book)
-    adviser.ask_about(Who {})
+    adviser.ask_about(Who())
     on.close()
   }
 
@@ -140,6 +140,6 @@ action start_over() {
   }
 
   household.replace_with("Started an empty ledger", household.book.emptied())
-  adviser.ask_about(Who {})
+  adviser.ask_about(Who())
   router.push("?screen=ledger")
 }
