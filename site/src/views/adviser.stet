@@ -11,33 +11,20 @@ import ../rules/who { Who }
 import ../rules/wording
 import ./envelope { Envelope }
 import ./evidence { Precedents }
-import ./form_parts { OccasionIcon, PartyFields, WhoFields }
+import ./form_parts { OccasionIcon, PartyFields }
 import ./gift_form { GiftForm }
 import ./returns_screen { OwedCards }
+import ./who_fields { WhoFields, named_family }
 
 // The question is kept here, so that it's still there after a look at another screen.
-var asked = if household.is_sample {
-  Who.typed(household.book, sample.bridegroom, :cousin)
-} else {
-  Who()
-}
-
-var followed = household.book
-
-task follow_the_family {
-  restart on household.book.families
-
-  @asked.follow(@followed, household.book)
-  @followed = household.book
-}
-
+live asked = named_family(first_asked())
 var occasion = Occasion.wedding
 var guests = Party { adults: 2 }
 var lean = Lean.halfway
 var keeps_notes_odd = false
 
 live party = @guests.seated_at(@occasion)
-live question = @asked.question(household.book, @occasion, @party)
+live question = @asked.who.question(household.book, @occasion, @party)
 
 live answer = advise(
   household.book.gifts.values(),
@@ -47,7 +34,14 @@ live answer = advise(
   keeps_notes_odd: @keeps_notes_odd,
 )
 
-pub fn ask_about(who: Who) { (@asked, @lean) = (who, :halfway) }
+fn first_asked() -> Who {
+  if household.is_sample { Who.typed(household.book, sample.bridegroom, :cousin) } else { Who() }
+}
+
+pub fn ask_about(who: Who) {
+  @asked.start_over(who)
+  @lean = :halfway
+}
 
 pub view Adviser() {
   <div class="adviser">
@@ -72,7 +66,7 @@ view QuestionForm() {
         <span class="glance narrow-only" aria-hidden="true">{yen(amount)}</span>
       }
     </header>
-    <WhoFields label="Whose occasion is it?" who={edit @asked}/>
+    <WhoFields label="Whose occasion is it?" named={@asked}/>
     <fieldset class="occasions">
       <legend>"What is the occasion?"</legend>
       for choice in Occasion.all {
@@ -100,7 +94,7 @@ view QuestionForm() {
 
 view Amount() {
   <p class="eyebrow">
-    {@occasion.label} if not @asked.is_blank() { " · {@asked.name_in(household.book)}" }
+    {@occasion.label} if not @asked.who.is_blank() { " · {@asked.who.name_in(household.book)}" }
   </p>
   if @answer.amount is some(amount) {
     <p class="amount" aria-live="polite">{yen(amount)}</p>
@@ -141,7 +135,7 @@ view RecordButton(amount: Yen) {
 
   fn begin() {
     @recording = Entry {
-      who: @asked,
+      who: @asked.who,
       direction: :given,
       occasion: @occasion,
       date: household.today,

@@ -9,7 +9,8 @@ import ../rules/family_entry { FamilyEntry }
 import ../rules/gifts { Direction, FamilyId }
 import ../rules/who { Who }
 import ./adviser
-import ./form_parts { FormDialog, RelationField, SiblingField }
+import ./form_parts { FormDialog }
+import ./who_fields { RelationField, SiblingField }
 
 live groups = circles(household.book)
 

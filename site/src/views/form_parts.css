@@ -1,5 +1,3 @@
-.siblings { margin-top: -.4rem }
-
 .party { display: grid; gap: .4rem; margin: 0; padding: 0; border: 0 }
 .stepper { display: flex; align-items: center; gap: .25rem }
 .stepper span { flex: 1 }

@@ -1,89 +1,9 @@
 // The parts of a form that several screens share.
 import icons { Icon }
-import locale
 import router
-import text_search
 import time { Date }
-import widgets/combobox
 import widgets/dialog
-import ../household
-import ../rules/customs { Guests, Occasion, Party, Relation, max_guests }
-import ../rules/gifts { FamilyId }
-import ../rules/who { Who }
-
-pub view WhoFields(label: Str, edit who: Who) {
-  live known = @who.family_in(household.book)
-  live typed = @who.name_in(household.book)
-  live names = {
-    // A name that's whole isn't offered, so that the list closes and uncovers the next field.
-    var found = List<Text>()
-    for id, family in household.book.families {
-      if id != @known and text_search.contains(family.name, @typed.trim()) {
-        found.push(family.name)
-      }
-    }
-
-    locale.sort_by(edit found, name => name)
-    found
-  }
-
-  <label>
-    {label}
-    <combobox.Combobox
-      aria-label={label}
-      placeholder="A name"
-      text={@typed}
-      options={@names}
-      no_options=""
-      on.input={@who.set_name(household.book, value)}
-      on.pick={@who.set_name(household.book, value)}
-    >
-      view row(name) { {name} }
-    </combobox.Combobox>
-  </label>
-  <RelationField
-    relation={@who.relation_in(household.book)}
-    on.choose={@who.choose(household.book, value)}
-  />
-  if @known is some(id) {
-    <SiblingNames id={id}/>
-  } else if not household.book.families.is_empty() {
-    <SiblingField
-      sibling={@who.sibling_in(household.book)}
-      on.choose={@who.set_sibling(household.book, value)}
-    />
-  }
-}
-
-pub view RelationField(relation: Relation, on.choose: Relation) {
-  <label>
-    "How are they related to you?"
-    <select value={relation} on.change={on.choose(value)}>
-      for choice in Relation.all { <option value={choice.name}>{choice.label}</option> }
-    </select>
-  </label>
-}
-
-pub view SiblingField(sibling: FamilyId?, except: FamilyId? = none, on.choose: FamilyId?) {
-  <label>
-    "Their brother or sister"
-    <select value={sibling} on.change={on.choose(value)}>
-      <option value="">"Nobody in the ledger"</option>
-      for id, family in household.book.families if id != except key id {
-        <option value="{Int(id)}">{family.name}</option>
-      }
-    </select>
-  </label>
-}
-
-view SiblingNames(id: FamilyId) {
-  live others = household.book.siblings_of(id).filter(other => other != id)
-  live names = @others.map(other => Text(household.book.family(other).name))
-
-  if not @names.is_empty() {
-    <p class="hint siblings">"Their siblings: {locale.list(@names)}"</p>
-  }
-}
+import ../rules/customs { Guests, Occasion, Party, max_guests }
 
 pub view PartyFields(legend: Str, edit party: Party) {
   <fieldset class="party">

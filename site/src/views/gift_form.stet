@@ -3,24 +3,18 @@ import ../household
 import ../rules/customs { Occasion }
 import ../rules/entry { Entry }
 import ../rules/gifts { Direction }
-import ./form_parts { AmountField, DateField, FormDialog, PartyFields, WhoFields }
+import ./form_parts { AmountField, DateField, FormDialog, PartyFields }
+import ./who_fields { WhoFields, named_family }
 
 pub view GiftForm(start: Entry, on.close, on.saved) {
   var draft = start
-  var followed = household.book
   var problem: Text? = none
 
+  live named = named_family(start.who)
   live is_received = @draft.direction == :received
 
-  task follow_the_family {
-    restart on household.book.families
-
-    @draft.who.follow(@followed, household.book)
-    @followed = household.book
-  }
-
   fn save() {
-    household.save_gift(@draft) catch refusal {
+    household.save_gift(Entry { ..@draft, who: @named.who }) catch refusal {
       @problem = refusal.message
       return
     }
@@ -52,7 +46,7 @@ pub view GiftForm(start: Entry, on.close, on.saved) {
         }
       </div>
       <div class="pairs">
-        <WhoFields label={if @is_received { "From" } else { "To" }} who={edit @draft.who}/>
+        <WhoFields label={if @is_received { "From" } else { "To" }} named={@named}/>
       </div>
       <div class="pairs">
         <label>

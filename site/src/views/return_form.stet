@@ -10,6 +10,9 @@ import ../rules/returns
 import ./form_parts { AmountField, DateField, FormDialog }
 
 // It goes on showing the gift as it was opened, whatever another tab does to that.
+//
+// Returns and Advice show only what's owed, so there it closes with its card once another tab has
+// settled the gift. The Ledger shows every gift, so there it stays, and says how that was settled.
 pub view ReturnDialog(opened: SeenGift, on.close, closes_once_settled: Bool = false) {
   var seen = opened
 

@@ -1,0 +1,1 @@
+.siblings { margin-top: -.4rem }
