@@ -73,7 +73,7 @@ pub fn Row.read(line: Line, today: Date) -> Row {
     is_word(line.cell(:return_gift), "Not needed") or time.days_between(it.date, today) > 365
   }
 
-  if line.cells.is_empty() { return Row { line, problems: line.problems } }
+  if line.says_nothing() { return Row { line, problems: line.problems } }
   var row = Row { line, problems: line.problems }
   date = row.check(:date, cell => date_in(cell, today))
   row.name = row.check(:family, cell => Name.of(cell) else fail slip(:no_name))

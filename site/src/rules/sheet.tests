@@ -1,3 +1,5 @@
+import unicode
+
 const headings = "Date,Family,Direction,Occasion,Amount,Note"
 
 fn column_of(text: Str, column: Column) -> List<(Int, Text)> {

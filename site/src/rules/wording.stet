@@ -4,6 +4,7 @@ import ./amounts { Yen, largest_note, rules_out, shop_amounts, smallest_note, ye
 import ./backup { Flaw }
 import ./customs { Party, going_rate }
 import ./gifts { Gift, calls_for_return }
+import ./grid { separators_in_a_gift }
 import ./ledger { Ledger }
 import ./precedents { Precedent, Question, average_worth }
 import ./returns { Suggestion }
@@ -71,9 +72,8 @@ pub fn unreadable(why: Unreadable) -> Text {
   match why {
     :empty => "There are no rows in that."
     :bad_quote_in_headings => "A quote among the headings isn't closed at its cell's end."
-    :joined_headings =>
-      "A heading has a line break and {sheet.separators_in_a_gift} or more commas "
-        + "or tabs, so a stray quote may have joined rows."
+    :joined_headings => "A heading has a line break and {separators_in_a_gift} or more commas "
+      + "or tabs, so a stray quote may have joined rows."
     :bad_headings(missing, repeated) => {
       var said = List<Text>()
       if not missing.is_empty() {

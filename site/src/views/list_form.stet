@@ -4,6 +4,7 @@ import uploads
 import extra/code_view { CodeField }
 import ../household
 import ../rules/gift_list { Preview }
+import ../rules/grid
 import ../rules/sheet { Column, Sheet, Unreadable }
 import ../rules/wording
 import ./form_parts { FormDialog }
@@ -45,7 +46,7 @@ pub view ListForm(on.close) {
     (@problem, @is_file_refused) = (none, found is none)
 
     // The field has only one kind of line end, so the text is just what a paste would leave.
-    if found is some(rows) { @text = sheet.with_plain_line_ends(rows) }
+    if found is some(rows) { @text = grid.with_plain_line_ends(rows) }
   }
 
   fn bring_in() {
