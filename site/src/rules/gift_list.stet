@@ -6,7 +6,7 @@ import ./form_dates { adds_no_far_date, is_within_a_year }
 import ./gifts { Direction, Family, FamilyId, Gift, Name }
 import ./ledger { Ledger, Refusal, is_sound }
 import ./list_families { Directory, add_newcomers, has_namesake }
-import ./list_row { Row, read_date, read_direction, read_occasion }
+import ./list_row { ListRow, read_date, read_direction, read_occasion }
 import ./sheet { Line, Problem, Sheet }
 
 pub type Verdict = new(Gift) | already_there(Gift) | problems(List<Problem>)
@@ -49,7 +49,7 @@ pub fn Preview.of(book: Ledger, list: Sheet, today: Date) -> Preview {
     }
   }
 
-  rows = list.lines.map(line => Row.read(line, today))
+  rows = list.lines.map(line => ListRow.read(line, today))
   var widened = copy book
   first_rows = add_newcomers(edit widened, rows)
   directory = Directory.of(widened.families)
@@ -151,7 +151,7 @@ fn record_new(edit book: Ledger, verdicts: [Verdict]) {
 }
 
 // A good row is new, until it's compared with the ledger.
-fn judge(row: Row, directory: Directory, adds_family: Bool) -> Verdict {
+fn judge(row: ListRow, directory: Directory, adds_family: Bool) -> Verdict {
   name = row.name else return :problems(row.problems)
   found = directory.matches(name)
   [(id, family)] = found else {
@@ -165,8 +165,8 @@ fn judge(row: Row, directory: Directory, adds_family: Bool) -> Verdict {
     return :problems(row.problems + [problem])
   }
 
-  envelope = row.envelope else return :problems(row.problems)
-  :new(envelope.gift_with(id, row.relation else family.relation))
+  listed = row.gift else return :problems(row.problems)
+  :new(listed.with_family(id, row.relation else family.relation))
 }
 
 // Each gift in the ledger accounts for one row, the earliest, so two equal envelopes stay two.

@@ -3,7 +3,7 @@ import unicode
 import ./customs { Relation }
 import ./gifts { Family, FamilyId }
 import ./ledger { Ledger, is_sound, name_key }
-import ./list_row { Row }
+import ./list_row { ListRow }
 
 // The families whose names differ only in their spaces are together, under their `loose_key`.
 pub type Directory { namesakes: Map<Text, List<(FamilyId, Family)>> }
@@ -14,7 +14,7 @@ pub spec fn has_namesake(families: Map<FamilyId, Family>, name: Str) -> Bool {
   any _, family in families { loose_key(family.name) == loose_key(name) }
 }
 
-spec fn knows_everyone(families: Map<FamilyId, Family>, rows: [Row]) -> Bool {
+spec fn knows_everyone(families: Map<FamilyId, Family>, rows: [ListRow]) -> Bool {
   every row in rows {
     if row.name is some(name) { has_namesake(families, name) }
   }
@@ -42,7 +42,7 @@ pub fn Directory.matches(self, name: Str) -> List<(FamilyId, Family)> {
 
 // Adds a family for each name that matches none, and returns the numbers of their first rows. A new
 // family has no namesake, so it can't change what an earlier row's name stands for.
-pub fn add_newcomers(edit book: Ledger, rows: [Row]) -> Set<Int> {
+pub fn add_newcomers(edit book: Ledger, rows: [ListRow]) -> Set<Int> {
   claim identical(book.gifts, (old book).gifts) and identical(book.avoided, (old book).avoided)
   claim every id, family in (old book).families { book.families.get(id) == family }
   claim if is_sound(old book) { is_sound(book) }

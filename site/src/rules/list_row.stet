@@ -12,7 +12,7 @@ import ./sheet { Column, Line, Problem, is_word }
 const days_until_settled = 365
 
 // A gift whose family hasn't been looked up yet.
-pub data Envelope {
+pub data ListedGift {
   direction: Direction,
   occasion: Occasion,
   date: Date,
@@ -24,19 +24,19 @@ pub data Envelope {
 }
 
 // A row with problems keeps what could be read, so that they don't spread to its family's others.
-pub data Row {
+pub data ListRow {
   line: Line,
   name: Name? = none,
   relation: Relation? = none,
-  envelope: Envelope? = none,
+  gift: ListedGift? = none,
   problems: List<Problem>,
 }
 
 // What's wrong with one cell.
 data Slip { message: Text }
 
-pub fn Envelope.gift_with(self, family: FamilyId, relation: Relation) -> Gift {
-  Envelope { direction, occasion, date, amount, party, are_seats_guessed, note, reply } = self
+pub fn ListedGift.with_family(self, family: FamilyId, relation: Relation) -> Gift {
+  ListedGift { direction, occasion, date, amount, party, are_seats_guessed, note, reply } = self
   Gift {
     family,
     relation,
@@ -52,10 +52,10 @@ pub fn Envelope.gift_with(self, family: FamilyId, relation: Relation) -> Gift {
 }
 
 // Every cell is looked at, so that she hears of all a row's problems at once.
-pub fn Row.read(line: Line, today: Date) -> Row {
+pub fn ListRow.read(line: Line, today: Date) -> ListRow {
   claim identical(result.line, line)
   claim if result.name is some(name) { name == line.cell(:family) }
-  claim if result.envelope is some(it) {
+  claim if result.gift is some(it) {
     line.problems.is_empty()
       and it.direction == read_direction(line.cell(:direction))
       and it.occasion == read_occasion(line.cell(:occasion))
@@ -63,18 +63,18 @@ pub fn Row.read(line: Line, today: Date) -> Row {
       and it.amount == read_yen(line.cell(:amount))
   }
 
-  claim if result.envelope is some(it) {
+  claim if result.gift is some(it) {
     is_within_a_year(it.date, today)
       and (if it.reply is :returned(sent) { is_within_a_year(sent.date, today) })
   }
 
   // A return that's owed is never let go, unless she says so or the gift is over a year old.
-  claim if result.envelope is some(it) and it.reply is :waived {
+  claim if result.gift is some(it) and it.reply is :waived {
     is_word(line.cell(:return_gift), "Not needed") or time.days_between(it.date, today) > 365
   }
 
-  if line.says_nothing() { return Row { line, problems: line.problems } }
-  var row = Row { line, problems: line.problems }
+  if line.says_nothing() { return ListRow { line, problems: line.problems } }
+  var row = ListRow { line, problems: line.problems }
   date = row.check(:date, cell => date_in(cell, today))
   row.name = row.check(:family, cell => Name.of(cell) else fail slip(:no_name))
   row.relation = row.check_filled(
@@ -101,7 +101,7 @@ pub fn Row.read(line: Line, today: Date) -> Row {
   (party, are_seats_guessed) = seats(event, sum, adults, children)
   would_be_owed = way == :received and reply is :open and calls_for_return(event, party)
   is_old = time.days_between(on, today) > days_until_settled
-  row.envelope = Envelope {
+  row.gift = ListedGift {
     direction: way,
     occasion: event,
     date: on,
@@ -116,7 +116,7 @@ pub fn Row.read(line: Line, today: Date) -> Row {
 }
 
 // What Return and Return date say between them.
-fn Row.check_reply(edit self, gift_date: Date?, today: Date) -> Reply {
+fn ListRow.check_reply(edit self, gift_date: Date?, today: Date) -> Reply {
   is_waived = is_word(@line.cell(:return_gift), "Not needed")
   has_amount = not is_waived and not @line.cell(:return_gift).is_empty()
   cost = if has_amount { @check(:return_gift, cost_in) } else { none }
@@ -138,7 +138,7 @@ fn Row.check_reply(edit self, gift_date: Date?, today: Date) -> Reply {
 }
 
 // Reads a cell, or notes its problem.
-fn Row.check<T: Owned>(edit self, column: Column, read_cell: fn(Str) -> T fails Slip) -> T? {
+fn ListRow.check<T: Owned>(edit self, column: Column, read_cell: fn(Str) -> T fails Slip) -> T? {
   read_cell(@line.cell(column)) catch wrong {
     @problems.push(Problem.under(column, wrong.message))
     return none
@@ -146,7 +146,11 @@ fn Row.check<T: Owned>(edit self, column: Column, read_cell: fn(Str) -> T fails 
 }
 
 // The same, for a cell that may be blank.
-fn Row.check_filled<T: Owned>(edit self, column: Column, read_cell: fn(Str) -> T fails Slip) -> T? {
+fn ListRow.check_filled<T: Owned>(
+  edit self,
+  column: Column,
+  read_cell: fn(Str) -> T fails Slip,
+) -> T? {
   if @line.cell(column).is_empty() { none } else { @check(column, read_cell) }
 }
 

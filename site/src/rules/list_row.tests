@@ -4,15 +4,15 @@ import ./sheet { Sheet }
 const today = day("2027-03-01")
 
 // A good row, but for these cells.
-fn row_with(changes: [(Column, Str)]) -> Row {
+fn row_with(changes: [(Column, Str)]) -> ListRow {
   text = "Date,Family,Direction,Occasion,Amount\n2027-02-01,Aoki,Received,Wedding,30000"
   var line = copy Sheet.read(text).lines[0]
   for (column, cell) in changes { line.cells[column] = cell }
-  Row.read(line, today)
+  ListRow.read(line, today)
 }
 
-fn envelope_with(changes: [(Column, Str)]) -> Envelope {
-  row_with(changes).envelope else panic("the row has a problem")
+fn gift_with(changes: [(Column, Str)]) -> ListedGift {
+  row_with(changes).gift else panic("the row has a problem")
 }
 
 fn wrong_in(changes: [(Column, Str)]) -> List<Text> {
@@ -22,8 +22,8 @@ fn wrong_in(changes: [(Column, Str)]) -> List<Text> {
 test "a date is read in three ways, at either width" {
   written =
     each("2015-06-07", "2015-6-7", "2015/6/7", "2015年6月7日", "２０１５\u{ff0f}０６\u{ff0f}０７")
-  expect envelope_with([(:date, written)]).date == day("2015-06-07")
-  expect envelope_with([(:date, "2028/3/1")]).date == day("2028-03-01")
+  expect gift_with([(:date, written)]).date == day("2015-06-07")
+  expect gift_with([(:date, "2028/3/1")]).date == day("2028-03-01")
 }
 
 test "a date that's unclear, unreal or too far ahead is a problem" {
@@ -45,7 +45,7 @@ test "each of the page's words is read, in any case and width" (
     (:relation, relation.label),
   ])
   expect row.relation == relation
-  expect row.envelope?.direction == direction and row.envelope?.occasion == occasion
+  expect row.gift?.direction == direction and row.gift?.occasion == occasion
 }
 
 test "every problem in a row is given, and each just once" {
@@ -59,7 +59,7 @@ test "every problem in a row is given, and each just once" {
 }
 
 fn seats_at(occasion: Str, amount: Str, adults: Str, children: Str) -> (Int, Int, Bool) {
-  it = envelope_with([
+  it = gift_with([
     (:occasion, occasion),
     (:amount, amount),
     (:adults, adults),
@@ -80,7 +80,7 @@ test seats_at {
 }
 
 fn reply_to(direction: Str, occasion: Str, date: Str, written: Str) -> Reply {
-  envelope_with([
+  gift_with([
     (:direction, direction),
     (:occasion, occasion),
     (:date, date),
@@ -100,7 +100,7 @@ test reply_to {
 
 test "a return's date needs an amount, and follows the form's rules" {
   good = each("2027-02-01", "2028-03-01")
-  expect envelope_with([(:return_gift, "5000"), (:return_date, good)]).reply
+  expect gift_with([(:return_gift, "5000"), (:return_date, good)]).reply
     == :returned(ReturnGift { date: day(good), amount: 5_000 })
   expect wrong_in([(:return_gift, each("", "Not needed")), (:return_date, good)]) == ["Return date"]
   expect wrong_in([(:return_gift, "5000"), (:return_date, each("2027-01-31", "2028-03-02"))])

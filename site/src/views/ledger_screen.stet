@@ -16,7 +16,7 @@ import ./list_form { ListForm }
 import ./return_form { ReturnDialog }
 
 // The search sees only these fields, so the cells draw their text from them.
-data Row {
+data LedgerRow {
   id: Int,
   date: Date,
   family: Text,
@@ -29,9 +29,9 @@ data Row {
   reply: Text,
 }
 
-Row is fields.Fields
+LedgerRow is fields.Fields
 
-live rows = household.book.gifts.map((id, gift) => Row {
+live rows = household.book.gifts.map((id, gift) => LedgerRow {
   id: Int(id),
   date: gift.date,
   family: household.book.family(gift.family).name,
@@ -125,7 +125,7 @@ pub view LedgerScreen() {
   </div>
 }
 
-view OccasionCell(row: Row, occasion: Occasion) {
+view OccasionCell(row: LedgerRow, occasion: Occasion) {
   <span class="occasion" data-mood={occasion.mood}>
     <OccasionIcon occasion={occasion}/>
     <span>

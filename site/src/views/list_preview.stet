@@ -15,7 +15,7 @@ table Status    | label: Str      | tone: Literal {
   already_there | "Already there" | "muted"
 }
 
-data Row {
+data PreviewRow {
   number: Int,
   status: Status,
   problems: List<Text> = [],
@@ -27,7 +27,7 @@ data Row {
   reply: Text,
 }
 
-Row is fields.Fields
+PreviewRow is fields.Fields
 
 pub view ListPreview(list: Sheet, preview: Preview) {
   live rows = List.filled_by(list.lines.size, at => {
@@ -87,15 +87,15 @@ pub view ListPreview(list: Sheet, preview: Preview) {
 }
 
 // A row that isn't new shows no seats or return, since the ledger's own may differ.
-fn row_for(line: Line, verdict: Verdict, book: Ledger) -> Row {
+fn row_for(line: Line, verdict: Verdict, book: Ledger) -> PreviewRow {
   match verdict {
-    :new(gift) => Row {
+    :new(gift) => PreviewRow {
       ..gift_row(line, gift, book),
       occasion: wording.occasion_and_seats(gift),
       reply: wording.reply(gift),
     }
-    :already_there(gift) => Row { ..gift_row(line, gift, book), status: :already_there }
-    :problems(found) => Row {
+    :already_there(gift) => PreviewRow { ..gift_row(line, gift, book), status: :already_there }
+    :problems(found) => PreviewRow {
       number: line.number,
       status: :problem,
       problems: found.map(it => "{it.column}: {it.message}"),
@@ -109,8 +109,8 @@ fn row_for(line: Line, verdict: Verdict, book: Ledger) -> Row {
   }
 }
 
-fn gift_row(line: Line, gift: Gift, book: Ledger) -> Row {
-  Row {
+fn gift_row(line: Line, gift: Gift, book: Ledger) -> PreviewRow {
+  PreviewRow {
     number: line.number,
     status: :new,
     date: "{gift.date}",
