@@ -18,6 +18,9 @@ pub data Evidence {
   to_siblings: List<Precedent>,
   // These are only looked for when the other two lists are empty.
   with_others: List<Precedent>,
+  // What the first two lists come to. Each is none if its list is empty.
+  their_average: Int?,
+  siblings_average: Int?,
 }
 
 pub data Advice {
@@ -76,8 +79,10 @@ pub fn advise(
     cash_amounts.has(amount) or any it in result.evidence.all() { it.gift.amount == amount }
   }
 
-  claim if average_worth(result.evidence.from_them) is some(theirs)
-      and average_worth(result.evidence.to_siblings) is some(siblings) {
+  claim result.evidence.their_average == average_worth(result.evidence.from_them)
+  claim result.evidence.siblings_average == average_worth(result.evidence.to_siblings)
+  claim if result.evidence.their_average is some(theirs)
+      and result.evidence.siblings_average is some(siblings) {
     min(theirs, siblings) <= result.balance <= max(theirs, siblings)
   }
 
@@ -122,11 +127,17 @@ fn gather(entries: [Gift], question: Question) -> Evidence {
     with_others = precedents.find(entries, question, :with_others)
   }
 
-  Evidence { from_them, to_siblings, with_others }
+  Evidence {
+    from_them,
+    to_siblings,
+    with_others,
+    their_average: average_worth(from_them),
+    siblings_average: average_worth(to_siblings),
+  }
 }
 
 fn weigh(evidence: Evidence, lean: Lean) -> Int? {
-  match (average_worth(evidence.from_them), average_worth(evidence.to_siblings)) {
+  match (evidence.their_average, evidence.siblings_average) {
     (some(theirs), some(siblings)) => between(theirs, siblings, lean)
     (some(only), none) | (none, some(only)) => only
     (none, none) => average_worth(evidence.with_others)

@@ -6,7 +6,7 @@ import ./customs { Party, going_rate }
 import ./gifts { Gift, calls_for_return }
 import ./grid { separators_in_a_gift }
 import ./ledger { Ledger }
-import ./precedents { Precedent, Question, average_worth }
+import ./precedents { Precedent, Question }
 import ./returns { Suggestion }
 import ./sheet { Column, Unreadable }
 
@@ -150,7 +150,7 @@ fn weighing(answer: Advice, question: Question, lean: Lean) -> List<Text> {
   evidence = answer.evidence
   gave = "you gave {recipients(evidence.to_siblings, question)}"
   balance = roughly(answer.balance)
-  match (average_worth(evidence.from_them), average_worth(evidence.to_siblings)) {
+  match (evidence.their_average, evidence.siblings_average) {
     (some(theirs), some(siblings)) if theirs == siblings => [
       "What they gave you and what {gave} both point to {balance}.",
     ]

@@ -4,15 +4,15 @@ import ../household
 import ../rules/advice { Advice, Lean }
 import ../rules/amounts { yen }
 import ../rules/gifts { Gift }
-import ../rules/precedents { Precedent, Question, average_worth }
+import ../rules/precedents { Precedent, Question }
 import ../rules/wording
 import ./form_parts { OccasionIcon }
 import ./number_line { NumberLine }
 
 pub view Precedents(answer: Advice, question: Question, edit lean: Lean) {
   live evidence = answer.evidence
-  live theirs = average_worth(@evidence.from_them)
-  live siblings = average_worth(@evidence.to_siblings)
+  live theirs = @evidence.their_average
+  live siblings = @evidence.siblings_average
 
   <section class="card stack" aria-label="Precedents">
     <header>

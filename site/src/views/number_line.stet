@@ -2,13 +2,12 @@
 import ../household
 import ../rules/advice { Advice }
 import ../rules/amounts { is_allowed }
-import ../rules/precedents { average_worth }
 import ../rules/scale { Scale }
 import ../rules/wording { roughly }
 
 pub view NumberLine(answer: Advice) {
-  live theirs = average_worth(answer.evidence.from_them)
-  live siblings = average_worth(answer.evidence.to_siblings)
+  live theirs = answer.evidence.their_average
+  live siblings = answer.evidence.siblings_average
   live line = Scale(
     [@theirs else answer.balance, @siblings else answer.balance],
     [answer.amount, answer.even_amount, answer.passed_over].filter_map(
