@@ -1,6 +1,6 @@
 // Turns the precedents into one amount.
 import ./amounts {
-  Tie, Yen, cash_amounts, is_allowed, largest_note, nearest_allowed, smallest_note,
+  RuledOut, Tie, Yen, cash_amounts, is_allowed, largest_note, nearest_allowed, smallest_note,
 }
 import ./customs { going_rate, meal_cost }
 import ./gifts { Gift }
@@ -23,22 +23,26 @@ pub data Evidence {
   siblings_average: Int?,
 }
 
+// What came of keeping the notes odd. The amount in each case has the extra note.
+pub type ExtraNote = not_needed | added(Yen) | ruled_out(RuledOut)
+
+// The fields follow the steps from the precedents to the amount.
 pub data Advice {
   evidence: Evidence,
   // What the precedents come to, or what custom says if there are none.
   balance: Int,
   meals: Int,
-  // This is none if the household's list leaves nothing that would cover the meals.
-  amount: Yen?,
   // The amount that would have been nearest but for the household's list.
-  passed_over: Yen?,
-  // The nearest fitting amount, if the notes are to be kept odd and it would split in two. `amount`
-  // is then one note more, unless the household's list rules that out.
-  even_amount: Yen?,
+  passed_over: RuledOut?,
+  // The nearest that the list allows. It's none if that leaves nothing to cover the meals.
+  fitting: Yen?,
+  extra_note: ExtraNote,
 }
 
-// The amount before any note was added to keep the notes odd.
-pub fn Advice.nearest_fitting(self) -> Yen? { @even_amount else @amount }
+// What goes in the envelope.
+pub fn Advice.amount(self) -> Yen? {
+  if @extra_note is :added(odd) { odd } else { @fitting }
+}
 
 pub fn Evidence.all(self) -> List<Precedent> { @from_them + @to_siblings + @with_others }
 
@@ -49,19 +53,21 @@ pub fn advise(
   lean: Lean,
   keeps_notes_odd: Bool = false,
 ) -> Advice {
-  claim if result.amount is some(amount) { is_allowed(amount, avoided) and not avoided.has(amount) }
+  claim if result.amount() is some(amount) {
+    is_allowed(amount, avoided) and not avoided.has(amount)
+  }
 
   // It can be paid in notes, and the hosts are never out of pocket for the meals.
-  claim if result.amount is some(amount) {
+  claim if result.amount() is some(amount) {
     amount % 1_000 == 0 and amount >= meal_cost(question.occasion, question.party)
   }
 
   // Until a note is added, no round amount that the household allows is nearer to the balance.
   claim if not (keeps_notes_odd and question.occasion == :wedding) {
-    result.amount == result.nearest_fitting()
+    result.amount() == result.fitting
   }
 
-  claim if result.nearest_fitting() is some(amount) {
+  claim if result.fitting is some(amount) {
     every other in cash_amounts {
       other < result.meals
         or not is_allowed(other, avoided)
@@ -70,12 +76,12 @@ pub fn advise(
   }
 
   // Only the list can leave her with a small pile of notes that the relatives could halve.
-  claim if keeps_notes_odd and question.occasion == :wedding and result.amount is some(amount) {
+  claim if keeps_notes_odd and question.occasion == :wedding and result.amount() is some(amount) {
     amount >= 100_000 or amount % 20_000 != 0 or not is_allowed(amount + 10_000, avoided)
   }
 
   // It's a figure that custom or a precedent vouches for.
-  claim if result.amount is some(amount) {
+  claim if result.amount() is some(amount) {
     cash_amounts.has(amount) or any it in result.evidence.all() { it.gift.amount == amount }
   }
 
@@ -86,7 +92,7 @@ pub fn advise(
     min(theirs, siblings) <= result.balance <= max(theirs, siblings)
   }
 
-  claim if result.amount is none {
+  claim if result.amount() is none {
     every amount in cash_amounts { amount < result.meals or not is_allowed(amount, avoided) }
   }
 
@@ -101,19 +107,26 @@ pub fn advise(
   // Too much at a time of sorrow suggests that more sorrow is on its way.
   tie: Tie = if question.occasion.mood == :celebration { :up } else { :down }
   fitting = nearest_allowed(balance, choices, avoided, tie)
-  nearest = nearest_allowed(balance, choices, [], tie)
-  passed_over = if nearest == fitting { none } else { nearest }
-
-  var amount = fitting, even_amount: Yen? = none
-  if keeps_notes_odd
-      and question.occasion == :wedding
-      and fitting is some(found)
-      and splits_in_two(found) {
-    even_amount = found
-    if is_allowed(found + largest_note, avoided) { amount = found + largest_note }
+  passed_over = if nearest_allowed(balance, choices, [], tie) is some(nearest) {
+    RuledOut.of(nearest, avoided)
+  } else {
+    none
   }
 
-  Advice { evidence, balance, meals, amount, passed_over, even_amount }
+  extra_note = if keeps_notes_odd and question.occasion == :wedding {
+    extra_note_for(fitting, avoided)
+  } else {
+    ExtraNote.not_needed
+  }
+
+  Advice { evidence, balance, meals, passed_over, fitting, extra_note }
+}
+
+fn extra_note_for(fitting: Yen?, avoided: [Yen]) -> ExtraNote {
+  even = fitting else return :not_needed
+  if not splits_in_two(even) { return :not_needed }
+  odd = even + largest_note
+  if RuledOut.of(odd, avoided) is some(why) { :ruled_out(why) } else { :added(odd) }
 }
 
 // From ¥100,000 up, nobody minds an even number of notes.
@@ -196,15 +209,15 @@ pub proof fn odd_notes_change_only_the_amount(
   spec unticked = advise(entries, avoided, question, lean, keeps_notes_odd: false)
   spec ticked = advise(entries, avoided, question, lean, keeps_notes_odd: true)
   claim if question.occasion == :wedding
-      and unticked.amount is some(even)
+      and unticked.amount() is some(even)
       and even is (20_000 | 40_000 | 60_000 | 80_000)
       and is_allowed(even + 10_000, avoided) {
-    ticked.amount is some(odd) and odd == even + 10_000
+    ticked.amount() is some(odd) and odd == even + 10_000
   } else {
-    ticked.amount == unticked.amount
+    ticked.amount() == unticked.amount()
   }
 
-  claim ticked.nearest_fitting() == unticked.amount
-  claim unticked == Advice { ..ticked, amount: unticked.amount, even_amount: none }
+  claim ticked.fitting == unticked.amount()
+  claim unticked == Advice { ..ticked, extra_note: :not_needed }
   claim if question.occasion != :wedding { ticked == unticked }
 }

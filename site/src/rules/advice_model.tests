@@ -184,7 +184,7 @@ test "the advice is what README.md's steps give" (
         expect plain_advice(ledger, list, occasion, party, lean, is_ticked) == Plain {
           precedents: answer.evidence.all().map(it => it.gift),
           balance: answer.balance,
-          amount: answer.amount.map(amount => Int(amount)),
+          amount: answer.amount().map(amount => Int(amount)),
         }
       }
     }

@@ -42,6 +42,15 @@ pub fn is_allowed(amount: Int, avoided: [Yen]) -> Bool {
   not avoided.any(number => rules_out(number, amount))
 }
 
+// An amount that the household avoids, and the first number on its list that says so.
+pub data RuledOut { amount: Yen, number: Yen }
+
+pub fn RuledOut.of(amount: Yen, avoided: [Yen]) -> RuledOut? {
+  claim (result is none) == is_allowed(amount, avoided)
+
+  RuledOut { amount, number: try avoided.first_where(number => rules_out(number, amount)) }
+}
+
 // Every amount that the page suggests is chosen here.
 pub fn nearest_allowed(target: Int, choices: [Yen], avoided: [Yen], tie: Tie) -> Yen? {
   claim (result is none) == (every choice in choices { not is_allowed(choice, avoided) })

@@ -1,6 +1,6 @@
 // The words that describe a gift, or explain a suggestion.
 import ./advice { Advice, Lean }
-import ./amounts { Yen, largest_note, rules_out, shop_amounts, smallest_note, yen }
+import ./amounts { RuledOut, Yen, rules_out, shop_amounts, smallest_note, yen }
 import ./backup { Flaw }
 import ./customs { Party, going_rate }
 import ./gifts { Gift, calls_for_return }
@@ -140,10 +140,8 @@ pub fn recipients(found: [Precedent], question: Question) -> Text {
   if own == found.size { "them before" } else { "them and their siblings" }
 }
 
-pub fn reasons(answer: Advice, question: Question, lean: Lean, avoided: [Yen]) -> Text {
-  (
-    weighing(answer, question, lean) + rounding(answer, avoided) + keeping_odd(answer, avoided)
-  ).join(" ")
+pub fn reasons(answer: Advice, question: Question, lean: Lean) -> Text {
+  (weighing(answer, question, lean) + rounding(answer) + keeping_odd(answer)).join(" ")
 }
 
 fn weighing(answer: Advice, question: Question, lean: Lean) -> List<Text> {
@@ -173,15 +171,14 @@ fn custom(answer: Advice, question: Question) -> Text {
   "The going rate is {rate}, plus {yen(answer.meals)} to seat {describe(question.party)}."
 }
 
-fn rounding(answer: Advice, avoided: [Yen]) -> List<Text> {
-  amount = answer.nearest_fitting() else return []
+fn rounding(answer: Advice) -> List<Text> {
+  amount = answer.fitting else return []
   var said = List<Text>()
   if answer.balance < answer.meals {
     said.push("That wouldn't cover your seats, which cost about {yen(answer.meals)}.")
   }
 
-  if answer.passed_over is some(passed)
-      and avoided.first_where(it => rules_out(it, passed)) is some(number) {
+  if answer.passed_over is some(RuledOut { amount: passed, number }) {
     way = if amount > passed { "up" } else { "down" }
     said.push("You avoid {number.with_commas()}, so {yen(passed)} goes {way} to {yen(amount)}.")
   } else if amount != answer.balance {
@@ -191,13 +188,14 @@ fn rounding(answer: Advice, avoided: [Yen]) -> List<Text> {
   said
 }
 
-fn keeping_odd(answer: Advice, avoided: [Yen]) -> List<Text> {
-  even = answer.even_amount else return []
-  odd = even + largest_note
-  if avoided.first_where(it => rules_out(it, odd)) is some(number) {
-    why = "one more would make {yen(odd)}, and you avoid {number.with_commas()}"
-    return ["The notes stay even, since {why}."]
+fn keeping_odd(answer: Advice) -> List<Text> {
+  even = answer.fitting else return []
+  match answer.extra_note {
+    :not_needed => []
+    :added(odd) => ["{yen(even)} would split in two, so it goes up to {yen(odd)}."]
+    :ruled_out(RuledOut { amount: odd, number }) => {
+      why = "one more would make {yen(odd)}, and you avoid {number.with_commas()}"
+      ["The notes stay even, since {why}."]
+    }
   }
-
-  ["{yen(even)} would split in two, so it goes up to {yen(odd)}."]
 }

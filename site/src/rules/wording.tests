@@ -8,7 +8,7 @@ fn said(
 ) -> Text {
   question = asking(:wedding, adults)
   answer = advice.advise(entries, avoided, question, :halfway, keeps_notes_odd)
-  reasons(answer, question, :halfway, avoided)
+  reasons(answer, question, :halfway)
 }
 
 test "each kind of evidence has its sentence" {

@@ -48,7 +48,7 @@ pub view Adviser() {
     <QuestionForm/>
     <div class="answer" tabindex="-1">
       <section class="verdict" aria-label="Suggested amount" data-mood={@occasion.mood}>
-        <Envelope occasion={@occasion} amount={@answer.amount}/>
+        <Envelope occasion={@occasion} amount={@answer.amount()}/>
         <div class="verdict-words"><Amount/></div>
       </section>
       <OwedCards debts={household.owed.filter(it => it.gift.family == @question.family)}/>
@@ -62,7 +62,7 @@ view QuestionForm() {
     <header>
       <h1>"An envelope to prepare"</h1>
       // On a phone the answer is out of sight, below the form.
-      if @answer.amount is some(amount) {
+      if @answer.amount() is some(amount) {
         <span class="glance narrow-only" aria-hidden="true">{yen(amount)}</span>
       }
     </header>
@@ -96,9 +96,9 @@ view Amount() {
   <p class="eyebrow">
     {@occasion.label} if not @asked.who.is_blank() { " · {@asked.who.name_in(household.book)}" }
   </p>
-  if @answer.amount is some(amount) {
+  if @answer.amount() is some(amount) {
     <p class="amount" aria-live="polite">{yen(amount)}</p>
-    <p class="reasons">{wording.reasons(@answer, @question, @lean, household.book.avoided)}</p>
+    <p class="reasons">{wording.reasons(@answer, @question, @lean)}</p>
     <Etiquette amount={amount}/>
     <RecordButton amount={amount}/>
   } else {

@@ -10,7 +10,7 @@ pub view NumberLine(answer: Advice) {
   live siblings = answer.evidence.siblings_average
   live line = Scale(
     [@theirs else answer.balance, @siblings else answer.balance],
-    [answer.amount, answer.even_amount, answer.passed_over].filter_map(
+    [answer.amount(), answer.fitting, answer.passed_over?.amount].filter_map(
       it => it.map(amount => Int(amount))
     ),
   )
@@ -27,7 +27,7 @@ pub view NumberLine(answer: Advice) {
     <ol>
       for mark in @line.marks {
         <li
-          class.chosen={answer.amount is some(amount) and amount == mark}
+          class.chosen={answer.amount() is some(amount) and amount == mark}
           class.avoided={not is_allowed(mark, household.book.avoided)}
         >
           // Past the largest round amount, the last mark is a side itself.
