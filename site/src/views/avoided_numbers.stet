@@ -3,31 +3,24 @@ import icons { Icon }
 import ../household
 import ../rules/amounts { Yen, read_figure }
 import ../rules/wording
+import ./form_parts { ProblemAlert, form_problem }
 
 pub view AvoidedNumbers() {
   var typed = ""
-  var problem: Text? = none
+
+  live problem = form_problem()
 
   fn add() {
-    @problem = none
-    number = read_figure(@typed) else {
-      @problem = "Enter a whole number above zero, such as 13 or 20,000."
-      return
-    }
-
+    number = read_figure(@typed)
+      else return @problem.show("Enter a whole number above zero, such as 13 or 20,000.")
     if household.book.avoided.has(number) {
-      @problem = "{number.with_commas()} is already on your list."
-      return
+      return @problem.show("{number.with_commas()} is already on your list.")
     }
 
-    household.avoid(number)
-    @typed = ""
+    if @problem.attempt(() => household.avoid(number)) { @typed = "" }
   }
 
-  fn remove(number: Yen) {
-    @problem = none
-    household.allow(number) catch refusal { @problem = refusal.message }
-  }
+  fn remove(number: Yen) { @problem.attempt(() => household.allow(number)) }
 
   <section class="card stack">
     <h2>"Numbers to avoid"</h2>
@@ -41,13 +34,13 @@ pub view AvoidedNumbers() {
     <ul tabindex="-1">
       for number in household.book.avoided { <Number number={number} on.remove={remove(number)}/> }
     </ul>
-    <form class="add" on.submit={add() catch refusal { @problem = refusal.message }}>
+    <form class="add" on.submit={add()}>
       <label>
         "Another number" <input inputmode="numeric" autocomplete="off" value={edit @typed}/>
       </label>
       <button>"Avoid it"</button>
     </form>
-    if @problem is some(message) { <p class="alert danger" role="alert">{message}</p> }
+    <ProblemAlert problem={@problem}/>
   </section>
 }
 

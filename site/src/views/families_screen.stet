@@ -9,7 +9,7 @@ import ../rules/family_entry { FamilyEntry }
 import ../rules/gifts { Direction, FamilyId }
 import ../rules/who { Who }
 import ./adviser
-import ./form_parts { FormDialog }
+import ./form_parts { FormDialog, form_problem }
 import ./who_fields { RelationField, SiblingField }
 
 live groups = circles(household.book)
@@ -95,27 +95,21 @@ view Bar(direction: Direction, amount: Int) {
 
 view FamilyForm(start: FamilyEntry, on.close) {
   var draft = start
-  var problem: Text? = none
 
+  live problem = form_problem()
   live sibling = @draft.sibling?.find_in(household.book)
 
   fn choose_sibling(id: FamilyId?) { @draft.sibling = Bookmark.of(household.book, id) }
 
   fn save() {
-    household.save_family(@draft) catch refusal {
-      @problem = refusal.message
+    if @problem.attempt(() => household.save_family(@draft)) { return on.close() }
 
-      // A sibling who has gone shows as nobody, and now that she's been told, that can be saved.
-      choose_sibling(@sibling)
-      return
-    }
-
-    on.close()
+    // A sibling who has gone shows as nobody, and now that she's been told, that can be saved.
+    choose_sibling(@sibling)
   }
 
   fn remove() {
-    household.remove_family(start)
-    on.close()
+    if @problem.attempt(() => household.remove_family(start)) { on.close() }
   }
 
   <FormDialog
@@ -142,13 +136,7 @@ view FamilyForm(start: FamilyEntry, on.close) {
     }
     view buttons() {
       if start.original is not none {
-        <button
-          type="button"
-          class="ghost danger"
-          on.click={remove() catch refusal { @problem = refusal.message }}
-        >
-          "Remove this family"
-        </button>
+        <button type="button" class="ghost danger" on.click={remove()}>"Remove this family"</button>
       }
     }
   </FormDialog>

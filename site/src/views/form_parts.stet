@@ -4,6 +4,35 @@ import router
 import time { Date }
 import widgets/dialog
 import ../rules/customs { Guests, Occasion, Party, max_guests }
+import ../rules/ledger { Refusal }
+
+// Why a form's last change wasn't made, if it wasn't.
+pub helper form_problem() {
+  pub var message: Text? = none
+
+  // Returns whether the change was made.
+  pub fn attempt(change: fn() fails Refusal) -> ignorable Bool {
+    change() catch refusal {
+      @message = refusal.message
+      return false
+    }
+
+    @message = none
+    true
+  }
+
+  pub fn show(message: Str) { @message = message }
+
+  pub fn clear() { @message = none }
+}
+
+pub view ProblemAlert(problem: form_problem, takes_focus: Bool = false) {
+  if problem.message is some(message) {
+    <p class="alert danger" role="alert" tabindex={if takes_focus { "-1" }} autofocus={takes_focus}>
+      {message}
+    </p>
+  }
+}
 
 pub view PartyFields(legend: Str, edit party: Party) {
   <fieldset class="party">
@@ -64,13 +93,13 @@ pub view AmountField(label: Str, edit text: Text) {
 }
 
 // The browser lets a year have five digits. That's no Date, so the form isn't sent to be checked.
-pub view DateField(edit date: Date?, edit problem: Text?) {
+pub view DateField(edit date: Date?, problem: form_problem) {
   <label>
     "Date"
     <input
       type="date"
       value={edit @date}
-      on.invalid={@problem = "That date can't be read. Check the year, month and day."}
+      on.invalid={problem.show("That date can't be read. Check the year, month and day.")}
     />
   </label>
 }
@@ -78,7 +107,7 @@ pub view DateField(edit date: Date?, edit problem: Text?) {
 // A stray click outside doesn't close it, since that would lose what has been typed.
 pub view FormDialog(
   title: Str,
-  problem: Text?,
+  problem: form_problem,
   fields: view(),
   buttons: view(),
   on.submit,
@@ -86,6 +115,8 @@ pub view FormDialog(
   accept: Str = "Save",
   can_accept: Bool = true,
   is_wide: Bool = false,
+  // Below long fields a problem would be out of sight, and the focus brings it into view.
+  focuses_problem: Bool = false,
 ) {
   var is_typed_in = false
 
@@ -104,12 +135,7 @@ pub view FormDialog(
     <form on.input={@is_typed_in = true} on.submit={on.submit()}>
       <h2>{title}</h2>
       fields()
-      if problem is some(message) {
-        // Below a long preview it would be out of sight, so there the focus brings it into view.
-        <p class="alert danger" role="alert" tabindex={if is_wide { "-1" }} autofocus={is_wide}>
-          {message}
-        </p>
-      }
+      <ProblemAlert problem={problem} takes_focus={focuses_problem}/>
       <footer>
         <span class="other-buttons">buttons()</span>
         <button type="button" on.click={on.close()}>"Cancel"</button>

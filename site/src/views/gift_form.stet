@@ -3,28 +3,23 @@ import ../household
 import ../rules/customs { Occasion }
 import ../rules/entry { Entry }
 import ../rules/gifts { Direction }
-import ./form_parts { AmountField, DateField, FormDialog, PartyFields }
+import ./form_parts { AmountField, DateField, FormDialog, PartyFields, form_problem }
 import ./who_fields { WhoFields, named_family }
 
 pub view GiftForm(start: Entry, on.close, on.saved) {
   var draft = start
-  var problem: Text? = none
 
+  live problem = form_problem()
   live named = named_family(start.who)
   live is_received = @draft.direction == :received
 
   fn save() {
-    household.save_gift(Entry { ..@draft, who: @named.who }) catch refusal {
-      @problem = refusal.message
-      return
-    }
-
-    on.saved()
+    filled = Entry { ..@draft, who: @named.who }
+    if @problem.attempt(() => household.save_gift(filled)) { on.saved() }
   }
 
   fn remove() {
-    household.remove_gift(start)
-    on.close()
+    if @problem.attempt(() => household.remove_gift(start)) { on.close() }
   }
 
   <FormDialog
@@ -55,7 +50,7 @@ pub view GiftForm(start: Entry, on.close, on.saved) {
             for choice in Occasion.all { <option value={choice.name}>{choice.label}</option> }
           </select>
         </label>
-        <DateField date={edit @draft.date} problem={edit @problem}/>
+        <DateField date={edit @draft.date} problem={@problem}/>
         <AmountField label="Amount" text={edit @draft.amount}/>
         <label>"Note" <input value={edit @draft.note}/></label>
       </div>
@@ -74,13 +69,7 @@ pub view GiftForm(start: Entry, on.close, on.saved) {
     }
     view buttons() {
       if start.original is not none {
-        <button
-          type="button"
-          class="ghost danger"
-          on.click={remove() catch refusal { @problem = refusal.message }}
-        >
-          "Remove this gift"
-        </button>
+        <button type="button" class="ghost danger" on.click={remove()}>"Remove this gift"</button>
       }
     }
   </FormDialog>

@@ -7,7 +7,7 @@ import ../rules/gift_list { Preview }
 import ../rules/grid
 import ../rules/sheet { Column, Sheet, Unreadable }
 import ../rules/wording
-import ./form_parts { FormDialog }
+import ./form_parts { FormDialog, form_problem }
 import ./list_preview { ListPreview }
 
 const example = """
@@ -25,9 +25,9 @@ type Reading = blank | refused(Text) | ready(Sheet, Preview)
 pub view ListForm(on.close) {
   var text = ""
   var previewed = ""
-  var problem: Text? = none
   var is_file_refused = false
 
+  live problem = form_problem()
   live reading = read_list(@previewed)
   live is_ready =
     @previewed == @text and @reading is :ready(_, preview) and not preview.is_blocked()
@@ -43,16 +43,21 @@ pub view ListForm(on.close) {
     restart if running
 
     found = await Files.read_text(file)
-    (@problem, @is_file_refused) = (none, found is none)
+    @problem.clear()
+    @is_file_refused = found is none
 
     // The field has only one kind of line end, so the text is just what a paste would leave.
     if found is some(rows) { @text = grid.with_plain_line_ends(rows) }
   }
 
+  fn clear_messages() {
+    @problem.clear()
+    @is_file_refused = false
+  }
+
   fn bring_in() {
     :ready(list, _) = @reading else return
-    household.bring_in(list)
-    on.close()
+    if @problem.attempt(() => household.bring_in(list)) { on.close() }
   }
 
   <FormDialog
@@ -60,8 +65,9 @@ pub view ListForm(on.close) {
     accept="Bring it in"
     can_accept={@is_ready}
     is_wide={true}
+    focuses_problem={true}
     problem={@problem}
-    on.submit={bring_in() catch refusal { @problem = refusal.message }}
+    on.submit={bring_in()}
     on.close={on.close()}
   >
     view fields() {
@@ -86,7 +92,7 @@ pub view ListForm(on.close) {
           aria-label="Your rows"
           autofocus
           value={edit @text}
-          on.input={(@problem, @is_file_refused) = (none, false)}
+          on.input={clear_messages()}
           on.keydown.escape={event.prevent_default()}
         />
       </div>

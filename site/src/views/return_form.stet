@@ -7,7 +7,7 @@ import ../rules/amounts { yen }
 import ../rules/bookmarks { SeenGift }
 import ../rules/return_entry { ReturnEntry }
 import ../rules/returns
-import ./form_parts { AmountField, DateField, FormDialog }
+import ./form_parts { AmountField, DateField, FormDialog, ProblemAlert, form_problem }
 
 // It goes on showing the gift as it was opened, whatever another tab does to that.
 //
@@ -39,56 +39,45 @@ view ReturnForm(seen: SeenGift, on.close) {
   }
 
   var item = ""
-  var problem: Text? = none
+
+  live problem = form_problem()
 
   fn record() {
-    household.record_return(ReturnEntry { answers: seen, date: @date, cost: @cost, item: @item })
-    on.close()
+    filled = ReturnEntry { answers: seen, date: @date, cost: @cost, item: @item }
+    if @problem.attempt(() => household.record_return(filled)) { on.close() }
   }
 
   fn waive() {
-    household.waive_return(seen)
-    on.close()
+    if @problem.attempt(() => household.waive_return(seen)) { on.close() }
   }
 
   <FormDialog
     title={if seen.gift.direction == :received { "Your return gift" } else { "Their return gift" }}
     problem={@problem}
-    on.submit={record() catch refusal { @problem = refusal.message }}
+    on.submit={record()}
     on.close={on.close()}
   >
     view fields() {
       <Answers seen={seen}/>
       <div class="pairs">
         <AmountField label="Its value" text={edit @cost}/>
-        <DateField date={edit @date} problem={edit @problem}/>
+        <DateField date={edit @date} problem={@problem}/>
       </div>
       <label>"What was it?" <input value={edit @item}/></label>
     }
     view buttons() {
       if seen.gift.is_owed() {
-        <button
-          type="button"
-          class="ghost"
-          on.click={waive() catch refusal { @problem = refusal.message }}
-        >
-          "No return is needed"
-        </button>
+        <button type="button" class="ghost" on.click={waive()}>"No return is needed"</button>
       }
     }
   </FormDialog>
 }
 
 view Settled(seen: SeenGift, on.close) {
-  var problem: Text? = none
+  live problem = form_problem()
 
   fn reopen() {
-    household.reopen(seen) catch refusal {
-      @problem = refusal.message
-      return
-    }
-
-    on.close()
+    if @problem.attempt(() => household.reopen(seen)) { on.close() }
   }
 
   <dialog.Dialog aria-label="Settled" on.close={on.close()}>
@@ -102,7 +91,7 @@ view Settled(seen: SeenGift, on.close) {
           "No return is outstanding."
         }
       </p>
-      if @problem is some(message) { <p class="alert danger" role="alert">{message}</p> }
+      <ProblemAlert problem={@problem}/>
       <footer>
         <button type="button" class="ghost" on.click={reopen()}>"Take it back"</button>
         <button autofocus>"Close"</button>
