@@ -24,6 +24,8 @@ Saved is Json
 // A step of the history, with the change that led to it.
 data Version { saved: Saved, done: Text }
 
+type Step = undo | redo
+
 const max_undo_steps = 50
 
 // Another tab's change empties this, or Undo would erase that tab's work.
@@ -67,8 +69,7 @@ pub fn remove_gift(shown: Entry) { change("Removed a gift", it => shown.remove(e
 // A list that adds nothing leaves no step for Undo, which still takes back the one that did.
 pub fn bring_in(list: Sheet) {
   saved_on = current_date()
-  if not is_safe_to_save() { fail Refusal.unreadable }
-  before = save_change(it => gift_list.bring_in(edit it, list, saved_on))
+  before = save_if_safe(it => gift_list.bring_in(edit it, list, saved_on))
   added = @book.gifts.size - before.book.gifts.size
   if added == 0 { return announce("That list has nothing new.", :info) }
   remember(before, "Brought in {added.with_noun("gift", "gifts")}")
@@ -126,11 +127,16 @@ fn is_safe_to_save() -> Bool {
 
 // `done` says what the change is, in the past tense.
 fn change(done: Str, make_change: pure fn(edit Ledger) fails Refusal) {
-  if not is_safe_to_save() { fail Refusal.unreadable }
-  remember(save_change(make_change), done)
+  remember(save_if_safe(make_change), done)
 }
 
 // Returns what was there before.
+fn save_if_safe(make_change: pure fn(edit Ledger) fails Refusal) -> Saved {
+  if not is_safe_to_save() { fail Refusal.unreadable }
+  save_change(make_change)
+}
+
+// This is apart from its check so that app.stet can claim that the check comes first.
 fn save_change(make_change: pure fn(edit Ledger) fails Refusal) -> Saved {
   @store.change(saved => {
     unchanged = copy saved
@@ -165,21 +171,18 @@ task guard_unsaved_changes {
   )
 }
 
-pub fn undo_last() {
-  if not is_safe_to_save() { return }
-  var version = Version { saved: @store.value, done: @last_done }
-  if not @history.undo(edit version) { return }
-  undone = copy @last_done
-  go_to(version)
-  announce("Undone: {undone}.", :info)
-}
+pub fn undo_last() { take_step(:undo) }
 
-pub fn redo_last() {
+pub fn redo_last() { take_step(:redo) }
+
+fn take_step(step: Step) {
   if not is_safe_to_save() { return }
   var version = Version { saved: @store.value, done: @last_done }
-  if not @history.redo(edit version) { return }
+  has_moved = if step == :undo { @history.undo(edit version) } else { @history.redo(edit version) }
+  if not has_moved { return }
+  news = if step == :undo { "Undone: {@last_done}." } else { "Redone: {version.done}." }
   go_to(version)
-  announce("Redone: {version.done}.", :info)
+  announce(news, :info)
 }
 
 // After a failed save the slot takes in nothing from other tabs. `set` would then erase their work,
