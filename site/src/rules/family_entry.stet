@@ -19,6 +19,7 @@ pub fn FamilyEntry.of(book: Ledger, id: FamilyId) -> FamilyEntry? {
 }
 
 pub fn FamilyEntry.save(self, edit book: Ledger) {
+  claim if fails { identical(book, old book) }
   claim if succeeds and @original is some(seen) { seen.is_unchanged_in(old book) }
 
   name = checked_name(@name)
@@ -33,6 +34,7 @@ pub fn FamilyEntry.save(self, edit book: Ledger) {
 }
 
 pub fn FamilyEntry.remove(self, edit book: Ledger) {
+  claim if fails { identical(book, old book) }
   claim if succeeds { @original is some(seen) and seen.is_unchanged_in(old book) }
 
   seen = @original else fail Refusal.no_such_family
