@@ -164,3 +164,21 @@ test "the side that she matches outlasts another screen, but not a new envelope"
   tab.click("Prepare an envelope for Sota Mori")
   expect amount(tab) == "¥70,000" and tab.attribute("Halfway", "aria-pressed") == "true"
 }
+
+test "README.md's example runs as it's shown" {
+  tab = open_tab("/")
+  expect tab.texts(css(".eyebrow, .amount, .reasons")) == [
+    "Wedding · Sota Mori",
+    "¥70,000",
+    "What they gave you points to ¥50,000, and what you gave their siblings to ¥70,000. "
+      + "Halfway is ¥60,000. You avoid 6, so ¥60,000 goes up to ¥70,000.",
+  ]
+  expect tab.texts(css(".owed .cost")) == ["¥5,000"]
+  tab.type(whose, "Yuka Sato")
+  tab.click("Birth")
+  expect amount(tab) == "¥5,000" and tab.texts(css(".from-them strong")) == ["¥5,000"]
+  tab.click("Record this gift")
+  tab.click("Save")
+  expect tab.texts(css("tbody tr:first-child td"))[..5]
+    == ["2027-03-01", "Yuka Sato", "Birth", "Given", "¥5,000"]
+}
